@@ -1,0 +1,27 @@
+// The homes that a swarm can choose among.
+import ./place { Meters, Place }
+
+// A supporter loses interest after `loyalty` seconds, and a better home holds her for longer.
+pub table Site | title: Str       | color: Literal | loyalty: F64 {
+  oak          | "Hollow Oak"     | "#ffc93c"      | 40.0
+  chimney      | "Sooty Chimney"  | "#ff7a6b"      | 32.0
+  birdhouse    | "Tiny Birdhouse" | "#6cc4ff"      | 30.0
+  barrel       | "Damp Barrel"    | "#c9a0ff"      | 30.0
+}
+
+pub data Hollow { site: Site, place: Place }
+
+// A recruit finds a hollow if she arrives within this many meters of it.
+pub const search_radius: Meters = 110
+
+pub fn site_found_at(destination: Place, hollows: [Hollow]) -> Site? {
+  claim (result is none)
+    == every it in hollows { not destination.is_within(search_radius, it.place) }
+  claim if result is some(site) {
+    any it in hollows {
+      it.site == site and destination.is_within(search_radius, it.place)
+    }
+  }
+
+  hollows.first_where(it => destination.is_within(search_radius, it.place))?.site
+}
