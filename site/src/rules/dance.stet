@@ -1,0 +1,100 @@
+// Turns a dancer's steering into movement, and measures the runs that she really makes.
+import ./body { Body, Gait, Steering }
+import ./figure { Figure, Flair }
+import ./place
+import ./run { Run, meters_per_second }
+import ./site { Site }
+import ./vector { Vector }
+
+pub const waggling = Gait { speed: 78.0, turn_rate: 2.6 }
+const circling = Gait { speed: 190.0, turn_rate: 8.0 }
+
+// Anything shorter than this many seconds is a twitch, and nobody takes it for a run.
+pub const shortest_run = 0.2
+pub const longest_run = F64(place.farthest) / meters_per_second
+
+// A track has a spot for each step of this length.
+const stride = 6.0
+
+// A run that's under way. Its figure takes the place of the last one only if it's finished.
+data Waggle { figure: Figure, track: List<Vector>, seconds: F64 = 0.0 }
+
+pub type Dance {
+  pub readonly site: Site,
+  pub readonly figure: Figure? = none,
+  plain_reach: F64,
+  waggle: Waggle? = none,
+  // After a run is cut off, she has to stop waggling before she can begin another.
+  is_spent: Bool = false,
+}
+
+// `plain_reach` is how far away she can be watched from when she has no flair.
+pub fn Dance.new(site: Site, plain_reach: F64) -> Dance { Dance { site, plain_reach } }
+
+pub fn Dance.is_waggling(self) -> Bool { @waggle is not none }
+
+pub fn Dance.flair(self) -> Flair { @waggle?.figure.flair else @figure?.flair else 0 }
+
+// The run as it would be if she stopped now.
+pub fn Dance.run_so_far(self, body: Body, sun: F64) -> Run? {
+  waggle = try @waggle
+  line = body.position - waggle.figure.start
+  Run {
+    danced_for: @site,
+    track: waggle.track + [body.position],
+    // Until she has taken a step, or if she's pinned to the spot, the way she faces is all there
+    // is.
+    angle: if line.length() < stride { body.heading } else { line.angle() },
+    seconds: waggle.seconds,
+    sun,
+    reach: @plain_reach * (1.0 + 0.2 * F64(waggle.figure.flair)),
+  }
+}
+
+// Moves her on by `seconds`, and returns a run if she has just finished one.
+pub fn Dance.advance(
+  edit self,
+  edit body: Body,
+  steering: Steering,
+  sun: F64,
+  seconds: F64,
+) -> Run? {
+  if not steering.is_waggling { @is_spent = false }
+  if steering.is_waggling and not @is_spent and @waggle is none { @begin_run(body.position) }
+
+  if edit @waggle is some(waggle) {
+    if not steering.is_waggling or waggle.seconds >= longest_run {
+      @is_spent = steering.is_waggling
+      return @finish_run(body, sun)
+    }
+
+    body.walk(Steering { ..steering, pace: 1.0 }, waggling, seconds)
+    waggle.extend(body.position, seconds)
+  } else {
+    body.walk(steering, circling, seconds)
+    if edit @figure is some(figure) { figure.follow(body.position) }
+  }
+
+  none
+}
+
+// Drops the run that's under way, so that nobody learns anything from it.
+pub fn Dance.abandon_run(edit self) { @waggle = none }
+
+fn Dance.begin_run(edit self, start: Vector) {
+  figure = @figure?.continued_from(start) else Figure { start }
+  @waggle = Waggle { figure, track: [start] }
+}
+
+fn Waggle.extend(edit self, position: Vector, seconds: F64) {
+  @seconds += seconds
+  if @track.last() is some(last) and last.distance_to(position) >= stride { @track.push(position) }
+}
+
+fn Dance.finish_run(edit self, body: Body, sun: F64) -> Run? {
+  run = try @run_so_far(body, sun)
+  waggle = try @waggle.take()
+  if run.seconds < shortest_run { return none }
+  @figure = Figure { ..waggle.figure, angle: run.angle }
+  run
+}
