@@ -1,0 +1,210 @@
+// One day's game. It moves the bees, and tells the swarm what they've watched and when they're
+// home.
+import random { Rng }
+import ./bee { Bee, Dancer, random_spot }
+import ./body { Body, Steering, floor_radius, jostle }
+import ./dance { Dance }
+import ./drone { Drone }
+import ./flight
+import ./level { Level }
+import ./place { Place }
+import ./routine { Manner, Routine }
+import ./run { Run }
+import ./site { Site }
+import ./swarm { Swarm }
+import ./vector { Vector }
+
+// The player's number among the bees.
+pub const player = 0
+
+const undecided_bees = 130
+
+// A rival's scout dances more slowly than the player can, and a recruit dances less well than
+// either.
+const player_reach = 40.0
+const rival_reach = 31.0
+const recruit_reach = 18.0
+const rival_sloppiness = 45.0
+const recruit_manner = Manner { sloppiness: 130.0, pause: 0.3 }
+const recruit_runs = 3
+
+// A watcher who sees no run for this many seconds forgets those that she has seen.
+pub const attention_span = 8.0
+
+// Bodies would pass through each other in a longer step than this.
+const longest_step = 1.0 / 55.0
+
+// One of the player's runs, and how many bees it reached.
+pub data Performance { run: Run, audience: Int, time: F64 }
+
+pub type Game {
+  pub readonly level: Level,
+  pub readonly swarm: Swarm,
+  pub readonly bees: List<Bee>,
+  pub readonly drones: List<Drone>,
+  pub readonly time: F64 = 0.0,
+  pub readonly performances: List<Performance> = [],
+  scout_count: Size,
+  rng: Rng,
+}
+
+pub fn Game.new(level: Level, seed: Int) -> Game {
+  var rng = random.new(seed)
+  scouts = [Site.oak] + level.rivals.map(it => it.hollow.site)
+  swarm = Swarm(scouts, undecided_bees, level.quorum)
+  bees = List.filled_by(swarm.minds.size, number => Bee(seat(number, swarm.minds.size), edit rng))
+  drones = List.filled_by(level.drones, _ => Drone(edit rng))
+  var game = Game { level, swarm, bees, drones, scout_count: scouts.size, rng }
+  for number, site in scouts { game.place_scout(number, site) }
+  game
+}
+
+// The bees start in a sunflower's spiral, which spreads them evenly.
+fn seat(number: Int, count: Int) -> Vector {
+  Vector.at_angle(F64(number) * 2.39996, (F64(number) / F64(count)).sqrt() * floor_radius)
+}
+
+// The player starts in the middle, and her rivals are spaced around her.
+fn Game.place_scout(edit self, number: Size, site: Site) {
+  rival = @level.rivals.first_where(it => it.hollow.site == site)
+  angle = (F64(number) * 360.0 / F64(max(@scout_count - 1, 1)) + 140.0).to_radians()
+  center = Vector.at_angle(angle, if number == player { 0.0 } else { 190.0 })
+  manner = Manner { sloppiness: rival_sloppiness, pause: rival?.pause else 0.0 }
+  routine = Routine(center, @place_of(site), manner, edit @rng)
+  dance = Dance(site, if number == player { player_reach } else { rival_reach })
+  @bees[number].body = Body { position: center }
+  @bees[number].start_dancing(Dancer { dance, routine, runs_left: none })
+}
+
+fn Game.place_of(self, site: Site) -> Place {
+  @level.hollows().first_where(it => it.site == site)?.place else panic("the site isn't on the map")
+}
+
+// The sun's bearing.
+pub fn Game.sun(self) -> F64 { (@level.sun + @level.sun_speed * @time).to_radians() }
+
+pub fn Game.player_body(self) -> Body { @bees[player].body }
+
+pub fn Game.player_dance(self) -> Dance {
+  @bees[player].dancer?.dance else panic("a scout never stops dancing")
+}
+
+pub fn Game.player_run(self) -> Run? { @player_dance().run_so_far(@player_body(), @sun()) }
+
+pub fn Game.abandon_run(edit self) {
+  if edit @bees[player].dancer is some(dancer) { dancer.dance.abandon_run() }
+}
+
+pub fn Game.is_home(self, number: Size) -> Bool { @swarm.minds[number] is not :away(_) }
+
+// Moves the day on by `seconds`, or until the swarm chooses. `steer` is asked at each step what the
+// player does with her body, and if it says none, she dances by herself.
+pub fn Game.advance(edit self, seconds: F64, steer: fn(Body) -> Steering?) {
+  steps = (seconds / longest_step).ceil().to_int_clamped(0)
+  for _ in 0..steps {
+    if @swarm.choice is not none { return }
+    @step(seconds / F64(steps), steer(@player_body()))
+  }
+}
+
+fn Game.step(edit self, seconds: F64, steering: Steering?) {
+  @time += seconds
+  for number in 0..@bees.size {
+    @bees[number].clock += seconds
+    @think(number)
+    @move(number, if number == player { steering } else { none }, seconds)
+  }
+
+  for edit drone in @drones {
+    drone.blunder(@bees[player].body.position, seconds, edit @rng)
+  }
+
+  @jostle_everyone(seconds)
+}
+
+fn Game.think(edit self, number: Size) {
+  clock = @bees[number].clock
+  match @swarm.minds[number] {
+    :undecided(seen) if seen.size >= @bees[number].runs_wanted => @swarm.send_out(number)
+    :undecided(seen) if seen.size > 0 and clock > attention_span => @swarm.lose_interest(number)
+    :away(destination) if clock >= flight.round_trip_seconds(destination) => @land(number)
+    :supporting(site) if number >= @scout_count and clock > site.loyalty => {
+      @swarm.lose_interest(number)
+      @bees[number].stop_dancing()
+    }
+    else => return
+  }
+
+  @bees[number].clock = 0.0
+}
+
+// A recruit who has found a hollow looks for some room, and dances for it.
+fn Game.land(edit self, number: Size) {
+  @swarm.come_home(number, @level.hollows())
+  :supporting(site) = @swarm.minds[number] else return
+  center = random_spot(floor_radius - 70.0, edit @rng)
+  routine = Routine(center, @place_of(site), recruit_manner, edit @rng)
+  dance = Dance(site, recruit_reach)
+  @bees[number].start_dancing(Dancer { dance, routine, runs_left: recruit_runs })
+}
+
+fn Game.move(edit self, number: Size, steering: Steering?, seconds: F64) {
+  match @swarm.minds[number] {
+    :away(_) => {}
+    :supporting(_) if @bees[number].dancer is not none => @dance(number, steering, seconds)
+    :undecided(seen) if seen.size > 0 => {
+      dancer = @bees[@bees[number].watching].body.position
+      @bees[number].watch(dancer, seconds)
+    }
+    :undecided(_) | :supporting(_) => @bees[number].wander(seconds, edit @rng)
+  }
+}
+
+fn Game.dance(edit self, number: Size, chosen: Steering?, seconds: F64) {
+  sun = @sun()
+  edit bee = @bees[number]
+  if edit bee.dancer is some(dancer) {
+    steering = chosen else dancer.routine.steer(bee.body, sun, seconds, edit @rng)
+    run = dancer.dance.advance(edit bee.body, steering, sun, seconds) else return
+    bee.count_run()
+    @present(number, run)
+  }
+}
+
+fn Game.present(edit self, dancer: Size, take run: Run) {
+  before = copy @swarm.minds
+  @swarm.show(run, @bees.map(bee => bee.body.position))
+  var audience = 0
+  for number, edit bee in @bees {
+    if @swarm.minds[number] == before[number] { continue }
+    bee.clock = 0.0
+    bee.watching = dancer
+    audience += 1
+  }
+
+  if dancer == player {
+    @performances.push(Performance { run, audience, time: @time })
+  }
+}
+
+fn Game.jostle_everyone(edit self, seconds: F64) {
+  var at_home = List<Size>()
+  for number in 0..@bees.size {
+    if @is_home(number) { at_home.push(number) }
+  }
+
+  var bodies = at_home.map(number => @bees[number].body)
+  for later in 0..bodies.size {
+    for earlier in 0..later {
+      jostle(edit bodies[..later][earlier], edit bodies[later], seconds)
+    }
+  }
+
+  for index, edit body in bodies {
+    for edit drone in @drones { drone.barge(edit body, seconds) }
+    body.ride_swell(@time, @level.swell, seconds)
+    @bees[at_home[index]].body = body
+  }
+
+  for edit drone in @drones { drone.body.ride_swell(@time, @level.swell, seconds) }
+}

@@ -1,0 +1,109 @@
+import ./level { levels }
+import ./site { search_radius }
+
+const frame = 1.0 / 60.0
+
+// Plays as someone who dances neatly for `target`, and calls `check` after each frame.
+fn Game.dance_for(edit self, target: Place, seconds: F64, check: fn(Game)) {
+  var rng = random.new(7)
+  var routine = Routine(Vector {}, target, Manner { sloppiness: 25.0, pause: 0.3 }, edit rng)
+  while @time < seconds and @swarm.choice is none {
+    steering = routine.steer(@player_body(), @sun(), frame, edit rng)
+    @advance(frame, _ => steering)
+    check(self)
+  }
+}
+
+test "every day can be won, and the game stops at the quorum" {
+  level = levels[each(0..6)]
+  var game = Game(level, 4)
+  game.dance_for(level.oak, 200.0, _ => {})
+  expect game.swarm.choice == some(:oak) and game.swarm.support(:oak) == level.quorum
+
+  ended_at = game.time
+  game.advance(1.0, _ => none)
+  expect game.time == ended_at
+}
+
+test "a player who stands still loses to the rival" {
+  var game = Game(levels[1], 1)
+  game.advance(200.0, _ => Steering {})
+  expect game.swarm.choice == some(:chimney) and game.swarm.support(:oak) == 1
+}
+
+test "a player who dances the way to the chimney wins it the swarm" {
+  var game = Game(levels[1], 1)
+  game.dance_for(levels[1].rivals[0].hollow.place, 40.0, _ => {})
+  expect game.swarm.choice == some(:chimney) and game.swarm.support(:oak) == 1
+}
+
+test "recruits who are sent to an empty field come home undecided" {
+  var game = Game(levels[0], 1), most_away = 0
+  game.dance_for(Place { north: -700 }, 25.0, now => {
+    most_away = max(most_away, now.swarm.minds.count(it => it is :away(_)))
+  })
+
+  expect most_away >= 10 and game.swarm.support(:oak) == 1
+}
+
+// Everyone near a run is noted here, apart from the swarm. The player is the only dancer, since
+// nobody finds anything.
+test "in a real crowd, each recruit flies to the average of the runs that she was near" {
+  var game = Game(levels[0], each(1, 2)), before = copy game
+  var noted = List.filled(game.bees.size, List<Place>()), flights = 0
+  game.dance_for(Place { east: -600, north: -300 }, 30.0, now => {
+    for number, mind in now.swarm.minds {
+      // She may watch her last run and set out in the same frame.
+      for performance in now.performances[before.performances.size..] {
+        (run, position) = (performance.run, before.bees[number].body.position)
+        if run.track.any(it => (it - position).length() <= run.reach) and before.is_home(number) {
+          noted[number].push(run.points_to())
+        }
+      }
+
+      if mind is :away(destination) and before.is_home(number) {
+        runs = noted[number]
+        expect destination.east == runs.sum(it => Int(it.east)) / runs.size
+        expect destination.north == runs.sum(it => Int(it.north)) / runs.size
+        flights += 1
+      }
+
+      if mind is not :undecided([_, ..]) { noted[number].clear() }
+    }
+
+    before = copy now
+  })
+
+  expect flights >= 20
+}
+
+test "recruits who find the oak come back and dance for it" {
+  var game = Game(levels[0], 1), most_waggling = 0
+  game.dance_for(levels[0].oak, 22.0, now => {
+    most_waggling =
+      max(most_waggling, now.bees.count(it => it.dancer?.dance.is_waggling() else false))
+  })
+
+  expect most_waggling >= 4
+}
+
+test "watchers forget a lone run, and nobody flies" {
+  var game = Game(levels[0], 1)
+  game.advance(1.0, _ => Steering { is_waggling: true })
+  game.advance(attention_span - 0.1, _ => Steering {})
+  watchers = game.swarm.minds.count(it => it is :undecided([_]))
+  expect watchers > 0 and game.performances.map(it => it.audience) == [watchers]
+  game.advance(0.2, _ => Steering {})
+  expect game.swarm.minds[1..].all(it => it == :undecided([]))
+}
+
+test "every hollow is on the map, and no spot is within reach of two" {
+  hollows = levels[each(0..6)].hollows()
+  for index, hollow in hollows {
+    expect hollow.place.meters() + F64(search_radius) < 1200.0
+    for other in hollows[..index] {
+      expect other.site != hollow.site
+        and not other.place.is_within(2 * search_radius, hollow.place)
+    }
+  }
+}

@@ -1,0 +1,104 @@
+// The days of the season, each of which is one swarm's search for a home.
+import ./place { Place }
+import ./site { Hollow, Site }
+
+// A rival has one scout, who dances for it all day, and waits `pause` seconds before each run.
+pub data Rival { hollow: Hollow, pause: F64 }
+
+pub data Level {
+  title: Text,
+  briefing: Text,
+  oak: Place,
+  rivals: List<Rival> = [],
+  quorum: Int,
+  // The sun's bearing at the start, and how far it moves each second, both in degrees.
+  sun: F64 = 0.0,
+  sun_speed: F64 = 0.0,
+  drones: Size = 0,
+  // How strongly the swarm heaves.
+  swell: F64 = 3.0,
+  // Whether the swarm shows a ring to aim for.
+  has_guide: Bool = true,
+  // A win in this many seconds earns three stars.
+  par: Int,
+}
+
+pub fn Level.hollows(self) -> List<Hollow> {
+  [Hollow { site: :oak, place: @oak }] + @rivals.map(rival => rival.hollow)
+}
+
+fn place(degrees: Int, meters: Int) -> Place { Place.at(F64(degrees).to_radians(), F64(meters)) }
+
+fn rival(site: Site, degrees: Int, meters: Int, pause: F64) -> Rival {
+  Rival { hollow: Hollow { site, place: place(degrees, meters) }, pause }
+}
+
+pub const levels: List<Level> = [
+  Level {
+    title: "First Steps",
+    briefing: "You have found a hollow oak, and nobody else knows. Dance the way there.",
+    oak: place(40, 700),
+    quorum: 30,
+    par: 35,
+  },
+  Level {
+    title: "A Rival",
+    briefing: "Another scout is dancing for a chimney. A bee who watches you both will fly somewhere in between, and find nothing.",
+    oak: place(295, 750),
+    rivals: [rival(:chimney, 130, 650, 2.2)],
+    quorum: 35,
+    drones: 1,
+    par: 40,
+  },
+  Level {
+    title: "Morning Sun",
+    briefing: "Straight up the swarm means toward the sun, and today the sun is in the east. Watch out for blundering drones.",
+    oak: place(160, 850),
+    rivals: [rival(:birdhouse, 320, 600, 1.3)],
+    quorum: 35,
+    sun: 90.0,
+    drones: 3,
+    swell: 5.0,
+    par: 50,
+  },
+  Level {
+    title: "The Long Way",
+    briefing: "The oak is far off, so a small slip is a big miss. Two nearer homes have scouts of their own.",
+    oak: place(75, 1000),
+    rivals: [rival(:chimney, 200, 550, 1.2), rival(:barrel, 310, 700, 1.2)],
+    quorum: 35,
+    sun: 180.0,
+    drones: 3,
+    swell: 7.0,
+    par: 55,
+  },
+  Level {
+    title: "By Heart",
+    briefing: "There is no ring to aim for today. Read the angle between the sun and the oak on the map, and count the seconds.",
+    oak: place(330, 750),
+    rivals: [rival(:barrel, 100, 800, 1.3)],
+    quorum: 35,
+    sun: 240.0,
+    drones: 2,
+    swell: 5.0,
+    has_guide: false,
+    par: 55,
+  },
+  Level {
+    title: "The Great Debate",
+    briefing: "Three rivals, no ring, and a sun that won't keep still. As it moves, your dance has to turn to match.",
+    oak: place(215, 800),
+    rivals: [
+      rival(:chimney, 20, 700, 0.7),
+      rival(:birdhouse, 115, 600, 0.7),
+      rival(:barrel, 290, 900, 0.7),
+    ],
+    quorum: 32,
+    sun: 140.0,
+    sun_speed: 1.0,
+    drones: 4,
+    swell: 7.0,
+    has_guide: false,
+    par: 70,
+  },
+]
