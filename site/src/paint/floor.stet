@@ -1,0 +1,14 @@
+// The moving picture of the swarm's surface.
+import browser
+import ../rules/game { Game }
+import ./bough
+import ./crowd
+import ./shapes
+
+pub fn paint(canvas: HTMLCanvasElement, game: Game) {
+  pen = shapes.fresh_pen(canvas, bough.size, bough.origin) else return
+  crowd.paint_standing(pen, game)
+  crowd.paint_beads(pen, game)
+  crowd.paint_player(pen, game)
+  crowd.paint_flying(pen, game)
+}
