@@ -58,3 +58,25 @@ h1 {
   width: 100%;
   height: auto;
 }
+
+aside {
+  display: flex;
+  flex-direction: column;
+  gap: 10px;
+  min-width: 0;
+}
+
+.tally {
+  padding: 12px 16px;
+  border: 1px solid var(--line);
+  border-radius: 16px;
+  background: var(--panel);
+}
+
+.tally h2 { margin: 0 0 6px; font-size: 1.05rem }
+.tally ul { display: grid; grid-template-columns: auto 1fr 2ch; gap: 3px 10px; margin: 0; padding: 0 }
+.tally li { display: grid; grid-column: 1 / -1; grid-template-columns: subgrid; align-items: center; margin: 0 }
+.tally b { font-variant-numeric: tabular-nums; text-align: right }
+
+.bar { height: 12px; overflow: hidden; border-radius: 6px; background: #0d1610 }
+.bar > div { height: 100%; border-radius: 6px; transition: width 0.25s }

@@ -103,7 +103,7 @@ pub fn label(pen: Pen, text: Str, center: Vector, size: F64, color: Str) {
 }
 
 pub fn sun(pen: Pen, center: Vector, radius: F64) {
-  glow(pen, center, radius * 2.6, "#fff3b0")
+  glow(pen, center, radius * 2.0, "#fff3b0")
   for index in 0..12 {
     ray = Vector.at_angle(F64(index) * tau / 12.0, radius)
     line(pen, [center + ray * 1.25, center + ray * 1.6], "#ff9f1c", radius * 0.17)
@@ -111,4 +111,16 @@ pub fn sun(pen: Pen, center: Vector, radius: F64) {
 
   disc(pen, center, radius, "#ff9f1c")
   disc(pen, center, radius * 0.84, "#ffe066")
+}
+
+// The angle from the sun to the oak looks the same on the map as on the swarm.
+pub fn wedge(pen: Pen, center: Vector, radius: F64, from: F64, turn: F64) {
+  start = from - tau / 4.0
+  pen.begin_path()
+  pen.move_to(center.x, center.y)
+  pen.arc(center.x, center.y, radius, start, start + turn, counterclockwise: turn < 0.0)
+  pen.close_path()
+  pen.fill_style = "#ff9f1c59"
+  pen.fill()
+  stroke(pen, "#ff9f1c", 1.5)
 }

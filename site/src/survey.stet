@@ -1,0 +1,60 @@
+// The column beside the swarm, with the map and the count of supporters.
+import browser
+import ./paint/chart
+import ./paint/country
+import ./play
+import ./rules/site { Site }
+
+fn animate(canvas: HTMLCanvasElement) {
+  loop {
+    chart.paint(canvas, play.game)
+    _ = await Window.next_frame()
+  }
+}
+
+pub view Chart() {
+  <div class="layers map">
+    <canvas
+      id="country"
+      width="960"
+      height="960"
+      aria-hidden="true"
+      on.mount={country.paint(element, play.game.level)}
+    ></canvas>
+    <canvas
+      id="chart"
+      width="960"
+      height="960"
+      role="img"
+      aria-label="The map"
+      on.mount={await animate(element)}
+    ></canvas>
+  </div>
+}
+
+pub view Tally() {
+  live quorum = play.game.swarm.quorum
+  live sites = play.game.level.hollows().map(hollow => hollow.site)
+
+  <section class="tally" aria-label="Supporters">
+    <h2>"First to {@quorum} supporters"</h2>
+    <ul>
+      for site in @sites { <Support site={site} quorum={@quorum}/> }
+    </ul>
+  </section>
+}
+
+view Support(site: Site, quorum: Int) {
+  live count = play.game.swarm.support(site)
+
+  <li>
+    <span>{site.title}</span>
+    <div class="bar">
+      <div
+        style.width="{F64(@count) * 100.0 / F64(quorum)}%"
+        style.background-color={site.color}
+      ></div>
+    </div>
+    <b>"{@count}"</b>
+  </li>
+}
