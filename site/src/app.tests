@@ -11,6 +11,6 @@ test "the swarm is painted, with the player's bee on it" {
 
 test "the tally starts with one scout for each site" {
   tab = open_tab("/")
-  expect tab.is_visible("First to 35 supporters")
+  expect tab.is_visible("First to 30 supporters")
   expect tab.texts(css(".tally li")) == ["Hollow Oak 1", "Sooty Chimney 1"]
 }

@@ -84,8 +84,8 @@ pub fn paint_cluster(canvas: HTMLCanvasElement) {
     paint_buried_bee(pen, spot, edit rng)
   }
 
-  for _ in 0..200 {
-    spot = Vector.at_angle(rng.float() * tau, floor_radius + 8.0 + 9.0 * rng.normal())
+  for index in 0..200 {
+    spot = Vector.at_angle(F64(index) * 2.39996, floor_radius + 12.0 + 6.0 * rng.normal())
     paint_buried_bee(pen, spot, edit rng)
   }
 
@@ -107,7 +107,7 @@ fn paint_buried_bee(pen: Pen, spot: Vector, edit rng: Rng) {
     pen,
     spot,
     0.6 * rng.normal(),
-    0.85,
+    0.95,
     () => honeybee.paint(pen, honeybee.buried, honeybee.Pose {}),
   )
 }

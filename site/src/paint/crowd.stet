@@ -37,7 +37,7 @@ fn paint_undecided(pen: Pen, bee: Bee, seen: [Sighting], time: F64) {
     pen,
     bee.body.position,
     bee.body.heading,
-    0.9,
+    1.0,
     () => honeybee.paint(pen, coat, pose_of(bee, time)),
   )
 }
@@ -48,7 +48,7 @@ fn paint_supporter(pen: Pen, bee: Bee, color: Str, time: F64) {
     faded(pen, 0.75, () => glow(pen, bee.body.position, 30.0, color))
   }
 
-  placed(pen, bee.body.position, bee.body.heading, if is_dancing { 1.0 } else { 0.9 }, () => {
+  placed(pen, bee.body.position, bee.body.heading, if is_dancing { 1.1 } else { 1.0 }, () => {
     honeybee.paint(pen, if is_dancing { honeybee.alert } else { honeybee.idle }, pose_of(bee, time))
     honeybee.paint_mark(pen, color)
   })
@@ -57,7 +57,7 @@ fn paint_supporter(pen: Pen, bee: Bee, color: Str, time: F64) {
 pub fn paint_player(pen: Pen, game: Game) {
   bee = game.bees[player]
   faded(pen, 0.9, () => glow(pen, bee.body.position, 42.0, "#fff6d8"))
-  placed(pen, bee.body.position, bee.body.heading, 1.3, () => {
+  placed(pen, bee.body.position, bee.body.heading, 1.4, () => {
     honeybee.paint(pen, honeybee.scout, pose_of(bee, game.time))
     honeybee.paint_mark(pen, "#ffffff")
   })
@@ -110,7 +110,7 @@ pub fn paint_airborne(pen: Pen, position: Vector, heading: F64, height: F64, tim
     pen,
     position,
     heading,
-    0.9 + 0.9 * height,
+    1.0 + 0.9 * height,
     () => honeybee.paint(pen, honeybee.alert, pose),
   )
 }

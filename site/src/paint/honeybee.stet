@@ -5,11 +5,11 @@ import ./shapes { Pen, disc, fill_path, oval, placed, stroke_path }
 
 pub data Coat { abdomen: Literal, fur: Literal, dark: Literal, wing: Literal }
 
-pub const idle = Coat { abdomen: "#b57c2a", fur: "#7d5826", dark: "#2a1a0b", wing: "#e8dcc445" }
+pub const idle = Coat { abdomen: "#cf912f", fur: "#9a6f33", dark: "#1c1006", wing: "#e8dcc445" }
 pub const alert = Coat { abdomen: "#f2ae35", fur: "#b9873c", dark: "#2a1a0b", wing: "#fff6e070" }
 pub const scout = Coat { abdomen: "#ffd23f", fur: "#f3c667", dark: "#24150a", wing: "#ffffffa8" }
 pub const drone = Coat { abdomen: "#7d7468", fur: "#57514a", dark: "#15120f", wing: "#dfe8f070" }
-pub const buried = Coat { abdomen: "#7a4f19", fur: "#553814", dark: "#21140a", wing: "#c9b48c2e" }
+pub const buried = Coat { abdomen: "#8f5d1d", fur: "#664419", dark: "#21140a", wing: "#c9b48c2e" }
 
 pub data Pose {
   // How far through a step her legs are, from -1 to 1.

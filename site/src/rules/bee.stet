@@ -37,8 +37,13 @@ pub fn Bee.new(position: Vector, edit rng: Rng) -> Bee {
   Bee { body, runs_wanted: rng.between(2, 4), goal: position + random_spot(60.0, edit rng) }
 }
 
-pub fn Bee.wander(edit self, seconds: F64, edit rng: Rng) {
-  if rng.chance(seconds / 4.0) { @goal = random_spot(floor_radius * 1.1, edit rng) }
+// Her strolls are short, which keeps the crowd spread out, unless she heads for the `attraction`.
+pub fn Bee.wander(edit self, attraction: Vector?, seconds: F64, edit rng: Rng) {
+  if rng.chance(seconds / 3.0) {
+    goal = attraction else (@body.position + random_spot(170.0, edit rng))
+    @goal = goal.limited_to(floor_radius - 10.0)
+  }
+
   @body.walk(@body.steer_toward(@goal), strolling, seconds)
 }
 

@@ -7,7 +7,7 @@ pub const floor_radius = 300.0
 // How much of an overlap is pushed away each second.
 const springiness = 14.0
 
-pub data Body { position: Vector, heading: F64 = 0.0, radius: F64 = 13.0, weight: F64 = 1.0 }
+pub data Body { position: Vector, heading: F64 = 0.0, radius: F64 = 14.0, weight: F64 = 1.0 }
 
 // What a bee is trying to do. The player's controls and the other dancers both come down to this.
 pub data Steering {

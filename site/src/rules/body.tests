@@ -10,9 +10,9 @@ test "a bee reaches any target and stops there" (x: i8, y: i8, heading: u8) {
 
 test "the lighter body gives way more" {
   var light = Body { position: Vector {} }
-  var heavy = Body { position: Vector { x: 10.0 }, weight: 3.0 }
+  var heavy = Body { position: Vector { x: 12.0 }, weight: 3.0 }
   jostle(edit light, edit heavy, 1.0 / 56.0)
-  expect light.position.x.is_near(-3.0, 1e-9) and heavy.position.x.is_near(11.0, 1e-9)
+  expect light.position.x.is_near(-3.0, 1e-9) and heavy.position.x.is_near(13.0, 1e-9)
 }
 
 test "two bodies on the same spot come apart" {

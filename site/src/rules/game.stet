@@ -28,6 +28,10 @@ const rival_sloppiness = 45.0
 const recruit_manner = Manner { sloppiness: 130.0, pause: 0.3 }
 const recruit_runs = 3
 
+// For each step of flair, this share of idle bees' strolls head for the dancer.
+const player_charm = 0.08
+const rival_charm = 0.03
+
 // A watcher who sees no run for this many seconds forgets those that she has seen.
 pub const attention_span = 8.0
 
@@ -156,8 +160,23 @@ fn Game.move(edit self, number: Size, steering: Steering?, seconds: F64) {
       dancer = @bees[@bees[number].watching].body.position
       @bees[number].watch(dancer, seconds)
     }
-    :undecided(_) | :supporting(_) => @bees[number].wander(seconds, edit @rng)
+    :undecided(_) => {
+      attraction = @attraction()
+      @bees[number].wander(attraction, seconds, edit @rng)
+    }
+    :supporting(_) => @bees[number].wander(none, seconds, edit @rng)
   }
+}
+
+// The spot where a scout has caught an idle bee's eye, if any has. Flair makes that likelier.
+fn Game.attraction(edit self) -> Vector? {
+  for number in 0..@scout_count {
+    flair = @bees[number].dancer?.dance.flair() else 0
+    charm = if number == player { player_charm } else { rival_charm }
+    if @rng.chance(charm * F64(flair)) { return @bees[number].body.position }
+  }
+
+  none
 }
 
 fn Game.dance(edit self, number: Size, chosen: Steering?, seconds: F64) {

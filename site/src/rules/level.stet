@@ -38,15 +38,15 @@ pub const levels: List<Level> = [
     title: "First Steps",
     briefing: "You have found a hollow oak, and nobody else knows. Dance the way there.",
     oak: place(40, 700),
-    quorum: 30,
+    quorum: 20,
     par: 35,
   },
   Level {
     title: "A Rival",
     briefing: "Another scout is dancing for a chimney. A bee who watches you both will fly somewhere in between, and find nothing.",
     oak: place(295, 750),
-    rivals: [rival(:chimney, 130, 650, 2.2)],
-    quorum: 35,
+    rivals: [rival(:chimney, 130, 650, 2.6)],
+    quorum: 30,
     drones: 1,
     par: 40,
   },
@@ -54,8 +54,8 @@ pub const levels: List<Level> = [
     title: "Morning Sun",
     briefing: "Straight up the swarm means toward the sun, and today the sun is in the east. Watch out for blundering drones.",
     oak: place(160, 850),
-    rivals: [rival(:birdhouse, 320, 600, 1.3)],
-    quorum: 35,
+    rivals: [rival(:birdhouse, 320, 600, 2.3)],
+    quorum: 30,
     sun: 90.0,
     drones: 3,
     swell: 5.0,
@@ -65,8 +65,8 @@ pub const levels: List<Level> = [
     title: "The Long Way",
     briefing: "The oak is far off, so a small slip is a big miss. Two nearer homes have scouts of their own.",
     oak: place(75, 1000),
-    rivals: [rival(:chimney, 200, 550, 1.2), rival(:barrel, 310, 700, 1.2)],
-    quorum: 35,
+    rivals: [rival(:chimney, 200, 550, 2.0), rival(:barrel, 310, 700, 2.0)],
+    quorum: 30,
     sun: 180.0,
     drones: 3,
     swell: 7.0,
@@ -76,8 +76,8 @@ pub const levels: List<Level> = [
     title: "By Heart",
     briefing: "There is no ring to aim for today. Read the angle between the sun and the oak on the map, and count the seconds.",
     oak: place(330, 750),
-    rivals: [rival(:barrel, 100, 800, 1.3)],
-    quorum: 35,
+    rivals: [rival(:barrel, 100, 800, 2.4)],
+    quorum: 30,
     sun: 240.0,
     drones: 2,
     swell: 5.0,
@@ -89,11 +89,11 @@ pub const levels: List<Level> = [
     briefing: "Three rivals, no ring, and a sun that won't keep still. As it moves, your dance has to turn to match.",
     oak: place(215, 800),
     rivals: [
-      rival(:chimney, 20, 700, 0.7),
-      rival(:birdhouse, 115, 600, 0.7),
-      rival(:barrel, 290, 900, 0.7),
+      rival(:chimney, 20, 700, 1.5),
+      rival(:birdhouse, 115, 600, 1.5),
+      rival(:barrel, 290, 900, 1.5),
     ],
-    quorum: 32,
+    quorum: 30,
     sun: 140.0,
     sun_speed: 1.0,
     drones: 4,
