@@ -66,7 +66,8 @@ aside {
   min-width: 0;
 }
 
-.tally {
+.tally, .readout {
+  margin: 0;
   padding: 12px 16px;
   border: 1px solid var(--line);
   border-radius: 16px;
@@ -80,3 +81,35 @@ aside {
 
 .bar { height: 12px; overflow: hidden; border-radius: 6px; background: #0d1610 }
 .bar > div { height: 100%; border-radius: 6px; transition: width 0.25s }
+
+.readout { display: grid; grid-template-columns: 1fr 1fr; gap: 4px 12px }
+.readout dt { color: var(--faint); font-size: 0.8rem; font-weight: 400 }
+.readout dd { margin: 0; font-size: 1.05rem; font-weight: 600; font-variant-numeric: tabular-nums }
+
+#floor { outline: none; cursor: crosshair; touch-action: none; user-select: none; -webkit-user-select: none }
+
+.waggle { display: none; min-height: 64px; font-size: 1.1rem; touch-action: none; user-select: none; -webkit-user-select: none }
+@media (any-pointer: coarse) { .waggle { display: block } }
+
+/* A card that lies over the foot of the swarm. */
+.note {
+  position: absolute;
+  inset: auto 16px 16px;
+  display: flex;
+  flex-wrap: wrap;
+  align-items: center;
+  justify-content: space-between;
+  gap: 12px 20px;
+  padding: 16px 20px;
+  border: 1px solid var(--line);
+  border-radius: 16px;
+  background: #16241bf2;
+  box-shadow: 0 8px 30px #0008;
+}
+
+.note > div:first-child { flex: 1 1 16rem }
+.note h2 { margin: 0; color: var(--honey); font: 700 1.5rem var(--font-heading) }
+.note h2 small { margin-right: 4px; color: var(--faint); font: 600 0.85rem var(--font-sans) }
+.note p { margin: 4px 0 0; font-size: 1rem }
+.note button { min-height: 44px; padding-inline: 22px; font-size: 1rem }
+.choices { display: flex; flex-wrap: wrap; gap: 8px }

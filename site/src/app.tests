@@ -1,4 +1,5 @@
 import test_tabs { css, open_tab, wait }
+import ./helpers { start_dancing, text_of }
 
 with test_tabs
 
@@ -9,8 +10,9 @@ test "the swarm is painted, with the player's bee on it" {
   expect tab.color_at(css("#floor"), 2.0, 2.0).a == 0
 }
 
-test "the tally starts with one scout for each site" {
-  tab = open_tab("/")
-  expect tab.is_visible("First to 30 supporters")
-  expect tab.texts(css(".tally li")) == ["Hollow Oak 1", "Sooty Chimney 1"]
+test "the first day starts with one supporter, and says the way to the oak" {
+  tab = start_dancing()
+  expect tab.is_visible("First to 20 supporters")
+  expect text_of(tab, ".tally li") == "Hollow Oak 1"
+  expect text_of(tab, "#needed") == "40° right, 1.4 s"
 }

@@ -1,17 +1,78 @@
 // The game that's on the screen, and the loop that moves it.
+import ./rules/controls { Controls, Input }
 import ./rules/game { Game }
 import ./rules/level { levels }
+import ./rules/vector { Vector }
 
-// A hidden tab gets no frames, so a longer gap than this counts as this many milliseconds.
+// During the briefing, the player's bee dances by herself to show how it's done.
+pub type Phase = briefing | dancing | paused
+
+// A slow frame counts as at most this many milliseconds, so the game never leaps ahead.
 const longest_frame = 100.0
 
-pub var game = Game(levels[1], Random.below(1_000_000))
+pub var phase = Phase.briefing
+pub var day = 0
+pub var game = new_game(0)
+var controls = Controls()
+
+fn new_game(day: Int) -> Game { Game(levels[day], Random.below(1_000_000)) }
+
+pub fn start() {
+  @game = new_game(@day)
+  resume()
+}
+
+pub fn resume() {
+  @controls = Controls()
+  @phase = :dancing
+  Window.focus("floor")
+}
+
+pub fn pause() {
+  if @phase != :dancing { return }
+  interrupt()
+  @phase = :paused
+}
+
+// The player didn't choose to end her run here, so it mustn't send anyone anywhere.
+pub fn interrupt() {
+  if @phase != :dancing { return }
+  @controls = Controls()
+  @game.abandon_run()
+}
+
+pub fn point_at(pointer: Vector?) { @controls.point_at(pointer) }
+pub fn hold(input: Input) { @controls.hold(input) }
+pub fn let_go(input: Input) { @controls.let_go(input) }
+
+// A key that's let go in another window is never reported.
+task pause_when_away {
+  loop {
+    await Window.wait_for(["blur", "visibilitychange"])
+    pause()
+  }
+}
 
 task run_frames {
   var last_frame = await Window.next_frame()
   loop {
     now = await Window.next_frame()
-    @game.advance(min(now - last_frame, longest_frame) / 1000.0, _ => none)
+    advance(min(now - last_frame, longest_frame) / 1000.0)
     last_frame = now
+  }
+}
+
+fn advance(seconds: F64) {
+  match @phase {
+    :briefing => {
+      @game.advance(seconds, (_, _) => none)
+      if @game.swarm.choice is not none { @game = new_game(@day) }
+    }
+    :dancing => {
+      var steered = copy @controls
+      @game.advance(seconds, (body, step) => steered.steer(body, step))
+      @controls = steered
+    }
+    :paused => {}
   }
 }

@@ -1,5 +1,7 @@
 // The swarm that the player dances on.
 import browser
+import ./cards { Card }
+import ./input
 import ./paint/bough
 import ./paint/floor
 import ./play
@@ -12,26 +14,55 @@ fn animate(canvas: HTMLCanvasElement) {
 }
 
 pub view Stage() {
-  <div class="layers">
-    <canvas
-      width="1480"
-      height="1480"
-      aria-hidden="true"
-      on.mount={bough.paint_sky(element)}
-    ></canvas>
-    <canvas
-      width="1480"
-      height="1480"
-      aria-hidden="true"
-      on.mount={bough.paint_cluster(element)}
-    ></canvas>
-    <canvas
-      id="floor"
-      width="1184"
-      height="1184"
-      role="img"
-      aria-label="The swarm"
-      on.mount={await animate(element)}
-    ></canvas>
+  <div class="stage">
+    <div class="layers">
+      <canvas
+        width="1480"
+        height="1480"
+        aria-hidden="true"
+        on.mount={bough.paint_sky(element)}
+      ></canvas>
+      <canvas
+        width="1480"
+        height="1480"
+        aria-hidden="true"
+        on.mount={bough.paint_cluster(element)}
+      ></canvas>
+      <Floor/>
+    </div>
+    <Card/>
   </div>
+}
+
+view Floor() {
+  <canvas
+    id="floor"
+    width="1184"
+    height="1184"
+    role="img"
+    aria-label="The swarm"
+    tabindex="-1"
+    on.mount={await animate(element)}
+    on.pointerdown={input.press_pointer(event)}
+    on.pointermove={input.move_pointer(event)}
+    on.pointerup={input.release_pointer(event)}
+    on.pointerleave={play.point_at(none)}
+    on.pointercancel={play.interrupt()}
+    on.contextmenu={if play.phase == :dancing { event.prevent_default() }}
+  ></canvas>
+}
+
+// This is shown only on a touch screen, for the thumb that isn't steering.
+pub view WaggleButton() {
+  <button
+    class="waggle primary"
+    disabled={play.phase != :dancing}
+    on.pointerdown={play.hold(:waggle_button)}
+    on.pointermove={}
+    on.pointerup={play.let_go(:waggle_button)}
+    on.pointercancel={play.interrupt()}
+    on.contextmenu={event.prevent_default()}
+  >
+    "Hold to waggle"
+  </button>
 }

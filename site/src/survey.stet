@@ -3,7 +3,9 @@ import browser
 import ./paint/chart
 import ./paint/country
 import ./play
+import ./rules/run { directions_to }
 import ./rules/site { Site }
+import ./rules/wording
 
 fn animate(canvas: HTMLCanvasElement) {
   loop {
@@ -57,4 +59,20 @@ view Support(site: Site, quorum: Int) {
     </div>
     <b>"{@count}"</b>
   </li>
+}
+
+// The run that would point to the oak, beside the one that the player really made.
+pub view Readout() {
+  live needed = {
+    (angle, seconds) = directions_to(play.game.level.oak, play.game.sun())
+    wording.directions(angle, seconds)
+  }
+
+  live danced =
+    play.game.performances.last().map(it => wording.directions(it.run.angle, it.run.seconds))
+
+  <dl class="readout">
+    <div><dt>"The way to the oak"</dt><dd id="needed">{@needed}</dd></div>
+    <div><dt>"Your last run"</dt><dd id="danced">{@danced else "None yet"}</dd></div>
+  </dl>
 }

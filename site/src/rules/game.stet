@@ -101,13 +101,14 @@ pub fn Game.abandon_run(edit self) {
 
 pub fn Game.is_home(self, number: Size) -> Bool { @swarm.minds[number] is not :away(_) }
 
-// Moves the day on by `seconds`, or until the swarm chooses. `steer` is asked at each step what the
-// player does with her body, and if it says none, she dances by herself.
-pub fn Game.advance(edit self, seconds: F64, steer: fn(Body) -> Steering?) {
+// Moves the day on by `seconds`, or until the swarm chooses. At each step, `steer` is given the
+// player's body and the step's seconds. If it returns none, she dances by herself.
+pub fn Game.advance(edit self, seconds: F64, steer: fn(Body, F64) -> Steering?) {
   steps = (seconds / longest_step).ceil().to_int_clamped(0)
   for _ in 0..steps {
     if @swarm.choice is not none { return }
-    @step(seconds / F64(steps), steer(@player_body()))
+    step = seconds / F64(steps)
+    @step(step, steer(@player_body(), step))
   }
 }
 

@@ -9,7 +9,7 @@ fn Game.dance_for(edit self, target: Place, seconds: F64, check: fn(Game)) {
   var routine = Routine(Vector {}, target, Manner { sloppiness: 25.0, pause: 0.3 }, edit rng)
   while @time < seconds and @swarm.choice is none {
     steering = routine.steer(@player_body(), @sun(), frame, edit rng)
-    @advance(frame, _ => steering)
+    @advance(frame, (_, _) => steering)
     check(self)
   }
 }
@@ -21,13 +21,13 @@ test "every day can be won, and the game stops at the quorum" {
   expect game.swarm.choice == some(:oak) and game.swarm.support(:oak) == level.quorum
 
   ended_at = game.time
-  game.advance(1.0, _ => none)
+  game.advance(1.0, (_, _) => none)
   expect game.time == ended_at
 }
 
 test "a player who stands still loses to the rival" {
   var game = Game(levels[1], 1)
-  game.advance(200.0, _ => Steering {})
+  game.advance(200.0, (_, _) => Steering {})
   expect game.swarm.choice == some(:chimney) and game.swarm.support(:oak) == 1
 }
 
@@ -89,11 +89,11 @@ test "recruits who find the oak come back and dance for it" {
 
 test "watchers forget a lone run, and nobody flies" {
   var game = Game(levels[0], 1)
-  game.advance(1.0, _ => Steering { is_waggling: true })
-  game.advance(attention_span - 0.1, _ => Steering {})
+  game.advance(1.0, (_, _) => Steering { is_waggling: true })
+  game.advance(attention_span - 0.1, (_, _) => Steering {})
   watchers = game.swarm.minds.count(it => it is :undecided([_]))
   expect watchers > 0 and game.performances.map(it => it.audience) == [watchers]
-  game.advance(0.2, _ => Steering {})
+  game.advance(0.2, (_, _) => Steering {})
   expect game.swarm.minds[1..].all(it => it == :undecided([]))
 }
 

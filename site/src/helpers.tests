@@ -1,0 +1,44 @@
+// Steps that the page tests share. Spots on the swarm are measured from its middle, as in the
+// rules.
+import test_tabs { BrowserTab, css, open_tab, wait }
+import ./rules/vector { Vector }
+
+pub fn floor() -> Text { css("#floor") }
+
+// Opens the page and starts the first day.
+pub fn start_dancing() -> BrowserTab {
+  tab = open_tab("/")
+  tab.set_frame_rate(20)
+  tab.click("Dance")
+  tab
+}
+
+pub fn on_screen(tab: BrowserTab, spot: Vector) -> Vector {
+  (spot + Vector { x: 370.0, y: 390.0 }) * (tab.bounding_box(floor()).width / 740.0)
+}
+
+pub fn point(tab: BrowserTab, spot: Vector) {
+  pixel = on_screen(tab, spot)
+  tab.point_at(floor(), pixel.x, pixel.y)
+}
+
+pub fn waggle_toward(tab: BrowserTab, spot: Vector, time: Duration) {
+  point(tab, spot)
+  tab.pointer_down()
+  wait(time)
+  tab.pointer_up()
+  wait(100ms)
+}
+
+pub fn text_of(tab: BrowserTab, selector: Str) -> Text { tab.texts(css(selector)).join("|") }
+
+// Reads "38° left, 1.2 s" as (-38.0, 1.2).
+pub fn last_run(tab: BrowserTab) -> (F64, F64) {
+  text = text_of(tab, "#danced").replace("straight up", "0° right").replace("°", "")
+  [degrees, side, seconds, _] = text.split(' ').list() else panic("no run is shown: {text}")
+  size = degrees.to_float() else panic("the angle isn't a number")
+  (
+    if side == "left," { -size } else { size },
+    seconds.to_float() else panic("the time isn't a number"),
+  )
+}

@@ -1,0 +1,19 @@
+// The game's measurements, in words.
+import ./vector { turn_between }
+
+// Describes a run by its angle from straight up, and its duration.
+pub fn directions(angle: F64, seconds: F64) -> Text { "{heading(angle)}, {seconds.to_fixed(1)} s" }
+
+fn heading(angle: F64) -> Text {
+  degrees = turn_between(0.0, angle).to_degrees().round().to_int_clamped(-180, 180)
+  match degrees {
+    0 => "straight up"
+    -180 | 180 => "straight down"
+    else => "{degrees.abs()}° {if degrees < 0 { "left" } else { "right" }}"
+  }
+}
+
+expect directions(40.0.to_radians(), 1.44) == "40° right, 1.4 s"
+expect directions(295.0.to_radians(), 2.0) == "65° left, 2.0 s"
+expect directions(-0.001, 0.5) == "straight up, 0.5 s"
+expect directions(3.14, 0.5) == "straight down, 0.5 s"
