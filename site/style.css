@@ -113,3 +113,24 @@ aside {
 .note p { margin: 4px 0 0; font-size: 1rem }
 .note button { min-height: 44px; padding-inline: 22px; font-size: 1rem }
 .choices { display: flex; flex-wrap: wrap; gap: 8px }
+
+/* Words that float over the swarm let the pointer through. */
+.chip, .coach {
+  position: absolute;
+  margin: 0;
+  padding: 5px 14px;
+  border-radius: 18px;
+  background: #16241be6;
+  color: var(--cream);
+  font-size: 1rem;
+  font-weight: 600;
+  pointer-events: none;
+  user-select: none;
+}
+
+.chip { top: 12px; display: flex; align-items: center; gap: 6px; font-variant-numeric: tabular-nums }
+.chip.left { left: 12px }
+.chip.right { right: 12px }
+.flair svg { width: 22px; height: 22px; color: #56684f; stroke-width: 2.5 }
+.flair svg.lit { color: var(--honey) }
+.coach { bottom: 10px; left: 50%; width: max-content; max-width: 96%; translate: -50%; text-align: center }

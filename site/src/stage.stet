@@ -1,10 +1,14 @@
 // The swarm that the player dances on.
 import browser
+import icons { Icon }
+import ./rules/wording
 import ./cards { Card }
 import ./input
 import ./paint/bough
 import ./paint/floor
 import ./play
+import ./rules/coach
+import ./rules/figure { most_flair }
 
 fn animate(canvas: HTMLCanvasElement) {
   loop {
@@ -30,6 +34,10 @@ pub view Stage() {
       ></canvas>
       <Floor/>
     </div>
+    if play.phase == :briefing { <p class="chip left">"Demonstration"</p> } else { <Gauges/> }
+    if play.phase == :dancing {
+      <p class="coach" role="status">{coach.advice(play.game)}</p>
+    }
     <Card/>
   </div>
 }
@@ -50,6 +58,16 @@ view Floor() {
     on.pointercancel={play.interrupt()}
     on.contextmenu={if play.phase == :dancing { event.prevent_default() }}
   ></canvas>
+}
+
+view Gauges() {
+  live flair = play.game.player_dance().flair()
+
+  <p class="chip left" role="timer">{wording.clock(play.game.time)}</p>
+  <p class="chip right flair" role="img" aria-label="Flair {@flair} of {most_flair}">
+    "Flair"
+    for step in 0..most_flair { <Icon name={icons.infinity} class.lit={step < @flair}/> }
+  </p>
 }
 
 // This is shown only on a touch screen, for the thumb that isn't steering.

@@ -3,6 +3,7 @@ import browser
 import ../rules/bee { Bee }
 import ../rules/flight
 import ../rules/game { Game, player }
+import ../rules/site { Site }
 import ../rules/swarm { Mind, Sighting }
 import ../rules/vector { Vector }
 import ./honeybee { Pose }
@@ -59,7 +60,7 @@ pub fn paint_player(pen: Pen, game: Game) {
   faded(pen, 0.9, () => glow(pen, bee.body.position, 42.0, "#fff6d8"))
   placed(pen, bee.body.position, bee.body.heading, 1.4, () => {
     honeybee.paint(pen, honeybee.scout, pose_of(bee, game.time))
-    honeybee.paint_mark(pen, "#ffffff")
+    honeybee.paint_mark(pen, Site.oak.color)
   })
 }
 

@@ -3,12 +3,16 @@ import browser
 import ../rules/game { Game }
 import ./bough
 import ./crowd
+import ./guide
 import ./shapes
 
 pub fn paint(canvas: HTMLCanvasElement, game: Game) {
   pen = shapes.fresh_pen(canvas, bough.size, bough.origin) else return
+  guide.paint_ground(pen, game)
   crowd.paint_standing(pen, game)
   crowd.paint_beads(pen, game)
+  guide.paint_marks(pen, game)
   crowd.paint_player(pen, game)
+  guide.paint_dot(pen, game)
   crowd.paint_flying(pen, game)
 }

@@ -33,7 +33,12 @@ pub fn Dance.new(site: Site, plain_reach: F64) -> Dance { Dance { site, plain_re
 
 pub fn Dance.is_waggling(self) -> Bool { @waggle is not none }
 
-pub fn Dance.flair(self) -> Flair { @waggle?.figure.flair else @figure?.flair else 0 }
+// The figure of the run that's under way, or else of the last one.
+pub fn Dance.current_figure(self) -> Figure? {
+  if @waggle is some(waggle) { waggle.figure } else { @figure }
+}
+
+pub fn Dance.flair(self) -> Flair { @current_figure()?.flair else 0 }
 
 // The run as it would be if she stopped now.
 pub fn Dance.run_so_far(self, body: Body, sun: F64) -> Run? {

@@ -35,6 +35,9 @@ const rival_charm = 0.03
 // A watcher who sees no run for this many seconds forgets those that she has seen.
 pub const attention_span = 8.0
 
+// This is about enough spots to show a whole figure eight.
+const trail_size = 90
+
 // Bodies would pass through each other in a longer step than this.
 const longest_step = 1.0 / 55.0
 
@@ -48,6 +51,8 @@ pub type Game {
   pub readonly drones: List<Drone>,
   pub readonly time: F64 = 0.0,
   pub readonly performances: List<Performance> = [],
+  // Where the player has just been, oldest first.
+  pub readonly trail: List<Vector> = [],
   scout_count: Size,
   rng: Rng,
 }
@@ -125,6 +130,13 @@ fn Game.step(edit self, seconds: F64, steering: Steering?) {
   }
 
   @jostle_everyone(seconds)
+  @extend_trail(@player_body().position)
+}
+
+fn Game.extend_trail(edit self, position: Vector) {
+  if @trail.last() is some(last) and last.distance_to(position) < 7.0 { return }
+  @trail.push(position)
+  if @trail.size > trail_size { _ = @trail.remove(0) }
 }
 
 fn Game.think(edit self, number: Size) {

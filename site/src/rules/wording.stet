@@ -13,6 +13,12 @@ fn heading(angle: F64) -> Text {
   }
 }
 
+pub fn clock(seconds: F64) -> Text {
+  whole = seconds.to_int_clamped(0)
+  "{whole / 60}:{(whole % 60).zero_pad(2)}"
+}
+
+expect clock(0.0) == "0:00" and clock(65.9) == "1:05"
 expect directions(40.0.to_radians(), 1.44) == "40° right, 1.4 s"
 expect directions(295.0.to_radians(), 2.0) == "65° left, 2.0 s"
 expect directions(-0.001, 0.5) == "straight up, 0.5 s"

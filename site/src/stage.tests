@@ -1,0 +1,65 @@
+import test_tabs { BrowserTab, TestColor, css, role, wait }
+import ./helpers { floor, on_screen, point, start_dancing, text_of, waggle_toward }
+import ./rules/vector { Vector }
+
+with test_tabs
+
+fn color_at(tab: BrowserTab, spot: Vector) -> TestColor {
+  pixel = on_screen(tab, spot)
+  tab.color_at(floor(), pixel.x, pixel.y)
+}
+
+fn walk(tab: BrowserTab, spots: [Vector]) {
+  for spot in spots {
+    point(tab, spot)
+    wait(900ms)
+  }
+}
+
+// The first oak is 40° right of the sun and 1.4 seconds away, in which she waggles 109 units. That
+// puts the ring's middle at (70, -84), and its radius is 17.
+test "the gold ring is drawn where a perfect run would end" {
+  tab = start_dancing()
+  wait(50ms)
+  for edge in [Vector { x: 87.0, y: -84.0 }, Vector { x: 70.0, y: -101.0 }] {
+    expect color_at(tab, edge) == TestColor { r: 255, g: 201, b: 60, a: 255 }
+  }
+}
+
+test "the coach talks the player through a good run" {
+  tab = start_dancing()
+  expect text_of(tab, ".coach") == "Hold to waggle along the line to the gold ring."
+  point(tab, Vector { x: 160.0, y: -191.0 })
+  tab.pointer_down()
+  wait(1450ms)
+  expect text_of(tab, ".coach") == "Let go when the white dot is in the gold ring."
+  tab.pointer_up()
+  wait(100ms)
+  expect text_of(tab, ".coach") == "Right on the oak! Loop back to the start."
+}
+
+test "the coach says how to mend a bad run" {
+  tab = start_dancing()
+  waggle_toward(tab, Vector { y: -200.0 }, 700ms)
+  expect text_of(tab, ".coach") == "Missed: aim clockwise and hold longer. Loop back to the start."
+}
+
+test "a figure eight builds flair, and going round one side twice costs some" {
+  tab = start_dancing()
+  waggle_toward(tab, Vector { y: -200.0 }, 1s)
+  for (side, flair) in [(70.0, 1), (-70.0, 2), (-70.0, 1)] {
+    walk(tab, [Vector { x: side, y: -40.0 }, Vector {}])
+    waggle_toward(tab, Vector { y: -200.0 }, 1s)
+    expect tab.is_visible(role(:img, "Flair {flair} of 3")) and tab.count(css(".lit")) == flair
+  }
+}
+
+test "the clock runs only while the player is dancing" {
+  tab = start_dancing()
+  wait(2200ms)
+  tab.click("Pause")
+  wait(3s)
+  expect tab.texts(role(:timer)) == ["0:02"]
+  tab.click("Start over")
+  expect tab.texts(role(:timer)) == ["0:00"]
+}
