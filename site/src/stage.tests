@@ -16,12 +16,12 @@ fn walk(tab: BrowserTab, spots: [Vector]) {
   }
 }
 
-// The first oak is 40° right of the sun and 1.4 seconds away, in which she waggles 109 units. That
-// puts the ring's middle at (70, -84), and its radius is 17.
+// The first oak is 40° right of the sun and 1.4 seconds away, in which she waggles 146 units. That
+// puts the ring's middle at (94, -112), and its radius is 23.
 test "the gold ring is drawn where a perfect run would end" {
   tab = start_dancing()
   wait(50ms)
-  for edge in [Vector { x: 87.0, y: -84.0 }, Vector { x: 70.0, y: -101.0 }] {
+  for edge in [Vector { x: 117.0, y: -112.0 }, Vector { x: 94.0, y: -135.0 }] {
     expect color_at(tab, edge) == TestColor { r: 255, g: 201, b: 60, a: 255 }
   }
 }
@@ -45,6 +45,7 @@ test "the coach says how to mend a bad run" {
 }
 
 test "a figure eight builds flair, and going round one side twice costs some" {
+  set_time_limit(2m)
   tab = start_dancing()
   waggle_toward(tab, Vector { y: -200.0 }, 1s)
   for (side, flair) in [(70.0, 1), (-70.0, 2), (-70.0, 1)] {

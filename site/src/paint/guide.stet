@@ -93,7 +93,7 @@ pub fn paint_dot(pen: Pen, game: Game) {
   tip = tip_of(run, figure)
   disc(pen, tip, 8.0, "#20170b")
   disc(pen, tip, 6.0, "#ffffff")
-  label(pen, "{run.seconds.to_fixed(1)} s", tip - Vector { y: 40.0 }, 17.0, "#ffffff")
+  label(pen, "{run.seconds.to_fixed(1)} s", tip - Vector { y: 48.0 }, 17.0, "#ffffff")
 }
 
 fn tip_of(run: Run, figure: Figure) -> Vector {
@@ -115,7 +115,7 @@ fn paint_way_back(pen: Pen, figure: Figure, run: Run) {
   side = (figure.next_side() else if figure.swing < 0.0 { Side.left } else { Side.right }).sign()
   dashed(pen, 1.0, 8.0, () => ring(pen, figure.start, return_radius, chalk, 3.0))
   placed(pen, figure.start, figure.angle, 1.0, () => {
-    curve = "M0 {-length}C{side * 95.0} {-length - 30.0} {side * 95.0} 30 {side * 12.0} 6"
+    curve = "M0 {-length}C{side * 115.0} {-length - 30.0} {side * 115.0} 30 {side * 12.0} 6"
     dashed(pen, 9.0, 8.0, () => shapes.stroke_path(pen, curve, "#9fe8c8", 3.0))
     shapes.stroke_path(pen, "M{side * 24.0} -1 {side * 12.0} 6 {side * 21.0} 16", "#9fe8c8", 3.0)
   })

@@ -61,7 +61,7 @@ pub fn Controls.steer(edit self, body: Body, seconds: F64) -> Steering {
 fn Controls.by_keys(self) -> Steering {
   turn = F64(Int(@held.has(:right)) - Int(@held.has(:left)))
   if @held.has(:forward) {
-    Steering { turn: turn * 0.5, pace: 0.8 }
+    Steering { turn: turn * 0.5, pace: 0.75 }
   } else {
     Steering { turn: turn * 0.3 }
   }

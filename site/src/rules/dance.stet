@@ -6,8 +6,8 @@ import ./run { Run, meters_per_second }
 import ./site { Site }
 import ./vector { Vector }
 
-pub const waggling = Gait { speed: 78.0, turn_rate: 2.6 }
-const circling = Gait { speed: 190.0, turn_rate: 8.0 }
+pub const waggling = Gait { speed: 104.0, turn_rate: 2.6 }
+const circling = Gait { speed: 230.0, turn_rate: 8.0 }
 
 // Anything shorter than this many seconds is a twitch, and nobody takes it for a run.
 pub const shortest_run = 0.2

@@ -30,7 +30,7 @@ test "a run points the way she went, as far as she kept it up" {
 test "a shove changes the bearing and not the distance" {
   var stage = Stage {}
   stage.hold(waggle, 64)
-  stage.body.position.x -= 78.0
+  stage.body.position.x -= 104.0
   stage.let_go()
   expect stage.places() == [Place { east: -354, north: 354 }]
 }
@@ -39,11 +39,11 @@ test "the track covers the ground that she waggled over" {
   var stage = Stage {}
   stage.hold(waggle, 128)
   stage.let_go()
-  for y in -156..=0 {
+  for y in -208..=0 {
     expect stage.runs[0].is_visible_from(Vector { x: 49.0, y: F64(y) })
   }
 
-  expect not stage.runs[0].is_visible_from(Vector { y: -207.0 })
+  expect not stage.runs[0].is_visible_from(Vector { y: -259.0 })
 }
 
 test "a twitch or an abandoned run says nothing" {

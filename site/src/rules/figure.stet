@@ -3,7 +3,7 @@
 import ./vector { Vector }
 
 // She's back at her start if she's this close to it.
-pub const return_radius = 48.0
+pub const return_radius = 52.0
 
 // A loop has to swing this far out from the run, so walking straight back doesn't count.
 const least_swing = 20.0

@@ -27,6 +27,6 @@ test "going round the same side, or straight back, costs flair" {
 test "starting somewhere else begins a new figure" {
   var figure = after_loops([-50.0, 50.0])
   figure.follow(Vector { x: -50.0 })
-  expect figure.continued_from(Vector { y: 48.0 }).flair == 3
-  expect figure.continued_from(Vector { y: 49.0 }).flair == 0
+  expect figure.continued_from(Vector { y: 52.0 }).flair == 3
+  expect figure.continued_from(Vector { y: 53.0 }).flair == 0
 }

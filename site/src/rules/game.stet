@@ -22,7 +22,7 @@ const undecided_bees = 130
 // A rival's scout dances more slowly than the player can, and a recruit dances less well than
 // either.
 const player_reach = 40.0
-const rival_reach = 31.0
+const rival_reach = 37.0
 const recruit_reach = 18.0
 const rival_sloppiness = 45.0
 const recruit_manner = Manner { sloppiness: 130.0, pause: 0.3 }
@@ -36,7 +36,7 @@ const rival_charm = 0.03
 pub const attention_span = 8.0
 
 // This is about enough spots to show a whole figure eight.
-const trail_size = 90
+const trail_size = 110
 
 // Bodies would pass through each other in a longer step than this.
 const longest_step = 1.0 / 55.0
@@ -77,7 +77,7 @@ fn seat(number: Int, count: Int) -> Vector {
 fn Game.place_scout(edit self, number: Size, site: Site) {
   rival = @level.rivals.first_where(it => it.hollow.site == site)
   angle = (F64(number) * 360.0 / F64(max(@scout_count - 1, 1)) + 140.0).to_radians()
-  center = Vector.at_angle(angle, if number == player { 0.0 } else { 190.0 })
+  center = Vector.at_angle(angle, if number == player { 0.0 } else { 180.0 })
   manner = Manner { sloppiness: rival_sloppiness, pause: rival?.pause else 0.0 }
   routine = Routine(center, @place_of(site), manner, edit @rng)
   dance = Dance(site, if number == player { player_reach } else { rival_reach })
@@ -159,7 +159,7 @@ fn Game.think(edit self, number: Size) {
 fn Game.land(edit self, number: Size) {
   @swarm.come_home(number, @level.hollows())
   :supporting(site) = @swarm.minds[number] else return
-  center = random_spot(floor_radius - 70.0, edit @rng)
+  center = random_spot(floor_radius - 90.0, edit @rng)
   routine = Routine(center, @place_of(site), recruit_manner, edit @rng)
   dance = Dance(site, recruit_reach)
   @bees[number].start_dancing(Dancer { dance, routine, runs_left: recruit_runs })

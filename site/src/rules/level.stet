@@ -54,12 +54,12 @@ pub const levels: List<Level> = [
     title: "Morning Sun",
     briefing: "Straight up the swarm means toward the sun, and today the sun is in the east. Watch out for blundering drones.",
     oak: place(160, 850),
-    rivals: [rival(:birdhouse, 320, 600, 2.3)],
+    rivals: [rival(:birdhouse, 320, 600, 1.8)],
     quorum: 30,
     sun: 90.0,
     drones: 3,
     swell: 5.0,
-    par: 50,
+    par: 45,
   },
   Level {
     title: "The Long Way",

@@ -44,7 +44,7 @@ fn strayed(target: Place, sloppiness: F64, edit rng: Rng) -> Place {
 pub fn Routine.steer(edit self, body: Body, sun: F64, seconds: F64, edit rng: Rng) -> Steering {
   (angle, duration) = directions_to(@aim, sun)
   half_run = Vector.at_angle(angle, duration * waggling.speed / 2.0)
-  aside = Vector.at_angle(angle + @side.sign() * 90.0.to_radians(), 44.0)
+  aside = Vector.at_angle(angle + @side.sign() * 90.0.to_radians(), 66.0)
   @leg_seconds += seconds
 
   match @leg {

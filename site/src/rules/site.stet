@@ -3,10 +3,10 @@ import ./place { Meters, Place }
 
 // A supporter loses interest after `loyalty` seconds, and a better home holds her for longer.
 pub table Site | title: Str       | color: Literal | loyalty: F64 {
-  oak          | "Hollow Oak"     | "#ffc93c"      | 150.0
-  chimney      | "Sooty Chimney"  | "#ff7a6b"      | 120.0
-  birdhouse    | "Tiny Birdhouse" | "#6cc4ff"      | 110.0
-  barrel       | "Damp Barrel"    | "#c9a0ff"      | 110.0
+  oak          | "Hollow Oak"     | "#ffc93c"      | 180.0
+  chimney      | "Sooty Chimney"  | "#ff7a6b"      | 150.0
+  birdhouse    | "Tiny Birdhouse" | "#6cc4ff"      | 140.0
+  barrel       | "Damp Barrel"    | "#c9a0ff"      | 140.0
 }
 
 pub data Hollow { site: Site, place: Place }
