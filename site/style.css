@@ -134,3 +134,25 @@ aside {
 .flair svg { width: 22px; height: 22px; color: #56684f; stroke-width: 2.5 }
 .flair svg.lit { color: var(--honey) }
 .coach { bottom: 10px; left: 50%; width: max-content; max-width: 96%; translate: -50%; text-align: center }
+
+/* The cluster melts away as the swarm takes off. */
+.gone { opacity: 0; transition: opacity 2.2s ease-in }
+
+.note.outcome {
+  inset: 50% auto auto 50%;
+  flex-direction: column;
+  flex-wrap: nowrap;
+  width: min(30rem, 100% - 24px);
+  padding: 24px 20px;
+  translate: -50% -50%;
+  text-align: center;
+}
+
+.outcome dl { display: flex; gap: 8px; justify-content: space-evenly; width: 100%; margin: 4px 0 }
+.outcome dt { color: var(--faint); font-size: 0.8rem; font-weight: 400 }
+.outcome dd { margin: 0; font-size: 1.25rem; font-weight: 700 }
+
+.stars { display: flex; gap: 0.1em }
+.stars svg { width: 1em; height: 1em; color: #56684f; fill: currentColor }
+.stars svg.earned { color: var(--honey) }
+.outcome .stars { font-size: 2.4rem }

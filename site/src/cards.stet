@@ -1,11 +1,21 @@
 // The cards that lie over the swarm whenever the player isn't dancing.
 import ./play
 import ./rules/level { levels }
+import ./rules/report { Report }
+import ./rules/site { Site }
+import ./rules/wording
+import ./stars { Stars }
+
+// The outcome waits this long, so that it doesn't hide the swarm as it takes off.
+const seconds_to_watch = 3.0
 
 pub view Card() {
+  live has_left = play.seconds_since_choice > seconds_to_watch
+
   match play.phase {
     :briefing => <Briefing/>
     :paused => <Paused/>
+    :over(report) => if @has_left { <Outcome report={report}/> }
     :dancing => {}
   }
 }
@@ -30,4 +40,38 @@ view Paused() {
       <button on.click={play.start()}>"Start over"</button>
     </div>
   </section>
+}
+
+view Outcome(report: Report) {
+  live level = levels[play.day]
+  live has_won = report.choice == :oak
+  live has_next = @has_won and play.day + 1 < levels.size
+
+  <section class="note outcome">
+    if @has_won { <Stars count={report.stars}/> }
+    <h2>"The swarm chose the {report.choice.title}"</h2>
+    <p>{epilogue(report.choice)}</p>
+    <dl>
+      <div><dt>"Time"</dt><dd>{wording.clock(F64(report.seconds))}</dd></div>
+      <div><dt>"For three stars"</dt><dd>{wording.clock(F64(@level.par))}</dd></div>
+      <div><dt>"Runs on the oak"</dt><dd>"{report.true_runs} of {report.runs}"</dd></div>
+    </dl>
+    <div class="choices">
+      if @has_next {
+        <button class="primary" autofocus on.click={play.choose_day(play.day + 1)}>
+          "Next day"
+        </button>
+      }
+      <button class.primary={not @has_next} autofocus={not @has_next} on.click={play.start()}>
+        "Dance again"
+      </button>
+    </div>
+  </section>
+}
+
+table epilogue(choice: Site) -> Str {
+  :oak       => "It's dry, roomy and high off the ground. They'll see out the winter here."
+  :chimney   => "It will do nicely, until somebody lights a fire."
+  :birdhouse => "Ten thousand bees, and room for one wren."
+  :barrel    => "All will be well, as long as it never rains."
 }

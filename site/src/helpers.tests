@@ -42,3 +42,22 @@ pub fn last_run(tab: BrowserTab) -> (F64, F64) {
     seconds.to_float() else panic("the time isn't a number"),
   )
 }
+
+// Dances figure eights as a person with a mouse would, until the swarm chooses. Returns how many
+// runs were finished by then.
+pub fn dance_to_the_end(tab: BrowserTab, degrees: F64, time: Duration) -> Int {
+  tab.set_frame_rate(10)
+  angle = degrees.to_radians()
+  for finished in 0..20 {
+    if tab.is_disabled("Pause") { return finished }
+    waggle_toward(tab, Vector.at_angle(angle, 280.0), time)
+    if tab.is_disabled("Pause") { return finished }
+    side = if finished % 2 == 0 { -0.8 } else { 0.8 }
+    for spot in [Vector.at_angle(angle + side, 100.0), Vector {}] {
+      point(tab, spot)
+      wait(700ms)
+    }
+  }
+
+  panic("the swarm never chose")
+}

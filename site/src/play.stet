@@ -2,10 +2,11 @@
 import ./rules/controls { Controls, Input }
 import ./rules/game { Game }
 import ./rules/level { levels }
+import ./rules/report { Report, report_on }
 import ./rules/vector { Vector }
 
 // During the briefing, the player's bee dances by herself to show how it's done.
-pub type Phase = briefing | dancing | paused
+pub type Phase = briefing | dancing | paused | over(Report)
 
 // A slow frame counts as at most this many milliseconds, so the game never leaps ahead.
 const longest_frame = 100.0
@@ -13,9 +14,16 @@ const longest_frame = 100.0
 pub var phase = Phase.briefing
 pub var day = 0
 pub var game = new_game(0)
+pub var seconds_since_choice = 0.0
 var controls = Controls()
 
 fn new_game(day: Int) -> Game { Game(levels[day], Random.below(1_000_000)) }
+
+pub fn choose_day(chosen: Int) {
+  @day = chosen
+  @game = new_game(chosen)
+  @phase = :briefing
+}
 
 pub fn start() {
   @game = new_game(@day)
@@ -72,7 +80,14 @@ fn advance(seconds: F64) {
       var steered = copy @controls
       @game.advance(seconds, (body, step) => steered.steer(body, step))
       @controls = steered
+      if report_on(@game) is some(report) { finish(report) }
     }
     :paused => {}
+    :over(_) => @seconds_since_choice += seconds
   }
+}
+
+fn finish(report: Report) {
+  @seconds_since_choice = 0.0
+  @phase = :over(report)
 }

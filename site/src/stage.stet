@@ -12,7 +12,7 @@ import ./rules/figure { most_flair }
 
 fn animate(canvas: HTMLCanvasElement) {
   loop {
-    floor.paint(canvas, play.game)
+    floor.paint(canvas, play.game, play.seconds_since_choice)
     _ = await Window.next_frame()
   }
 }
@@ -30,6 +30,7 @@ pub view Stage() {
         width="1480"
         height="1480"
         aria-hidden="true"
+        class.gone={play.phase is :over(_)}
         on.mount={bough.paint_cluster(element)}
       ></canvas>
       <Floor/>

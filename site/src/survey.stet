@@ -9,7 +9,7 @@ import ./rules/wording
 
 fn animate(canvas: HTMLCanvasElement) {
   loop {
-    chart.paint(canvas, play.game)
+    chart.paint(canvas, play.game, play.seconds_since_choice)
     _ = await Window.next_frame()
   }
 }
@@ -18,6 +18,7 @@ pub view Chart() {
   <div class="layers map">
     <canvas
       id="country"
+      key={play.day}
       width="960"
       height="960"
       aria-hidden="true"

@@ -7,14 +7,20 @@ import ../rules/place { Place }
 import ../rules/site { search_radius, site_found_at }
 import ../rules/vector { Vector, turn_between }
 import ./country { spot_of }
+import ./departure
 import ./shapes { Pen, dashed, disc, faded, line, oval, ring }
 
 // One of the player's runs stays on the map for this many seconds.
 const mark_seconds = 16.0
 
-pub fn paint(canvas: HTMLCanvasElement, game: Game) {
+pub fn paint(canvas: HTMLCanvasElement, game: Game, seconds_since_choice: F64) {
   pen = shapes.fresh_pen(canvas, country.size, country.origin) else return
   paint_sun(pen, game)
+  if game.swarm.choice is some(choice) {
+    departure.paint_journey(pen, game, choice, seconds_since_choice)
+    return
+  }
+
   paint_marks(pen, game)
   paint_recruits(pen, game)
   if game.player_run() is some(run) { paint_pointer(pen, run.points_to()) }

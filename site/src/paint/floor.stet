@@ -3,11 +3,17 @@ import browser
 import ../rules/game { Game }
 import ./bough
 import ./crowd
+import ./departure
 import ./guide
 import ./shapes
 
-pub fn paint(canvas: HTMLCanvasElement, game: Game) {
+pub fn paint(canvas: HTMLCanvasElement, game: Game, seconds_since_choice: F64) {
   pen = shapes.fresh_pen(canvas, bough.size, bough.origin) else return
+  if game.swarm.choice is some(choice) {
+    departure.paint_takeoff(pen, game, choice, seconds_since_choice)
+    return
+  }
+
   guide.paint_ground(pen, game)
   crowd.paint_standing(pen, game)
   crowd.paint_beads(pen, game)

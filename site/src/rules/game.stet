@@ -85,7 +85,7 @@ fn Game.place_scout(edit self, number: Size, site: Site) {
   @bees[number].start_dancing(Dancer { dance, routine, runs_left: none })
 }
 
-fn Game.place_of(self, site: Site) -> Place {
+pub fn Game.place_of(self, site: Site) -> Place {
   @level.hollows().first_where(it => it.site == site)?.place else panic("the site isn't on the map")
 }
 

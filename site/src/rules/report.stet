@@ -1,0 +1,33 @@
+// How a finished day went.
+import ./game { Game }
+import ./site { Site, search_radius }
+
+pub data Report {
+  choice: Site,
+  seconds: Int,
+  // The player's runs, and how many of them pointed to the oak.
+  runs: Int,
+  true_runs: Int,
+  stars: Int,
+}
+
+// There's no report until the swarm has chosen.
+pub fn report_on(game: Game) -> Report? {
+  choice = try game.swarm.choice
+  seconds = game.time.to_int_clamped(0)
+  Report {
+    choice,
+    seconds,
+    runs: game.performances.size,
+    true_runs: game.performances.count(
+      it => it.run.points_to().is_within(search_radius, game.level.oak)
+    ),
+    stars: if choice == :oak { stars_for(seconds, game.level.par) } else { 0 },
+  }
+}
+
+pub fn stars_for(seconds: Int, par: Int) -> Int {
+  if seconds <= par { 3 } else if seconds <= 2 * par { 2 } else { 1 }
+}
+
+expect [39, 40, 41, 80, 81].map(seconds => stars_for(seconds, 40)) == [3, 3, 2, 2, 1]
