@@ -156,3 +156,23 @@ aside {
 .stars svg { width: 1em; height: 1em; color: #56684f; fill: currentColor }
 .stars svg.earned { color: var(--honey) }
 .outcome .stars { font-size: 2.4rem }
+
+.note .best { color: var(--faint); font-size: 0.9rem }
+
+.days { display: flex; gap: 6px }
+
+.days button {
+  display: grid;
+  justify-items: center;
+  width: 46px;
+  padding: 3px 0 6px;
+  border: 1px solid var(--line);
+  border-radius: 10px;
+  background: var(--panel);
+  font-weight: 700;
+  text-align: center;
+}
+
+.days button:hover { border-color: var(--faint) }
+.days button[aria-current="true"] { border-color: var(--honey); color: var(--honey) }
+.days .stars { font-size: 10px }

@@ -1,5 +1,6 @@
 // A game in which the player is a scout bee, and dances to win a swarm over to a hollow oak.
 import icons { Icon }
+import ./days { Days }
 import ./input
 import ./play
 import ./stage { Stage, WaggleButton }
@@ -9,6 +10,7 @@ view Page() {
   <main class="dark" on.keydown={input.press_key(event)} on.keyup={input.release_key(event)}>
     <header>
       <h1>"Dance for the Hollow Oak"</h1>
+      <Days/>
       <button
         class="ghost icon"
         aria-label="Pause"

@@ -27,8 +27,11 @@ view Briefing() {
     <div>
       <h2><small>"Day {play.day + 1}"</small>" {@level.title}"</h2>
       <p>{@level.briefing}</p>
+      if play.best_seconds(play.day) is some(best) {
+        <p class="best">"Your best time is {wording.clock(F64(best))}."</p>
+      }
     </div>
-    <button class="primary" autofocus on.click={play.start()}>"Dance"</button>
+    <button class="primary" autofocus key={play.day} on.click={play.start()}>"Dance"</button>
   </section>
 }
 

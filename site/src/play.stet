@@ -1,7 +1,9 @@
 // The game that's on the screen, and the loop that moves it.
+import storage
 import ./rules/controls { Controls, Input }
 import ./rules/game { Game }
 import ./rules/level { levels }
+import ./rules/records { Records }
 import ./rules/report { Report, report_on }
 import ./rules/vector { Vector }
 
@@ -11,13 +13,17 @@ pub type Phase = briefing | dancing | paused | over(Report)
 // A slow frame counts as at most this many milliseconds, so the game never leaps ahead.
 const longest_frame = 100.0
 
+live records = storage.slot("hollow-oak-records", Records {})
+
 pub var phase = Phase.briefing
-pub var day = 0
-pub var game = new_game(0)
+pub var day = @records.value.next_day(levels.size)
+pub var game = new_game(@day)
 pub var seconds_since_choice = 0.0
 var controls = Controls()
 
 fn new_game(day: Int) -> Game { Game(levels[day], Random.below(1_000_000)) }
+
+pub fn best_seconds(day: Int) -> Int? { @records.value.best_seconds.get(day) }
 
 pub fn choose_day(chosen: Int) {
   @day = chosen
@@ -90,4 +96,6 @@ fn advance(seconds: F64) {
 fn finish(report: Report) {
   @seconds_since_choice = 0.0
   @phase = :over(report)
+  won_day = @day
+  if report.choice == :oak { @records.change(it => it.add_win(won_day, report.seconds)) }
 }

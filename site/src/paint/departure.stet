@@ -1,4 +1,6 @@
 // The swarm takes off for the home that it has chosen. `seconds` counts from the choice.
+import browser
+import random
 import ../rules/bee { random_spot }
 import ../rules/body { floor_radius }
 import ../rules/game { Game }
@@ -8,8 +10,6 @@ import ./chart
 import ./country
 import ./crowd
 import ./shapes { Pen, faded, ring }
-import browser
-import random
 
 // After this long, the bough is bare and the swarm has arrived.
 pub const duration = 4.0

@@ -45,7 +45,7 @@ pub const levels: List<Level> = [
     title: "A Rival",
     briefing: "Another scout is dancing for a chimney. A bee who watches you both will fly somewhere in between, and find nothing.",
     oak: place(295, 750),
-    rivals: [rival(:chimney, 130, 650, 2.6)],
+    rivals: [rival(:chimney, 130, 650, 3.4)],
     quorum: 30,
     drones: 1,
     par: 40,
@@ -54,7 +54,7 @@ pub const levels: List<Level> = [
     title: "Morning Sun",
     briefing: "Straight up the swarm means toward the sun, and today the sun is in the east. Watch out for blundering drones.",
     oak: place(160, 850),
-    rivals: [rival(:birdhouse, 320, 600, 1.8)],
+    rivals: [rival(:birdhouse, 320, 600, 2.6)],
     quorum: 30,
     sun: 90.0,
     drones: 3,
@@ -89,9 +89,9 @@ pub const levels: List<Level> = [
     briefing: "Three rivals, no ring, and a sun that won't keep still. As it moves, your dance has to turn to match.",
     oak: place(215, 800),
     rivals: [
-      rival(:chimney, 20, 700, 1.5),
-      rival(:birdhouse, 115, 600, 1.5),
-      rival(:barrel, 290, 900, 1.5),
+      rival(:chimney, 20, 700, 1.9),
+      rival(:birdhouse, 115, 600, 1.9),
+      rival(:barrel, 290, 900, 1.9),
     ],
     quorum: 30,
     sun: 140.0,
@@ -99,6 +99,6 @@ pub const levels: List<Level> = [
     drones: 4,
     swell: 7.0,
     has_guide: false,
-    par: 70,
+    par: 80,
   },
 ]

@@ -1,0 +1,69 @@
+import test_tabs { BrowserTab, TestColor, css, open_blank_tab, open_tab, wait }
+import ./helpers { start_dancing, text_of }
+
+with test_tabs
+
+// The map is 480 units wide with the swarm in the middle, and a unit is 1 / 0.18 meters.
+fn map_color(tab: BrowserTab, canvas: Str, east: F64, north: F64) -> TestColor {
+  scale = tab.bounding_box(css(canvas)).width / 480.0
+  tab.color_at(css(canvas), (240.0 + 0.18 * east) * scale, (240.0 - 0.18 * north) * scale)
+}
+
+fn is_gold(color: TestColor) -> Bool { color.r > 230 and 190 < color.g < 230 and color.b < 110 }
+
+test "choosing a day in the middle of a game shows that day's briefing, sun and oak" {
+  tab = start_dancing()
+  tab.key_down("space")
+  wait(500ms)
+
+  // This is the south half of the third day's oak, which is 850 meters away at 160°.
+  expect not is_gold(map_color(tab, "#country", 291.0, -870.0))
+  tab.click("Day 3: Morning Sun, 0 stars")
+  wait(100ms)
+  expect is_gold(map_color(tab, "#country", 291.0, -870.0))
+  expect is_gold(map_color(tab, "#chart", 1200.0, 0.0))
+  expect map_color(tab, "#chart", 0.0, 1200.0).a == 0
+  expect text_of(tab, ".note h2") == "Day 3 Morning Sun" and tab.is_focused("Dance")
+  expect text_of(tab, "#needed") == "70° right, 1.7 s"
+}
+
+test "a run is marked on the map by its angle from the sun" {
+  tab = open_tab("/")
+  tab.set_frame_rate(20)
+  tab.click("Day 3: Morning Sun, 0 stars")
+  tab.click("Dance")
+  tab.key_down("space")
+  wait(600ms)
+  tab.key_up("space")
+  wait(100ms)
+
+  // She went straight up, and the sun is in the east.
+  expect map_color(tab, "#chart", 300.0, 0.0) == TestColor { r: 255, g: 255, b: 255, a: 255 }
+  expect map_color(tab, "#chart", 0.0, 300.0).a == 0
+}
+
+test "on the last day, the way to the oak turns as the sun moves" {
+  tab = open_tab("/")
+  tab.set_frame_rate(10)
+  tab.click("Day 6: The Great Debate, 0 stars")
+  tab.click("Dance")
+  expect text_of(tab, "#needed") == "75° right, 1.6 s"
+  wait(3s)
+  expect text_of(tab, "#needed") == "72° right, 1.6 s"
+}
+
+test "saved times earn stars, and the page opens on the first day that isn't won" {
+  tab = open_blank_tab()
+  tab.store(:local, "hollow-oak-records", `{"best_seconds":[[0,71],[1,41],[3,55]]}`)
+  tab.visit("/")
+  expect text_of(tab, ".note h2") == "Day 3 Morning Sun"
+  earned = List.filled_by(6, day => tab.count(css(".days button:nth-child({day + 1}) .earned")))
+  expect earned == [1, 2, 0, 3, 0, 0]
+}
+
+test "records that can't be read are like having none" {
+  tab = open_blank_tab()
+  tab.store(:local, "hollow-oak-records", "buzz")
+  tab.visit("/")
+  expect text_of(tab, ".note h2") == "Day 1 First Steps"
+}
