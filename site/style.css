@@ -66,6 +66,10 @@ aside {
   min-width: 0;
 }
 
+/* In a short window, the map gives way to what's below it. */
+.map { align-self: center; width: min(100%, var(--stage) - var(--below-map, 215px)) }
+aside:has(.tally li:nth-child(3)) { --below-map: 265px }
+
 .tally, .readout {
   margin: 0;
   padding: 12px 16px;
@@ -84,7 +88,7 @@ aside {
 
 .readout { display: grid; grid-template-columns: 1fr 1fr; gap: 4px 12px }
 .readout dt { color: var(--faint); font-size: 0.8rem; font-weight: 400 }
-.readout dd { margin: 0; font-size: 1.05rem; font-weight: 600; font-variant-numeric: tabular-nums }
+.readout dd { margin: 0; font-size: 1.05rem; font-weight: 600; font-variant-numeric: tabular-nums; white-space: nowrap }
 
 #floor { outline: none; cursor: crosshair; touch-action: none; user-select: none; -webkit-user-select: none }
 
@@ -176,3 +180,113 @@ aside {
 .days button:hover { border-color: var(--faint) }
 .days button[aria-current="true"] { border-color: var(--honey); color: var(--honey) }
 .days .stars { font-size: 10px }
+
+.tools { display: flex }
+.tools svg { width: 20px; height: 20px }
+
+.steps {
+  display: grid;
+  flex-basis: 100%;
+  grid-template-columns: repeat(3, 1fr);
+  gap: 14px;
+  margin: 0;
+  padding: 10px 0 0;
+  border-top: 1px solid var(--line);
+  list-style: none;
+}
+
+.steps li { margin: 0; counter-increment: step; line-height: 1.3 }
+.steps b { display: block; color: var(--honey) }
+.steps b::before { content: counter(step) ". " }
+
+.keys { margin: 0; color: var(--faint); font-size: 0.85rem; text-align: center }
+.keys kbd { border: 1px solid #66795f; background: #0d1610; color: var(--cream) }
+.keys kbd + kbd { margin-left: 3px }
+
+.for-touch { display: none }
+
+@media (pointer: coarse) {
+  .for-touch { display: inline }
+  .for-mouse { display: none }
+}
+
+dialog.help { width: min(40rem, 100vw - 24px); max-width: none; background: var(--panel); color: var(--cream) }
+.help h2 { color: var(--honey); font: 700 1.5rem var(--font-heading) }
+.help .keys { margin-top: 10px; text-align: left }
+.help dl { display: block }
+.help dt { margin-top: 10px; color: var(--cream); font-weight: 700 }
+.help dd { margin: 0; color: var(--faint) }
+
+/* On a small screen, the parts of the header and the side column are placed one by one. */
+@media (max-aspect-ratio: 1/1), (max-height: 540px) {
+  main > header, aside { display: contents }
+  h1 { grid-area: title; align-self: center }
+  .tools { grid-area: tools; align-self: center; justify-self: end }
+  .days { grid-area: days; justify-content: center }
+  .stage { grid-area: stage }
+  .map { grid-area: map; width: 100% }
+  .tally { grid-area: tally }
+  .readout { grid-area: readout }
+  .waggle { grid-area: waggle }
+  aside > .keys { display: none }
+  .tally, .readout { padding: 6px 10px; border-radius: 12px; font-size: 0.8rem }
+  .tally h2 { margin-bottom: 2px; font-size: 0.85rem }
+  .tally ul { gap: 0 6px }
+  .readout dt { font-size: 0.7rem }
+  .readout dd, .chip, .coach, .note p, .steps { font-size: 0.8rem }
+  .readout dd { font-size: 0.85rem }
+  .note { inset: auto 6px 6px; gap: 8px 10px; padding: 10px 12px }
+  .note > div:first-child { flex-basis: 10rem }
+  .note h2 { font-size: 1.2rem }
+  .note button { padding-inline: 14px }
+  .note.outcome { padding: 14px 10px }
+  .steps { gap: 8px; padding-top: 6px }
+}
+
+/* Upright, the map goes above the swarm and the waggle button below it. */
+@media (max-aspect-ratio: 1/1) {
+  main {
+    --stage: max(min(100vw - 16px, (100dvh - 140px) / 1.42), 280px);
+    grid-template:
+      "title title tools" 44px
+      "map tally tally" auto
+      "map readout readout" auto
+      "stage stage stage" auto
+      "waggle waggle waggle" auto
+      "days days days" auto
+      / calc(var(--stage) * 0.42) calc(var(--stage) * 0.58 - 132px) 120px;
+    gap: 6px;
+  }
+
+  .days { margin-top: 14px }
+  .readout { gap: 0 6px }
+  .readout dd { font-size: 0.75rem }
+}
+
+/* The waggle button has nothing to do yet, so the briefing covers it and leaves the dance in view. */
+@media (max-aspect-ratio: 1/1) and (any-pointer: coarse) {
+  .note.briefing { inset: auto 0 -70px; z-index: 1; background: #16241b }
+}
+
+/* On its side, a phone has the swarm under one thumb and the waggle button under the other. */
+@media (min-aspect-ratio: 1001/1000) and (max-height: 540px) {
+  main {
+    --stage: min(100dvh - 12px, 46vw);
+    grid-template:
+      "stage title tools" 40px
+      "stage days days" auto
+      "stage map tally" auto
+      "stage map readout" 1fr
+      "stage waggle waggle" auto
+      / var(--stage) calc(var(--stage) * 0.52) calc(var(--stage) * 0.56);
+    gap: 4px 8px;
+    padding: 0;
+  }
+
+  .waggle { min-height: 56px }
+
+  h1 { font-size: 1rem; white-space: nowrap }
+  .stage { align-self: center }
+  .readout { align-self: start }
+  .readout dd { font-size: 0.75rem }
+}

@@ -1,4 +1,4 @@
-import test_tabs { css, open_tab, wait }
+import test_tabs { css, open_blank_tab, open_tab, role, wait }
 import ./helpers { start_dancing, text_of }
 
 with test_tabs
@@ -15,4 +15,28 @@ test "the first day starts with one supporter, and says the way to the oak" {
   expect tab.is_visible("First to 20 supporters")
   expect text_of(tab, ".tally li") == "Hollow Oak 1"
   expect text_of(tab, "#needed") == "40° right, 1.4 s"
+}
+
+test "opening the help pauses the game, and Escape closes only the help" {
+  tab = start_dancing()
+  tab.click("How to play")
+  expect tab.has_text(role(:dialog), "Each second of waggling means 500 meters.")
+  tab.press("escape")
+  expect tab.count(role(:dialog)) == 0 and tab.is_visible("Paused")
+}
+
+test "on a phone, the swarm, the map, the tally and the waggle button are all in view" {
+  (width, height) = each((375, 667), (844, 390))
+  tab = open_blank_tab()
+  tab.add_touch_screen()
+  tab.resize(width, height)
+  tab.visit("/")
+  tab.tap("Day 6: The Great Debate, 0 stars")
+  tab.tap("Dance")
+  expect not tab.overflows_horizontally(css("html"))
+  boxes = ["#floor", "#chart", ".tally", ".waggle"].map(part => tab.bounding_box(css(part)))
+  for index, box in boxes {
+    expect box.y >= 0.0 and box.y + box.height <= F64(height)
+    expect not boxes[..index].any(other => other.overlaps(box))
+  }
 }

@@ -1,4 +1,5 @@
 // The cards that lie over the swarm whenever the player isn't dancing.
+import ./help { Steps }
 import ./play
 import ./rules/level { levels }
 import ./rules/report { Report }
@@ -32,6 +33,7 @@ view Briefing() {
       }
     </div>
     <button class="primary" autofocus key={play.day} on.click={play.start()}>"Dance"</button>
+    if play.day == 0 { <Steps/> }
   </section>
 }
 

@@ -73,7 +73,7 @@ pub view Readout() {
     play.game.performances.last().map(it => wording.directions(it.run.angle, it.run.seconds))
 
   <dl class="readout">
-    <div><dt>"The way to the oak"</dt><dd id="needed">{@needed}</dd></div>
+    <div><dt>"To the oak"</dt><dd id="needed">{@needed}</dd></div>
     <div><dt>"Your last run"</dt><dd id="danced">{@danced else "None yet"}</dd></div>
   </dl>
 }

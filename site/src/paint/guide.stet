@@ -45,7 +45,7 @@ pub fn paint_marks(pen: Pen, game: Game) {
       body.position,
       body.heading,
       1.0,
-      () => shapes.fill_path(pen, "M0-46 6-35 0-38-6-35Z", "#ffffff"),
+      () => shapes.fill_path(pen, "M0-46 7-33H-7Z", "#ffffff"),
     )
   }
 }

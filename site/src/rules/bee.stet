@@ -6,6 +6,9 @@ import ./dance { Dance }
 import ./routine { Routine }
 import ./vector { Vector }
 
+pub const fewest_runs_wanted = 2
+pub const most_runs_wanted = 4
+
 const strolling = Gait { speed: 26.0, turn_rate: 4.0 }
 
 // A dancer plants her feet, and so is harder to push.
@@ -34,7 +37,7 @@ pub fn random_spot(radius: F64, edit rng: Rng) -> Vector {
 
 pub fn Bee.new(position: Vector, edit rng: Rng) -> Bee {
   body = Body { position, heading: rng.float() * tau }
-  Bee { body, runs_wanted: rng.between(2, 4), goal: position + random_spot(60.0, edit rng) }
+  Bee { body, runs_wanted: rng.between(fewest_runs_wanted, most_runs_wanted), goal: position + random_spot(60.0, edit rng) }
 }
 
 // Her strolls are short, which keeps the crowd spread out, unless she heads for the `attraction`.

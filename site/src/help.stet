@@ -1,0 +1,65 @@
+// How to play, in brief and in full.
+import ./rules/bee
+import ./rules/run { meters_per_second }
+import ./rules/site { search_radius }
+import widgets/dialog
+
+pub view Steps() {
+  <ol class="steps">
+    <li>
+      <b>"Steer"</b>
+      <span class="for-mouse">"She follows your mouse."</span>
+      <span class="for-touch">"She follows your finger."</span>
+    </li>
+    <li>
+      <b>"Waggle"</b>
+      <span class="for-mouse">"Hold the mouse button until she reaches the gold ring."</span>
+      <span class="for-touch">"Hold the big button until she's at the ring."</span>
+    </li>
+    <li>
+      <b>"Loop back"</b>
+      <span>"Go round by each side in turn, and repeat."</span>
+    </li>
+  </ol>
+}
+
+pub view Keys() {
+  <p class="keys for-mouse">
+    "Or use " <kbd>"←"</kbd> <kbd>"→"</kbd> " to turn, " <kbd>"↑"</kbd> " to walk and "
+    <kbd>"Space"</kbd> " to waggle."
+  </p>
+}
+
+pub view Help(on.close) {
+  <dialog.Dialog class="help" aria-label="How to play" on.close={on.close()}>
+    <h2>"How to play"</h2>
+    <Steps/>
+    <Keys/>
+    <dl>
+      <dt>"The angle gives the bearing"</dt>
+      <dd>
+        "Straight up the swarm means toward the sun, wherever that is on the map. "
+        "What counts is the line from where your run began to where it ended, shoves and all."
+      </dd>
+      <dt>"The time gives the distance"</dt>
+      <dd>
+        "Each second of waggling means {meters_per_second.to_fixed(0)} meters. "
+        "A recruit finds a home if she arrives within {search_radius} meters of it."
+      </dd>
+      <dt>"Only those nearby can watch"</dt>
+      <dd>
+        "They're the undecided bees in your patch of light when a run ends. Each wants to see "
+        "{bee.fewest_runs_wanted} to {bee.most_runs_wanted} runs, as the beads above her show, "
+        "and then flies to their average. If you keep her waiting, she forgets them."
+      </dd>
+      <dt>"A figure eight draws a crowd"</dt>
+      <dd>"Loop back to your start by each side in turn to gain flair, which widens the light."</dd>
+      <dt>"The first home with enough supporters wins"</dt>
+      <dd>
+        "A recruit who finds a home comes back wearing its color, and dances for it too. "
+        "She supports that home alone, until she loses interest a few minutes later."
+      </dd>
+    </dl>
+    <footer><button class="primary" on.click={on.close()}>"Close"</button></footer>
+  </dialog.Dialog>
+}
