@@ -182,6 +182,8 @@ aside:has(.tally li:nth-child(3)) { --below-map: 265px }
 .days .stars { font-size: 10px }
 
 .tools { display: flex }
+.tools button[aria-pressed] { background: none }
+.tools button:enabled { color: var(--cream) }
 .tools svg { width: 20px; height: 20px }
 
 .steps {

@@ -4,6 +4,7 @@ import ./days { Days }
 import ./help { Help, Keys }
 import ./input
 import ./play
+import ./sound
 import ./stage { Stage, WaggleButton }
 import ./survey { Chart, Readout, Tally }
 
@@ -15,23 +16,16 @@ view Page() {
     @shows_help = true
   }
 
-  <main class="dark" on.keydown={input.press_key(event)} on.keyup={input.release_key(event)}>
+  <main
+    class="dark"
+    on.click={sound.wake()}
+    on.keydown={input.press_key(event)}
+    on.keyup={input.release_key(event)}
+  >
     <header>
       <h1>"Dance for the Hollow Oak"</h1>
       <Days/>
-      <div class="tools">
-        <button class="ghost icon" aria-label="How to play" on.click={open_help()}>
-          <Icon name={icons.circle_question_mark}/>
-        </button>
-        <button
-          class="ghost icon"
-          aria-label="Pause"
-          disabled={play.phase != :dancing}
-          on.click={play.pause()}
-        >
-          <Icon name={icons.pause}/>
-        </button>
-      </div>
+      <Tools on.help={open_help()}/>
     </header>
     <Stage/>
     <aside>
@@ -43,4 +37,28 @@ view Page() {
     </aside>
     if @shows_help { <Help on.close={@shows_help = false}/> }
   </main>
+}
+
+view Tools(on.help) {
+  <div class="tools">
+    <button class="ghost icon" aria-label="How to play" on.click={on.help()}>
+      <Icon name={icons.circle_question_mark}/>
+    </button>
+    <button
+      class="ghost icon"
+      aria-label="Sound"
+      aria-pressed={sound.is_on}
+      on.click={sound.toggle()}
+    >
+      <Icon name={if sound.is_on { icons.volume_2 } else { icons.volume_x }}/>
+    </button>
+    <button
+      class="ghost icon"
+      aria-label="Pause"
+      disabled={play.phase != :dancing}
+      on.click={play.pause()}
+    >
+      <Icon name={icons.pause}/>
+    </button>
+  </div>
 }

@@ -40,3 +40,21 @@ test "on a phone, the swarm, the map, the tally and the waggle button are all in
     expect not boxes[..index].any(other => other.overlaps(box))
   }
 }
+
+test "the sound stays off once it's turned off, and waggling doesn't turn it back on" {
+  tab = start_dancing()
+  expect tab.attribute("Sound", "aria-pressed") == "true"
+  tab.click("Sound")
+  tab.press("space")
+  expect tab.attribute("Sound", "aria-pressed") == "false"
+  tab.reload()
+  expect tab.attribute("Sound", "aria-pressed") == "false"
+}
+
+test "clicking and typing at random breaks nothing" {
+  set_time_limit(3m)
+  tab = start_dancing()
+  tab.set_frame_rate(2)
+  tab.run_random_steps(25)
+  expect tab.is_visible("Dance for the Hollow Oak")
+}

@@ -1,8 +1,8 @@
 // How to play, in brief and in full.
+import widgets/dialog
 import ./rules/bee
 import ./rules/run { meters_per_second }
 import ./rules/site { search_radius }
-import widgets/dialog
 
 pub view Steps() {
   <ol class="steps">

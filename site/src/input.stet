@@ -26,7 +26,11 @@ pub fn press_key(event: KeyEvent) {
 }
 
 pub fn release_key(event: KeyEvent) {
-  if input_for(event.code) is some(input) { play.let_go(input) }
+  input = input_for(event.code) else return
+  play.let_go(input)
+
+  // Otherwise Space would also press whichever button was clicked last.
+  if play.phase == :dancing { event.prevent_default() }
 }
 
 // A mouse steers by hovering, which leaves its button free to waggle. A finger only steers.

@@ -37,7 +37,11 @@ pub fn random_spot(radius: F64, edit rng: Rng) -> Vector {
 
 pub fn Bee.new(position: Vector, edit rng: Rng) -> Bee {
   body = Body { position, heading: rng.float() * tau }
-  Bee { body, runs_wanted: rng.between(fewest_runs_wanted, most_runs_wanted), goal: position + random_spot(60.0, edit rng) }
+  Bee {
+    body,
+    runs_wanted: rng.between(fewest_runs_wanted, most_runs_wanted),
+    goal: position + random_spot(60.0, edit rng),
+  }
 }
 
 // Her strolls are short, which keeps the crowd spread out, unless she heads for the `attraction`.
