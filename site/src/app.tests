@@ -14,6 +14,8 @@ test "the first day starts with one supporter, and says the way to the oak" {
   tab = start_dancing()
   expect tab.is_visible("First to 20 supporters")
   expect text_of(tab, ".tally li") == "Hollow Oak 1"
+  (bar, filled) = (tab.bounding_box(css(".bar")), tab.bounding_box(css(".bar > div")))
+  expect filled.width.is_near(bar.width / 20.0, 0.5)
   expect text_of(tab, "#needed") == "40° right, 1.4 s"
 }
 

@@ -87,6 +87,18 @@ test "recruits who find the oak come back and dance for it" {
   expect most_waggling >= 4
 }
 
+test "a supporter of the oak loses interest after three minutes, but the player never does" {
+  var game = Game(Level { ..levels[0], quorum: 200 }, 1)
+  game.dance_for(levels[0].oak, 20.0, _ => {})
+  recruit = game.swarm.minds.find_last_where(it => it == :supporting(:oak)) else 0
+  expect recruit != player
+  game.advance(179.9 - game.bees[recruit].clock, (_, _) => Steering {})
+  expect game.swarm.minds[recruit] == :supporting(:oak)
+  game.advance(0.2, (_, _) => Steering {})
+  expect game.swarm.minds[recruit] is :undecided(_)
+  expect game.swarm.minds[player] == :supporting(:oak)
+}
+
 test "watchers forget a lone run, and nobody flies" {
   var game = Game(levels[0], 1)
   game.advance(1.0, (_, _) => Steering { is_waggling: true })
