@@ -16,12 +16,7 @@ view Page() {
     @shows_help = true
   }
 
-  <main
-    class="dark"
-    on.click={sound.wake()}
-    on.keydown={input.press_key(event)}
-    on.keyup={input.release_key(event)}
-  >
+  <main class="dark" on.keydown={input.press_key(event)} on.keyup={input.release_key(event)}>
     <header>
       <h1>"Dance for the Hollow Oak"</h1>
       <Days/>

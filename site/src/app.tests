@@ -60,3 +60,13 @@ test "clicking and typing at random breaks nothing" {
   tab.run_random_steps(25)
   expect tab.is_visible("Dance for the Hollow Oak")
 }
+
+test "the demonstration dances by itself, unless less motion has been asked for" {
+  is_reduced = each(false, true)
+  tab = open_blank_tab()
+  tab.set_reduced_motion(is_reduced)
+  tab.visit("/")
+  tab.set_frame_rate(10)
+  wait(3s)
+  expect (text_of(tab, "#danced") == "None yet") == is_reduced
+}

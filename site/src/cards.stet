@@ -5,6 +5,7 @@ import ./rules/level { levels }
 import ./rules/report { Report }
 import ./rules/site { Site }
 import ./rules/wording
+import ./sound
 import ./stars { Stars }
 
 // The outcome waits this long, so that it doesn't hide the swarm as it takes off.
@@ -24,6 +25,11 @@ pub view Card() {
 view Briefing() {
   live level = levels[play.day]
 
+  fn begin() {
+    sound.wake()
+    play.start()
+  }
+
   <section class="note briefing">
     <div>
       <h2><small>"Day {play.day + 1}"</small>" {@level.title}"</h2>
@@ -32,7 +38,7 @@ view Briefing() {
         <p class="best">"Your best time is {wording.clock(F64(best))}."</p>
       }
     </div>
-    <button class="primary" autofocus key={play.day} on.click={play.start()}>"Dance"</button>
+    <button class="primary" autofocus key={play.day} on.click={begin()}>"Dance"</button>
     if play.day == 0 { <Steps/> }
   </section>
 }
@@ -56,6 +62,7 @@ view Outcome(report: Report) {
     if @has_won { <Stars count={report.stars}/> }
     <h2>"The swarm chose the {report.choice.title}"</h2>
     <p>{epilogue(report.choice)}</p>
+    if @has_won and not @has_next { <p>"That was the last swarm of the season. Well danced!"</p> }
     <dl>
       <div><dt>"Time"</dt><dd>{wording.clock(F64(report.seconds))}</dd></div>
       <div><dt>"For three stars"</dt><dd>{wording.clock(F64(@level.par))}</dd></div>

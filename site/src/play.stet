@@ -78,6 +78,7 @@ task run_frames {
 
 fn advance(seconds: F64) {
   match @phase {
+    :briefing if Window.matches_media("(prefers-reduced-motion: reduce)") => {}
     :briefing => {
       @game.advance(seconds, (_, _) => none)
       if @game.swarm.choice is not none { @game = new_game(@day) }

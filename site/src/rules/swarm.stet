@@ -51,9 +51,11 @@ fn supporters(minds: [Mind], site: Site) -> Int { minds.count(it => it == :suppo
 
 fn destination_of(seen: [Sighting]) -> Place {
   proved require seen.size > 0
+
   // It's the true mean of the places that she saw, to within a meter each way.
   claim (result.east * seen.size - seen.sum(it => Int(it.place.east))).abs() < seen.size
   claim (result.north * seen.size - seen.sum(it => Int(it.place.north))).abs() < seen.size
+
   // She's never sent beyond all of them.
   claim any it in seen { it.place.east <= result.east }
   claim any it in seen { it.place.east >= result.east }
