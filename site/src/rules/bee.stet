@@ -2,8 +2,7 @@
 import math { tau }
 import random { Rng }
 import ./body { Body, Gait, Steering, floor_radius }
-import ./dance { Dance }
-import ./routine { Routine }
+import ./dancer { Dancer }
 import ./vector { Vector }
 
 pub const fewest_runs_wanted = 2
@@ -13,9 +12,6 @@ const strolling = Gait { speed: 26.0, turn_rate: 4.0 }
 
 // A dancer plants her feet, and so is harder to push.
 const dancer_weight = 4.0
-
-// `runs_left` is none for a scout, who never tires.
-pub data Dancer { dance: Dance, routine: Routine, runs_left: Int? }
 
 pub data Bee {
   body: Body,

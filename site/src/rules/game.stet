@@ -1,16 +1,16 @@
 // One day's game. It moves the bees, and tells the swarm what they've watched and when they're
 // home.
 import random { Rng }
-import ./bee { Bee, Dancer, random_spot }
+import ./bee { Bee, random_spot }
 import ./body { Body, Steering, floor_radius, jostle }
 import ./dance { Dance }
+import ./dancer { Dancer }
 import ./drone { Drone }
 import ./flight
 import ./level { Level }
 import ./place { Place }
-import ./routine { Manner, Routine }
 import ./run { Run }
-import ./site { Site }
+import ./site { Hollow, Site }
 import ./swarm { Swarm }
 import ./vector { Vector }
 
@@ -18,19 +18,6 @@ import ./vector { Vector }
 pub const player = 0
 
 const undecided_bees = 130
-
-// A rival's scout dances more slowly than the player can, and a recruit dances less well than
-// either.
-const player_reach = 40.0
-const rival_reach = 37.0
-const recruit_reach = 18.0
-const rival_sloppiness = 45.0
-const recruit_manner = Manner { sloppiness: 130.0, pause: 0.3 }
-const recruit_runs = 3
-
-// For each step of flair, this share of idle bees' strolls head for the dancer.
-const player_charm = 0.08
-const rival_charm = 0.03
 
 // A watcher who sees no run for this many seconds forgets those that she has seen.
 pub const attention_span = 8.0
@@ -64,7 +51,7 @@ pub fn Game.new(level: Level, seed: Int) -> Game {
   bees = List.filled_by(swarm.minds.size, number => Bee(seat(number, swarm.minds.size), edit rng))
   drones = List.filled_by(level.drones, _ => Drone(edit rng))
   var game = Game { level, swarm, bees, drones, scout_count: scouts.size, rng }
-  for number, site in scouts { game.place_scout(number, site) }
+  game.place_scouts()
   game
 }
 
@@ -74,15 +61,16 @@ fn seat(number: Int, count: Int) -> Vector {
 }
 
 // The player starts in the middle, and her rivals are spaced around her.
-fn Game.place_scout(edit self, number: Size, site: Site) {
-  rival = @level.rivals.first_where(it => it.hollow.site == site)
-  angle = (F64(number) * 360.0 / F64(max(@scout_count - 1, 1)) + 140.0).to_radians()
-  center = Vector.at_angle(angle, if number == player { 0.0 } else { 180.0 })
-  manner = Manner { sloppiness: rival_sloppiness, pause: rival?.pause else 0.0 }
-  routine = Routine(center, @place_of(site), manner, edit @rng)
-  dance = Dance(site, if number == player { player_reach } else { rival_reach })
-  @bees[number].body = Body { position: center }
-  @bees[number].start_dancing(Dancer { dance, routine, runs_left: none })
+fn Game.place_scouts(edit self) {
+  @bees[player].body = Body { position: Vector {} }
+  @bees[player].start_dancing(Dancer.player(@level.oak, edit @rng))
+  for index, rival in @level.rivals {
+    degrees = 140.0 + 360.0 * F64(index + 1) / F64(@level.rivals.size)
+    center = Vector.at_angle(degrees.to_radians(), 180.0)
+    edit scout = @bees[player + 1 + index]
+    scout.body = Body { position: center }
+    scout.start_dancing(Dancer.rival(rival, center, edit @rng))
+  }
 }
 
 pub fn Game.place_of(self, site: Site) -> Place {
@@ -160,9 +148,8 @@ fn Game.land(edit self, number: Size) {
   @swarm.come_home(number, @level.hollows())
   :supporting(site) = @swarm.minds[number] else return
   center = random_spot(floor_radius - 90.0, edit @rng)
-  routine = Routine(center, @place_of(site), recruit_manner, edit @rng)
-  dance = Dance(site, recruit_reach)
-  @bees[number].start_dancing(Dancer { dance, routine, runs_left: recruit_runs })
+  hollow = Hollow { site, place: @place_of(site) }
+  @bees[number].start_dancing(Dancer.recruit(hollow, center, edit @rng))
 }
 
 fn Game.move(edit self, number: Size, steering: Steering?, seconds: F64) {
@@ -183,10 +170,9 @@ fn Game.move(edit self, number: Size, steering: Steering?, seconds: F64) {
 
 // The spot where a scout has caught an idle bee's eye, if any has. Flair makes that likelier.
 fn Game.attraction(edit self) -> Vector? {
-  for number in 0..@scout_count {
-    flair = @bees[number].dancer?.dance.flair() else 0
-    charm = if number == player { player_charm } else { rival_charm }
-    if @rng.chance(charm * F64(flair)) { return @bees[number].body.position }
+  for scout in @bees[..@scout_count] {
+    dancer = scout.dancer else continue
+    if @rng.chance(dancer.charm * F64(dancer.dance.flair())) { return scout.body.position }
   }
 
   none

@@ -1,4 +1,5 @@
 import ./level { levels }
+import ./routine { Manner, Routine }
 import ./site { search_radius }
 
 const frame = 1.0 / 60.0

@@ -43,7 +43,8 @@ pub const levels: List<Level> = [
   },
   Level {
     title: "A Rival",
-    briefing: "Another scout is dancing for a chimney. A bee who watches you both will fly somewhere in between, and find nothing.",
+    briefing: "Another scout is dancing for a chimney. "
+      + "A bee who watches you both will fly somewhere in between, and find nothing.",
     oak: place(295, 750),
     rivals: [rival(:chimney, 130, 650, 3.4)],
     quorum: 30,
@@ -52,7 +53,8 @@ pub const levels: List<Level> = [
   },
   Level {
     title: "Morning Sun",
-    briefing: "Straight up the swarm means toward the sun, and today the sun is in the east. Watch out for blundering drones.",
+    briefing: "Straight up the swarm means toward the sun, and today the sun is in the east. "
+      + "Watch out for blundering drones.",
     oak: place(160, 850),
     rivals: [rival(:birdhouse, 320, 600, 2.6)],
     quorum: 30,
@@ -63,7 +65,8 @@ pub const levels: List<Level> = [
   },
   Level {
     title: "The Long Way",
-    briefing: "The oak is far off, so a small slip is a big miss. Two nearer homes have scouts of their own.",
+    briefing: "The oak is far off, so a small slip is a big miss. "
+      + "Two nearer homes have scouts of their own.",
     oak: place(75, 1000),
     rivals: [rival(:chimney, 200, 550, 2.0), rival(:barrel, 310, 700, 2.0)],
     quorum: 30,
@@ -74,7 +77,8 @@ pub const levels: List<Level> = [
   },
   Level {
     title: "By Heart",
-    briefing: "There is no ring to aim for today. Read the angle between the sun and the oak on the map, and count the seconds.",
+    briefing: "There is no ring to aim for today. "
+      + "Read the angle between the sun and the oak on the map, and count the seconds.",
     oak: place(330, 750),
     rivals: [rival(:barrel, 100, 800, 2.4)],
     quorum: 30,
@@ -86,7 +90,8 @@ pub const levels: List<Level> = [
   },
   Level {
     title: "The Great Debate",
-    briefing: "Three rivals, no ring, and a sun that won't keep still. As it moves, your dance has to turn to match.",
+    briefing: "Three rivals, no ring, and a sun that won't keep still. "
+      + "As it moves, your dance has to turn to match.",
     oak: place(215, 800),
     rivals: [
       rival(:chimney, 20, 700, 1.9),
