@@ -13,8 +13,8 @@ pub view Steps() {
     </li>
     <li>
       <b>"Waggle"</b>
-      <span class="for-mouse">"Hold the mouse button until she reaches the gold ring."</span>
-      <span class="for-touch">"Hold the big button until she's at the ring."</span>
+      <span class="for-mouse">"Hold the mouse button, and let go at the gold ring."</span>
+      <span class="for-touch">"Hold the big button, and let go at the ring."</span>
     </li>
     <li>
       <b>"Loop back"</b>
@@ -25,8 +25,8 @@ pub view Steps() {
 
 pub view Keys() {
   <p class="keys for-mouse">
-    "Or use " <kbd>"←"</kbd> <kbd>"→"</kbd> " to turn, " <kbd>"↑"</kbd> " to walk and "
-    <kbd>"Space"</kbd> " to waggle."
+    "Keys: " <kbd>"←"</kbd> <kbd>"→"</kbd> " turn, " <kbd>"↑"</kbd> " walk, "
+    <kbd>"Space"</kbd> " waggle, " <kbd>"P"</kbd> " pause"
   </p>
 }
 

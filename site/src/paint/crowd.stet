@@ -58,7 +58,9 @@ fn paint_supporter(pen: Pen, bee: Bee, color: Str, time: F64) {
 pub fn paint_player(pen: Pen, game: Game) {
   bee = game.bees[player]
   faded(pen, 0.9, () => glow(pen, bee.body.position, 42.0, "#fff6d8"))
-  ring(pen, bee.body.position, 32.0, "#ffffffd9", 2.0)
+
+  // While she waggles, her patch of light marks her out, and the only ring is the one to aim for.
+  if not game.player_dance().is_waggling() { ring(pen, bee.body.position, 32.0, "#ffffffd9", 2.0) }
   placed(pen, bee.body.position, bee.body.heading, 1.4, () => {
     honeybee.paint(pen, honeybee.scout, pose_of(bee, game.time))
     honeybee.paint_mark(pen, Site.oak.color)

@@ -36,7 +36,7 @@ fn rival(site: Site, degrees: Int, meters: Int, pause: F64) -> Rival {
 pub const levels: List<Level> = [
   Level {
     title: "First Steps",
-    briefing: "You have found the swarm a home. Dance the way there.",
+    briefing: "Dance the way to the oak that you've found.",
     oak: place(40, 700),
     quorum: 20,
     par: 35,

@@ -1,0 +1,42 @@
+/* A card that lies over the foot of the swarm. */
+.note {
+  position: absolute;
+  inset: auto 16px 16px;
+  display: flex;
+  flex-wrap: wrap;
+  align-items: center;
+  justify-content: space-between;
+  gap: 12px 20px;
+  padding: 16px 20px;
+  border: 1px solid var(--line);
+  border-radius: 16px;
+  background: #16241bf2;
+  box-shadow: 0 8px 30px #0008;
+}
+
+.note > div:first-child { flex: 1 1 16rem }
+.note h2 { margin: 0; color: var(--honey); font: 700 1.5rem var(--font-heading) }
+.note h2 small { margin-right: 4px; color: var(--faint); font: 600 0.85rem var(--font-sans) }
+.note p { margin: 4px 0 0; font-size: 1rem }
+.note button { min-height: 44px; padding-inline: 22px; font-size: 1rem }
+.choices { display: flex; flex-wrap: wrap; gap: 8px }
+.note .best { color: var(--faint); font-size: 0.9rem }
+
+.note.outcome {
+  inset: 50% auto auto 50%;
+  flex-direction: column;
+  flex-wrap: nowrap;
+  width: min(30rem, 100% - 24px);
+  padding: 24px 20px;
+  translate: -50% -50%;
+  text-align: center;
+}
+
+.outcome dl { display: flex; gap: 8px; justify-content: space-evenly; width: 100%; margin: 4px 0 }
+.outcome dt { color: var(--faint); font-size: 0.8rem; font-weight: 400 }
+.outcome dd { margin: 0; font-size: 1.25rem; font-weight: 700 }
+
+.stars { display: flex; gap: 0.1em }
+.stars svg { width: 1em; height: 1em; color: #56684f; fill: currentColor }
+.stars svg.earned { color: var(--honey) }
+.outcome .stars { font-size: 2.4rem }

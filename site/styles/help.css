@@ -1,0 +1,38 @@
+.steps {
+  display: grid;
+  flex-basis: 100%;
+  grid-template-columns: repeat(3, 1fr);
+  gap: 14px;
+  margin: 0;
+  padding: 10px 0 0;
+  border-top: 1px solid var(--line);
+  list-style: none;
+}
+
+.steps li { margin: 0; counter-increment: step; line-height: 1.3 }
+.steps b { display: block; color: var(--honey) }
+.steps b::before { content: counter(step) ". " }
+
+.keys { margin: 0; color: var(--faint); font-size: 0.85rem; text-align: center }
+.keys kbd { border: 1px solid #66795f; background: #0d1610; color: var(--cream) }
+.keys kbd + kbd { margin-left: 3px }
+
+.for-touch { display: none }
+
+@media (pointer: coarse) {
+  .for-touch { display: inline }
+  .for-mouse { display: none }
+}
+
+dialog.help {
+  width: min(40rem, 100vw - 24px);
+  max-width: none;
+  background: var(--panel);
+  color: var(--cream);
+}
+
+.help h2 { color: var(--honey); font: 700 1.5rem var(--font-heading) }
+.help .keys { margin-top: 10px; text-align: left }
+.help dl { display: block }
+.help dt { margin-top: 10px; color: var(--cream); font-weight: 700 }
+.help dd { margin: 0; color: var(--faint) }

@@ -1,0 +1,64 @@
+:root {
+  --font-heading: "Iowan Old Style", "Palatino Linotype", Palatino, Georgia, serif;
+  --radius: 12px;
+  --honey: #ffc93c;
+  --cream: #fff4d9;
+  --faint: #cbc5a5;
+  --panel: #1f3024;
+  --line: #3b5040;
+}
+
+body {
+  background: #132018 radial-gradient(ellipse at 35% 0%, #29432d, #132018 75%) fixed;
+  color: var(--cream);
+}
+
+/* The swarm is as large as the window allows, and the map's column is sized to match. */
+main {
+  --stage: min(100dvh - 88px, (100vw - 56px) * 0.61);
+  display: grid;
+  grid-template-columns: var(--stage) calc(var(--stage) * 0.62);
+  grid-template-rows: 64px auto;
+  column-gap: 16px;
+  place-content: center;
+  min-height: 100dvh;
+  padding-bottom: 16px;
+  background: none;
+  color: var(--cream);
+}
+
+main > header {
+  grid-column: 1 / -1;
+  display: flex;
+  align-items: center;
+  gap: 12px;
+}
+
+h1 {
+  margin: 0 auto 0 0;
+  color: var(--honey);
+  font-size: clamp(1.15rem, 2.4vw, 1.9rem);
+}
+
+.days { display: flex; gap: 6px }
+
+.days button {
+  display: grid;
+  justify-items: center;
+  width: 46px;
+  padding: 3px 0 6px;
+  border: 1px solid var(--line);
+  border-radius: 10px;
+  background: var(--panel);
+  font-weight: 700;
+  text-align: center;
+}
+
+.days button:hover { border-color: var(--faint) }
+.days button[aria-current="true"] { border-color: var(--honey); color: var(--honey) }
+.days .stars { font-size: 10px }
+
+.tools { display: flex }
+.tools button[aria-pressed] { background: none }
+.tools button:enabled { color: var(--cream) }
+.tools svg { width: 20px; height: 20px }

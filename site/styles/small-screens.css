@@ -1,0 +1,70 @@
+/* On a small screen, the parts of the header and the side column are placed one by one. */
+@media (max-aspect-ratio: 1/1), (max-height: 540px) {
+  main > header, aside { display: contents }
+  h1 { grid-area: title; align-self: center }
+  .tools { grid-area: tools; align-self: center; justify-self: end }
+  .days { grid-area: days; justify-content: center }
+  .stage { grid-area: stage }
+  .map { grid-area: map; width: 100% }
+  .tally { grid-area: tally }
+  .readout { grid-area: readout }
+  .waggle { grid-area: waggle }
+  aside > .keys { display: none }
+  .tally, .readout { padding: 6px 10px; border-radius: 12px; font-size: 0.8rem }
+  .tally h2 { margin-bottom: 2px; font-size: 0.85rem }
+  .tally ul { gap: 0 6px }
+  .readout dt { font-size: 0.7rem }
+  .readout dd { font-size: 0.75rem }
+  .chip, .coach, .note p, .steps { font-size: 0.8rem }
+  .note { inset: auto 6px 6px; gap: 8px 10px; padding: 10px 12px }
+  .note > div:first-child { flex-basis: 10rem }
+  .note h2 { font-size: 1.2rem }
+  .note button { padding-inline: 14px }
+  .note.outcome { padding: 14px 10px }
+  .steps { gap: 8px; padding-top: 6px }
+}
+
+/* Upright, the map goes above the swarm and the waggle button below it. */
+@media (max-aspect-ratio: 1/1) {
+  main {
+    --stage: max(min(100vw - 16px, (100dvh - 140px) / 1.42), 280px);
+    grid-template:
+      "title title tools" 44px
+      "map tally tally" auto
+      "map readout readout" auto
+      "stage stage stage" auto
+      "waggle waggle waggle" auto
+      "days days days" auto
+      / calc(var(--stage) * 0.42) calc(var(--stage) * 0.58 - 132px) 120px;
+    gap: 6px;
+  }
+
+  .days { margin-top: 14px }
+  .readout { gap: 0 6px }
+}
+
+/* The waggle button has nothing to do yet, so the briefing covers it and leaves the dance in view. */
+@media (max-aspect-ratio: 1/1) and (any-pointer: coarse) {
+  .note.briefing { inset: auto 0 -70px; z-index: 1; background: #16241b }
+}
+
+/* On its side, a phone has the swarm under one thumb and the waggle button under the other. */
+@media (min-aspect-ratio: 1001/1000) and (max-height: 540px) {
+  main {
+    --stage: min(100dvh - 12px, 46vw);
+    grid-template:
+      "stage title tools" 40px
+      "stage days days" auto
+      "stage map tally" auto
+      "stage map readout" 1fr
+      "stage waggle waggle" auto
+      / var(--stage) calc(var(--stage) * 0.52) calc(var(--stage) * 0.56);
+    gap: 4px 8px;
+    padding: 0;
+  }
+
+  .waggle { min-height: 56px }
+  h1 { font-size: 1rem; white-space: nowrap }
+  .stage { align-self: center }
+  .readout { align-self: start }
+}
