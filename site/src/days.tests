@@ -1,5 +1,6 @@
 import test_tabs { BrowserTab, TestColor, css, open_blank_tab, open_tab, wait }
-import ./helpers { start_dancing, text_of }
+import ./helpers { point, start_dancing, text_of, waggle_toward }
+import ./rules/vector { Vector }
 
 with test_tabs
 
@@ -40,6 +41,28 @@ test "a run is marked on the map by its angle from the sun" {
   // She went straight up, and the sun is in the east.
   expect map_color(tab, "#chart", 300.0, 0.0) == TestColor { r: 255, g: 255, b: 255, a: 255 }
   expect map_color(tab, "#chart", 0.0, 300.0).a == 0
+}
+
+test "recruits cross the map the way that was danced, and not toward the oak" {
+  set_time_limit(2m)
+  tab = start_dancing()
+  tab.set_frame_rate(10)
+  for _ in 0..3 {
+    point(tab, Vector {})
+    wait(1s)
+    waggle_toward(tab, Vector { x: -280.0 }, 1800ms)
+  }
+
+  var sightings = 0
+  for _ in 0..25 {
+    wait(100ms)
+    sightings += [-30.0, 0.0, 30.0].count(north => map_color(tab, "#chart", -500.0, north).a == 255)
+
+    // This is on the way to the oak, and clear of the wedge that's drawn toward it.
+    expect map_color(tab, "#chart", 320.0, 380.0).a == 0
+  }
+
+  expect sightings > 0
 }
 
 test "on the last day, the way to the oak turns as the sun moves" {

@@ -1,8 +1,10 @@
-import test_tabs { BrowserTab, TestColor, css, role, wait }
+import test_tabs { BrowserTab, TestColor, css, open_tab, role, wait }
 import ./helpers { floor, on_screen, point, start_dancing, text_of, waggle_toward }
 import ./rules/vector { Vector }
 
 with test_tabs
+
+const gold = TestColor { r: 255, g: 201, b: 60, a: 255 }
 
 fn color_at(tab: BrowserTab, spot: Vector) -> TestColor {
   pixel = on_screen(tab, spot)
@@ -22,8 +24,31 @@ test "the gold ring is drawn where a perfect run would end" {
   tab = start_dancing()
   wait(50ms)
   for edge in [Vector { x: 117.0, y: -112.0 }, Vector { x: 94.0, y: -135.0 }] {
-    expect color_at(tab, edge) == TestColor { r: 255, g: 201, b: 60, a: 255 }
+    expect color_at(tab, edge) == gold
   }
+}
+
+// The third oak is 70° right of the sun and 177 units away, and the fifth is 90° right and 156
+// away.
+test "the ring allows for the sun, and is left out on a day that has none" {
+  tab = open_tab("/")
+  for (day, edge, has_ring) in [
+    ("Day 3: Morning Sun, 0 stars", Vector { x: 189.0, y: -60.0 }, true),
+    ("Day 5: By Heart, 0 stars", Vector { x: 179.0 }, false),
+  ] {
+    tab.click(day)
+    tab.click("Dance")
+    wait(50ms)
+    expect (color_at(tab, edge) == gold) == has_ring
+  }
+}
+
+test "the white dot shows how far the run has gone" {
+  tab = start_dancing()
+  point(tab, Vector { y: -280.0 })
+  tab.pointer_down()
+  wait(1s)
+  expect color_at(tab, Vector { y: -104.0 }) == TestColor { r: 255, g: 255, b: 255, a: 255 }
 }
 
 test "the coach talks the player through a good run" {

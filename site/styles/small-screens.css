@@ -45,7 +45,7 @@
 
 /* The waggle button has nothing to do yet, so the briefing covers it and leaves the dance in view. */
 @media (max-aspect-ratio: 1/1) and (any-pointer: coarse) {
-  .note.briefing { inset: auto 0 -70px; z-index: 1; background: #16241b }
+  .note.briefing { inset: auto 0 -70px; z-index: 1; border-radius: 10px; background: #16241b }
 }
 
 /* On its side, a phone has the swarm under one thumb and the waggle button under the other. */

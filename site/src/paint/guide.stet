@@ -39,7 +39,7 @@ pub fn paint_marks(pen: Pen, game: Game) {
     }
 
     body = game.player_body()
-    paint_aim(pen, game, body.position)
+    if not is_looping_back(game) { paint_aim(pen, game, body.position) }
     placed(
       pen,
       body.position,
@@ -48,6 +48,14 @@ pub fn paint_marks(pen: Pen, game: Game) {
       () => shapes.fill_path(pen, "M0-46 7-33H-7Z", "#ffffff"),
     )
   }
+}
+
+// A ring that ran on ahead of her would lure her away from her loop. It comes back when she reaches
+// her start, or has plainly gone to dance somewhere else.
+fn is_looping_back(game: Game) -> Bool {
+  last = game.performances.last() else return false
+  figure = game.player_dance().figure else return false
+  game.time - last.time < 2.5 and figure.start.distance_to(game.player_body().position) > return_radius
 }
 
 fn paint_trail(pen: Pen, game: Game) {
