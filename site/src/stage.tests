@@ -80,6 +80,14 @@ test "a figure eight builds flair, and going round one side twice costs some" {
   }
 }
 
+test "turning round and walking straight back isn't a loop" {
+  tab = start_dancing()
+  waggle_toward(tab, Vector { y: -280.0 }, 1400ms)
+  walk(tab, [Vector {}, Vector {}])
+  waggle_toward(tab, Vector { y: -280.0 }, 1s)
+  expect tab.is_visible(role(:img, "Flair 0 of 3"))
+}
+
 test "the clock runs only while the player is dancing" {
   tab = start_dancing()
   wait(2200ms)

@@ -55,7 +55,8 @@ pub fn paint_marks(pen: Pen, game: Game) {
 fn is_looping_back(game: Game) -> Bool {
   last = game.performances.last() else return false
   figure = game.player_dance().figure else return false
-  game.time - last.time < 2.5 and figure.start.distance_to(game.player_body().position) > return_radius
+  game.time - last.time < 2.5
+    and figure.start.distance_to(game.player_body().position) > return_radius
 }
 
 fn paint_trail(pen: Pen, game: Game) {

@@ -5,8 +5,9 @@ import ./vector { Vector }
 // She's back at her start if she's this close to it.
 pub const return_radius = 52.0
 
-// A loop has to swing this far out from the run, so walking straight back doesn't count.
-const least_swing = 20.0
+// A loop has to swing this far out from the run. It's more than she swings by just turning round,
+// so walking straight back doesn't count.
+const least_swing = 36.0
 
 pub const most_flair = 3
 pub type Flair = Int where 0 <= it <= most_flair

@@ -19,7 +19,7 @@ test "looping by each side in turn builds flair, up to a limit" {
 test "going round the same side, or straight back, costs flair" {
   twice_right = after_loops([-50.0, 50.0, 50.0])
   expect twice_right.approach == :same_side(:right) and twice_right.flair == 1
-  straight = after_loops([-50.0, 50.0, -19.0])
+  straight = after_loops([-50.0, 50.0, -35.0])
   expect straight.approach == :straight_back and straight.flair == 1
   expect after_loops([0.0]).flair == 0
 }
