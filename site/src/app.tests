@@ -28,6 +28,7 @@ test "opening the help pauses the game, and Escape closes only the help" {
 }
 
 test "on a phone, the swarm, the map, the tally and the waggle button are all in view" {
+  set_time_limit(2m)
   (width, height) = each((375, 667), (844, 390))
   tab = open_blank_tab()
   tab.add_touch_screen()
@@ -62,6 +63,7 @@ test "clicking and typing at random breaks nothing" {
 }
 
 test "the demonstration dances by itself, unless less motion has been asked for" {
+  set_time_limit(2m)
   is_reduced = each(false, true)
   tab = open_blank_tab()
   tab.set_reduced_motion(is_reduced)

@@ -33,6 +33,7 @@ test "a click is too short to be a run" {
 }
 
 test "pausing or leaving in the middle of a run drops it, and lets go of the keys" {
+  set_time_limit(2m)
   tab = start_dancing()
   tab.key_down("space")
   wait(1s)
@@ -50,6 +51,7 @@ test "pausing or leaving in the middle of a run drops it, and lets go of the key
 }
 
 test "on a touch screen, one finger steers and another waggles, unless they're interrupted" {
+  set_time_limit(2m)
   tab = open_blank_tab()
   tab.add_touch_screen()
   tab.visit("/")

@@ -100,6 +100,14 @@ test "a supporter of the oak loses interest after three minutes, but the player 
   expect game.swarm.minds[player] == :supporting(:oak)
 }
 
+test "in time, the drones knock a player who stands still off her line" {
+  for (drones, is_turned) in [(0, false), (4, true)] {
+    var game = Game(Level { ..levels[0], drones }, 1)
+    game.advance(30.0, (_, _) => Steering {})
+    expect (game.player_body().heading != 0.0) == is_turned
+  }
+}
+
 test "watchers forget a lone run, and nobody flies" {
   var game = Game(levels[0], 1)
   game.advance(1.0, (_, _) => Steering { is_waggling: true })

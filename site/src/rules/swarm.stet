@@ -28,6 +28,10 @@ pub type Swarm {
   claim every method except [show] {
     every bee, was in old @minds { learns_nothing(was, @minds[bee]) }
   }
+  // Only coming home gives a bee a site to support.
+  claim every method except [come_home] {
+    every bee, was in old @minds { @minds[bee] is not :supporting(_) or @minds[bee] == was }
+  }
   claim every method {
     every bee, was in old @minds { may_follow(was, @minds[bee]) }
   }
