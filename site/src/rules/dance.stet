@@ -27,6 +27,7 @@ pub type Dance {
   // After a run is cut off, she has to stop waggling before she can begin another.
   is_spent: Bool = false,
 }
+  claim every method { @site == old @site }
 
 // `plain_reach` is how far away she can be watched from when she has no flair.
 pub fn Dance.new(site: Site, plain_reach: F64) -> Dance { Dance { site, plain_reach } }

@@ -43,6 +43,24 @@ pub type Game {
   scout_count: Size,
   rng: Rng,
 }
+  claim @bees.size == @swarm.minds.size and @swarm.quorum == @level.quorum
+  // Each scout supports her own site all day.
+  claim @scout_count == 1 + @level.rivals.size and @scout_count <= @bees.size
+  claim @swarm.minds[player] == :supporting(:oak)
+  claim every index, rival in @level.rivals {
+    @swarm.minds[player + 1 + index] == :supporting(rival.hollow.site)
+  }
+  // Only a supporter dances. She dances for her own site, and aims for where it is on the map.
+  claim every number, bee in @bees {
+    if bee.dancer is some(dancer) {
+      @swarm.minds[number] == :supporting(dancer.dance.site)
+        and @level.has(dancer.dance.site, dancer.routine.target)
+    }
+  }
+  claim every method {
+    identical(@level, old @level) and @bees.size == old @bees.size
+  }
+  claim every method { old @swarm.choice is none or identical(@swarm, old @swarm) }
 
 pub fn Game.new(level: Level, seed: Int) -> Game {
   var rng = random.new(seed)
@@ -74,6 +92,8 @@ fn Game.place_scouts(edit self) {
 }
 
 pub fn Game.place_of(self, site: Site) -> Place {
+  claim @level.has(site, result)
+
   @level.hollows().first_where(it => it.site == site)?.place else panic("the site isn't on the map")
 }
 

@@ -23,7 +23,17 @@ pub data Level {
   par: Int,
 }
 
+// Whether the day's map has this site at this place.
+pub spec fn Level.has(self, site: Site, place: Place) -> Bool {
+  (site == :oak and place == @oak)
+    or any rival in @rivals { rival.hollow.site == site and rival.hollow.place == place }
+}
+
 pub fn Level.hollows(self) -> List<Hollow> {
+  claim result.size == 1 + @rivals.size and result[0] == Hollow { site: :oak, place: @oak }
+  claim every index, rival in @rivals { result[1 + index] == rival.hollow }
+  claim every hollow in result { @has(hollow.site, hollow.place) }
+
   [Hollow { site: :oak, place: @oak }] + @rivals.map(rival => rival.hollow)
 }
 

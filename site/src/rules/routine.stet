@@ -23,13 +23,14 @@ pub data Manner {
 pub type Routine {
   // The middle of her figure eight.
   center: Vector,
-  target: Place,
+  pub readonly target: Place,
   manner: Manner,
   aim: Place,
   side: Side = :right,
   leg: Leg = :coming_round,
   leg_seconds: F64 = 0.0,
 }
+  claim every method { @target == old @target }
 
 pub fn Routine.new(center: Vector, target: Place, manner: Manner, edit rng: Rng) -> Routine {
   Routine { center, target, manner, aim: strayed(target, manner.sloppiness, edit rng) }
