@@ -4,9 +4,17 @@ import ./days { Days }
 import ./help { Help, Keys }
 import ./input
 import ./play
+import ./rules/game { Game }
+import ./rules/swarm { Swarm }
 import ./sound
 import ./stage { Stage, WaggleButton }
 import ./survey { Chart, Readout, Tally }
+
+// Nothing on the page can go around the functions whose claims say how a bee's mind changes.
+claim never uses Swarm.new except [Game.new]
+claim never uses Swarm.send_out except [Game.think]
+claim never uses Swarm.come_home except [Game.think]
+claim never uses Swarm.lose_interest except [Game.think]
 
 view Page() {
   var shows_help = false

@@ -7,6 +7,7 @@ import ./vector { Vector }
 
 pub const fewest_runs_wanted = 2
 pub const most_runs_wanted = 4
+pub type RunsWanted = Int where fewest_runs_wanted <= it <= most_runs_wanted
 
 const strolling = Gait { speed: 26.0, turn_rate: 4.0 }
 
@@ -16,7 +17,7 @@ const dancer_weight = 4.0
 pub data Bee {
   body: Body,
   // How many runs she watches before she flies.
-  runs_wanted: Int,
+  runs_wanted: RunsWanted,
   // Where she's strolling to.
   goal: Vector,
   // The seconds since her mind last changed.

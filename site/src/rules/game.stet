@@ -10,8 +10,8 @@ import ./flight
 import ./level { Level }
 import ./place { Place }
 import ./run { Run }
-import ./site { Hollow, Site }
-import ./swarm { Swarm }
+import ./site { Hollow, Site, is_found_from }
+import ./swarm { Mind, Sighting, Swarm, destination_of }
 import ./vector { Vector }
 
 // The player's number among the bees.
@@ -61,6 +61,33 @@ pub type Game {
     identical(@level, old @level) and @bees.size == old @bees.size
   }
   claim every method { old @swarm.choice is none or identical(@swarm, old @swarm) }
+  claim every method {
+    every number, was in old @bees { @bees[number].runs_wanted == was.runs_wanted }
+  }
+
+// What a bee's mind becomes when she thinks. `bee.clock` is how long it has been as it `was`.
+spec fn is_next_thought(level: Level, bee: Bee, is_scout: Bool, was: Mind, now: Mind) -> Bool {
+  match was {
+    :undecided(seen) if seen.size >= bee.runs_wanted => now == :away(destination_of(seen))
+    :undecided(_) => now == if bee.clock > 8.0 { :undecided([]) } else { was }
+    :away(destination) if bee.clock >= flight.round_trip_seconds(destination) =>
+      is_home_from(level, destination, now)
+    :away(_) => now == was
+    :supporting(site) => now
+      == if bee.clock > site.loyalty and not is_scout { :undecided([]) } else { was }
+  }
+}
+
+// She supports a site that she came within range of, and is undecided only if there was none.
+spec fn is_home_from(level: Level, destination: Place, now: Mind) -> Bool {
+  if now is :supporting(site) {
+    any place: Place { level.has(site, place) and is_found_from(destination, place) }
+  } else {
+    now == :undecided([])
+      and not is_found_from(destination, level.oak)
+      and every rival in level.rivals { not is_found_from(destination, rival.hollow.place) }
+  }
+}
 
 pub fn Game.new(level: Level, seed: Int) -> Game {
   var rng = random.new(seed)
@@ -148,6 +175,21 @@ fn Game.extend_trail(edit self, position: Vector) {
 }
 
 fn Game.think(edit self, number: Size) {
+  claim if old @swarm.choice is none {
+    is_next_thought(
+      @level,
+      old @bees[number],
+      number < @scout_count,
+      old @swarm.minds[number],
+      @swarm.minds[number],
+    )
+  }
+
+  claim every other, was in old @swarm.minds { other == number or @swarm.minds[other] == was }
+
+  // A change of mind starts her clock again.
+  claim @swarm.minds[number] == old @swarm.minds[number] or @bees[number].clock == 0.0
+
   clock = @bees[number].clock
   match @swarm.minds[number] {
     :undecided(seen) if seen.size >= @bees[number].runs_wanted => @swarm.send_out(number)

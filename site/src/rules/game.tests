@@ -1,5 +1,6 @@
 import ./level { levels }
 import ./routine { Manner, Routine }
+import ./run { directions_to }
 import ./site { search_radius }
 
 const frame = 1.0 / 60.0
@@ -13,6 +14,64 @@ fn Game.dance_for(edit self, target: Place, seconds: F64, check: fn(Game)) {
     @advance(frame, (_, _) => steering)
     check(self)
   }
+}
+
+// It has all four sites and a moving sun, but no drones, and it never ends.
+const endless_debate = Level { ..levels[5], drones: 0, quorum: 200 }
+
+// One of the bees who start the day undecided.
+const recruit = 50
+
+// Shows the recruit, and nobody else, a run that points to `place`.
+fn Game.tell(edit self, place: Place) {
+  (angle, seconds) = directions_to(place, 0.0)
+  track = [@bees[recruit].body.position]
+  @present(player, Run { danced_for: :oak, track, angle, seconds, sun: 0.0, reach: 0.0 })
+}
+
+fn Game.stand_still(edit self, seconds: F64) { @advance(seconds, (_, _) => Steering {}) }
+
+// Sends the recruit to `place`, and plays on until the frame in which she lands.
+fn Game.send_to(edit self, place: Place) {
+  for _ in 0..@bees[recruit].runs_wanted { @tell(place) }
+  @stand_still(frame)
+  expect @swarm.minds[recruit] == :away(place)
+  while not @is_home(recruit) { @stand_still(frame) }
+}
+
+test "a bee flies once she has seen a run for each of her beads, and no sooner" {
+  (beads, mean) = each((2, 350), (3, 400), (4, 450))
+  var game = Game(levels[0], 1)
+  game.bees[recruit].runs_wanted = beads
+  for seen in 0..beads {
+    expect game.is_home(recruit)
+    game.tell(Place { east: 300 + 100 * seen })
+    game.stand_still(frame)
+  }
+
+  expect game.swarm.minds[recruit] == :away(Place { east: mean })
+}
+
+test "a crowd has bees who want two, three and four runs" (seed: Int) {
+  bees = Game(levels[0], seed).bees
+  for wanted in [2, 3, 4] { expect bees.count(it => it.runs_wanted == wanted) >= 10 }
+}
+
+test "each site is found from 110 meters away, and not from 111" {
+  hollow = endless_debate.hollows()[each(0..4)]
+  (east, north, is_found) = each((66, -88, true), (-111, 0, false))
+  var game = Game(endless_debate, 1)
+  game.send_to(Place { east: hollow.place.east + east, north: hollow.place.north + north })
+  expect (game.swarm.minds[recruit] == :supporting(hollow.site)) == is_found
+  expect (game.swarm.minds[recruit] is :undecided(_)) == not is_found
+}
+
+test "a recruit is counted as she lands, and not before" {
+  var game = Game(Level { ..levels[0], oak: Place { north: 760 }, quorum: 2 }, 1)
+  game.send_to(Place { north: 760 })
+
+  // It's 2.4 seconds each way, and 1.2 to search. She set out in the first frame.
+  expect game.time.is_near(6.0 + frame, 1.5 * frame) and game.swarm.choice == some(:oak)
 }
 
 test "every day can be won, and the game stops at the quorum" {
@@ -90,12 +149,10 @@ test "recruits who find the oak come back and dance for it" {
 
 test "a supporter of the oak loses interest after three minutes, but the player never does" {
   var game = Game(Level { ..levels[0], quorum: 200 }, 1)
-  game.dance_for(levels[0].oak, 20.0, _ => {})
-  recruit = game.swarm.minds.find_last_where(it => it == :supporting(:oak)) else 0
-  expect recruit != player
-  game.advance(179.9 - game.bees[recruit].clock, (_, _) => Steering {})
+  game.send_to(levels[0].oak)
+  game.stand_still(179.9)
   expect game.swarm.minds[recruit] == :supporting(:oak)
-  game.advance(0.2, (_, _) => Steering {})
+  game.stand_still(0.2)
   expect game.swarm.minds[recruit] is :undecided(_)
   expect game.swarm.minds[player] == :supporting(:oak)
 }

@@ -14,13 +14,16 @@ pub data Hollow { site: Site, place: Place }
 // A recruit finds a hollow if she arrives within this many meters of it.
 pub const search_radius: Meters = 110
 
+// The rule again, for claims. It shares nothing with the code, so a slip there can't change it.
+pub spec fn is_found_from(destination: Place, hollow: Place) -> Bool {
+  (east, north) = (destination.east - hollow.east, destination.north - hollow.north)
+  east * east + north * north <= 110 * 110
+}
+
 pub fn site_found_at(destination: Place, hollows: [Hollow]) -> Site? {
-  claim (result is none)
-    == every it in hollows { not destination.is_within(search_radius, it.place) }
+  claim (result is none) == every it in hollows { not is_found_from(destination, it.place) }
   claim if result is some(site) {
-    any it in hollows {
-      it.site == site and destination.is_within(search_radius, it.place)
-    }
+    any it in hollows { it.site == site and is_found_from(destination, it.place) }
   }
 
   hollows.first_where(it => destination.is_within(search_radius, it.place))?.site

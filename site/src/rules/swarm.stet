@@ -53,7 +53,7 @@ spec fn may_follow(was: Mind, now: Mind) -> Bool {
 
 fn supporters(minds: [Mind], site: Site) -> Int { minds.count(it => it == :supporting(site)) }
 
-fn destination_of(seen: [Sighting]) -> Place {
+pub fn destination_of(seen: [Sighting]) -> Place {
   proved require seen.size > 0
 
   // It's the true mean of the places that she saw, to within a meter each way.
