@@ -12,6 +12,8 @@ import ./survey { Chart, Readout, Tally }
 
 // Nothing on the page can go around the functions whose claims say how a bee's mind changes.
 claim never uses Swarm.new except [Game.new]
+claim never uses Swarm.show except [Game.present]
+claim never uses Game.present except [Game.dance]
 claim never uses Swarm.send_out except [Game.think]
 claim never uses Swarm.come_home except [Game.think]
 claim never uses Swarm.lose_interest except [Game.think]

@@ -65,6 +65,12 @@ pub fn Dance.advance(
   sun: F64,
   seconds: F64,
 ) -> Run? {
+  // A finished run is just what `run_so_far` last said, which is what the patch of light showed.
+  claim if result is not none { identical((old self).run_so_far(old body, sun), result) }
+
+  // It's over, so it can't be shown a second time.
+  claim if result is not none { not @is_waggling() }
+
   if not steering.is_waggling { @is_spent = false }
   if steering.is_waggling and not @is_spent and @waggle is none { @begin_run(body.position) }
 

@@ -65,6 +65,16 @@ pub type Game {
     every number, was in old @bees { @bees[number].runs_wanted == was.runs_wanted }
   }
 
+// What a bee's mind becomes when a run ends, if she's standing at `position`.
+spec fn is_shown(run: Run, position: Vector, was: Mind, now: Mind) -> Bool {
+  if was is :undecided(seen) and run.is_visible_from(position) {
+    now is :undecided(more)
+      and more == seen + [Sighting { place: run.points_to(), danced_for: run.danced_for }]
+  } else {
+    now == was
+  }
+}
+
 // What a bee's mind becomes when she thinks. `bee.clock` is how long it has been as it `was`.
 spec fn is_next_thought(level: Level, bee: Bee, is_scout: Bool, was: Mind, now: Mind) -> Bool {
   match was {
@@ -153,6 +163,10 @@ pub fn Game.advance(edit self, seconds: F64, steer: fn(Body, F64) -> Steering?) 
 }
 
 fn Game.step(edit self, seconds: F64, steering: Steering?) {
+  // Every bee thinks once, in the order of their numbers.
+  claim before Game.think(_, number) { number == Game.think.calls.size }
+  claim Game.think.calls.size == @bees.size
+
   @time += seconds
   for number in 0..@bees.size {
     @bees[number].clock += seconds
@@ -241,6 +255,22 @@ fn Game.attraction(edit self) -> Vector? {
 }
 
 fn Game.dance(edit self, number: Size, chosen: Steering?, seconds: F64) {
+  // She dances from where she stands, by the sun of that moment.
+  claim before Dance.advance(dance, body, _, sun, step) {
+    old @bees[number].dancer is some(dancer)
+      and identical(dance, dancer.dance)
+      and identical(body, old @bees[number].body)
+      and identical(sun, old @sun())
+      and identical(step, seconds)
+  }
+
+  // Each run that she finishes is presented once, just as it was measured.
+  claim before Game.present(_, _, run) {
+    last Dance.advance returned some(made) and identical(run, made)
+  }
+
+  claim Game.present.calls.size == if Dance.advance returned some(_) { 1 } else { 0 }
+
   sun = @sun()
   edit bee = @bees[number]
   if edit bee.dancer is some(dancer) {
@@ -252,6 +282,19 @@ fn Game.dance(edit self, number: Size, chosen: Steering?, seconds: F64) {
 }
 
 fn Game.present(edit self, dancer: Size, take run: Run) {
+  claim every number, was in old @swarm.minds {
+    if old @swarm.choice is none {
+      is_shown(run, old @bees[number].body.position, was, @swarm.minds[number])
+    }
+  }
+
+  // Each run that she sees starts her clock again.
+  claim every number, was in old @swarm.minds {
+    @swarm.minds[number] == was or @bees[number].clock == 0.0
+  }
+
+  claim every number, was in old @bees { identical(@bees[number].body, was.body) }
+
   before = copy @swarm.minds
   @swarm.show(run, @bees.map(bee => bee.body.position))
   var audience = 0

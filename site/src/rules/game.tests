@@ -39,6 +39,51 @@ fn Game.send_to(edit self, place: Place) {
   while not @is_home(recruit) { @stand_still(frame) }
 }
 
+test "the player, a rival and a recruit are each watched from within reach, and no farther" {
+  var game = Game(endless_debate, 1)
+  dancer = each(player, 1, recruit)
+  if dancer == recruit { game.send_to(endless_debate.oak) }
+
+  // With a reach of 30, she waggles from the middle to 104 units above it.
+  game.bees[dancer].body = Body { position: Vector {} }
+  if edit game.bees[dancer].dancer is some(it) { it.dance = Dance(it.dance.site, 30.0) }
+  for _ in 0..16 {
+    game.dance(dancer, Steering { is_waggling: true }, 1.0 / 16.0)
+  }
+
+  // The watchers take their places only now, since it's the end of the run that counts.
+  spots = [
+    Vector { x: 29.9, y: -52.0 },
+    Vector { x: -30.1, y: -52.0 },
+    Vector { y: -133.9 },
+    Vector { y: -134.1 },
+    Vector { y: 29.9 },
+    Vector { y: 30.1 },
+  ]
+
+  for index, spot in spots {
+    game.swarm.lose_interest(100 + index)
+    game.bees[100 + index].body.position = spot
+  }
+
+  game.dance(dancer, Steering {}, frame)
+  expect game.swarm.minds[100..106].map(it => it != :undecided([]))
+    == [true, false, true, false, true, false]
+}
+
+test "every dancer's run is read by where the sun is now" {
+  var game = Game(endless_debate, 1)
+  dancer = each(player, 1)
+
+  // In 40 seconds the sun moves from 140° to due south.
+  game.time = 40.0
+  game.bees[dancer].body = Body { position: Vector {} }
+  game.dance(dancer, Steering { is_waggling: true }, 1.0)
+  game.bees[recruit].body.position = Vector {}
+  game.dance(dancer, Steering {}, frame)
+  expect game.swarm.minds[recruit] is :undecided([seen]) and seen.place == Place { north: -500 }
+}
+
 test "a bee flies once she has seen a run for each of her beads, and no sooner" {
   (beads, mean) = each((2, 350), (3, 400), (4, 450))
   var game = Game(levels[0], 1)
