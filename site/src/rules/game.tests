@@ -1,20 +1,8 @@
+import ./helpers { dance_for, finished_run, frame }
 import ./level { levels }
-import ./routine { Manner, Routine }
+import ./place { average }
 import ./run { directions_to }
 import ./site { search_radius }
-
-const frame = 1.0 / 60.0
-
-// Plays as someone who dances neatly for `target`, and calls `check` after each frame.
-fn Game.dance_for(edit self, target: Place, seconds: F64, check: fn(Game)) {
-  var rng = random.new(7)
-  var routine = Routine(Vector {}, target, Manner { sloppiness: 25.0, pause: 0.3 }, edit rng)
-  while @time < seconds and @swarm.choice is none {
-    steering = routine.steer(@player_body(), @sun(), frame, edit rng)
-    @advance(frame, (_, _) => steering)
-    check(self)
-  }
-}
 
 // It has all four sites and a moving sun, but no drones, and it never ends.
 const endless_debate = Level { ..levels[5], drones: 0, quorum: 200 }
@@ -119,10 +107,26 @@ test "a recruit is counted as she lands, and not before" {
   expect game.time.is_near(6.0 + frame, 1.5 * frame) and game.swarm.choice == some(:oak)
 }
 
+// Her aim strays by some 130 meters a run, and no two sites are within 900 of each other.
+test "a recruit dances three runs, and they point the way to the site that she found" {
+  hollows = endless_debate.hollows()
+  found = hollows[each(0..4)]
+  var game = Game(endless_debate, 1), places = List<Place>()
+  game.send_to(found.place)
+  while game.bees[recruit].dancer is not none and game.time < 120.0 {
+    before = copy game
+    game.stand_still(frame)
+    if finished_run(before, game, recruit) is some(run) { places.push(run.points_to()) }
+  }
+
+  expect places.size == 3
+  expect hollows.min_by(it => it.place.offset().distance_to(average(places).offset())) == found
+}
+
 test "every day can be won, and the game stops at the quorum" {
   level = levels[each(0..6)]
   var game = Game(level, 4)
-  game.dance_for(level.oak, 200.0, _ => {})
+  dance_for(edit game, level.oak, 200.0, _ => {})
   expect game.swarm.choice == some(:oak) and game.swarm.support(:oak) == level.quorum
 
   ended_at = game.time
@@ -138,13 +142,13 @@ test "a player who stands still loses to the rival" {
 
 test "a player who dances the way to the chimney wins it the swarm" {
   var game = Game(levels[1], 1)
-  game.dance_for(levels[1].rivals[0].hollow.place, 40.0, _ => {})
+  dance_for(edit game, levels[1].rivals[0].hollow.place, 40.0, _ => {})
   expect game.swarm.choice == some(:chimney) and game.swarm.support(:oak) == 1
 }
 
 test "recruits who are sent to an empty field come home undecided" {
   var game = Game(levels[0], 1), most_away = 0
-  game.dance_for(Place { north: -700 }, 25.0, now => {
+  dance_for(edit game, Place { north: -700 }, 25.0, now => {
     most_away = max(most_away, now.swarm.minds.count(it => it is :away(_)))
   })
 
@@ -156,7 +160,7 @@ test "recruits who are sent to an empty field come home undecided" {
 test "in a real crowd, each recruit flies to the average of the runs that she was near" {
   var game = Game(levels[0], each(1, 2)), before = copy game
   var noted = List.filled(game.bees.size, List<Place>()), flights = 0
-  game.dance_for(Place { east: -600, north: -300 }, 30.0, now => {
+  dance_for(edit game, Place { east: -600, north: -300 }, 30.0, now => {
     for number, mind in now.swarm.minds {
       // She may watch her last run and set out in the same frame.
       for performance in now.performances[before.performances.size..] {
@@ -184,7 +188,7 @@ test "in a real crowd, each recruit flies to the average of the runs that she wa
 
 test "recruits who find the oak come back and dance for it" {
   var game = Game(levels[0], 1), most_waggling = 0
-  game.dance_for(levels[0].oak, 22.0, now => {
+  dance_for(edit game, levels[0].oak, 22.0, now => {
     most_waggling =
       max(most_waggling, now.bees.count(it => it.dancer?.dance.is_waggling() else false))
   })
