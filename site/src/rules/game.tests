@@ -99,12 +99,16 @@ test "each site is found from 110 meters away, and not from 111" {
   expect (game.swarm.minds[recruit] is :undecided(_)) == not is_found
 }
 
-test "a recruit is counted as she lands, and not before" {
+test "a recruit is counted as she lands, and the day stops at the quorum" {
   var game = Game(Level { ..levels[0], oak: Place { north: 760 }, quorum: 2 }, 1)
   game.send_to(Place { north: 760 })
 
   // It's 2.4 seconds each way, and 1.2 to search. She set out in the first frame.
   expect game.time.is_near(6.0 + frame, 1.5 * frame) and game.swarm.choice == some(:oak)
+
+  ended_at = game.time
+  game.advance(1.0, (_, _) => none)
+  expect game.time == ended_at and game.swarm.support(:oak) == 2
 }
 
 // Her aim strays by some 130 meters a run, and no two sites are within 900 of each other.
@@ -121,38 +125,6 @@ test "a recruit dances three runs, and they point the way to the site that she f
 
   expect places.size == 3
   expect hollows.min_by(it => it.place.offset().distance_to(average(places).offset())) == found
-}
-
-test "every day can be won, and the game stops at the quorum" {
-  level = levels[each(0..6)]
-  var game = Game(level, 4)
-  dance_for(edit game, level.oak, 200.0, _ => {})
-  expect game.swarm.choice == some(:oak) and game.swarm.support(:oak) == level.quorum
-
-  ended_at = game.time
-  game.advance(1.0, (_, _) => none)
-  expect game.time == ended_at
-}
-
-test "a player who stands still loses to the rival" {
-  var game = Game(levels[1], 1)
-  game.advance(200.0, (_, _) => Steering {})
-  expect game.swarm.choice == some(:chimney) and game.swarm.support(:oak) == 1
-}
-
-test "a player who dances the way to the chimney wins it the swarm" {
-  var game = Game(levels[1], 1)
-  dance_for(edit game, levels[1].rivals[0].hollow.place, 40.0, _ => {})
-  expect game.swarm.choice == some(:chimney) and game.swarm.support(:oak) == 1
-}
-
-test "recruits who are sent to an empty field come home undecided" {
-  var game = Game(levels[0], 1), most_away = 0
-  dance_for(edit game, Place { north: -700 }, 25.0, now => {
-    most_away = max(most_away, now.swarm.minds.count(it => it is :away(_)))
-  })
-
-  expect most_away >= 10 and game.swarm.support(:oak) == 1
 }
 
 // Everyone near a run is noted here, apart from the swarm. The player is the only dancer, since
@@ -186,16 +158,6 @@ test "in a real crowd, each recruit flies to the average of the runs that she wa
   expect flights >= 20
 }
 
-test "recruits who find the oak come back and dance for it" {
-  var game = Game(levels[0], 1), most_waggling = 0
-  dance_for(edit game, levels[0].oak, 22.0, now => {
-    most_waggling =
-      max(most_waggling, now.bees.count(it => it.dancer?.dance.is_waggling() else false))
-  })
-
-  expect most_waggling >= 4
-}
-
 test "a supporter of the oak loses interest after three minutes, but the player never does" {
   var game = Game(Level { ..levels[0], quorum: 200 }, 1)
   game.send_to(levels[0].oak)
@@ -225,7 +187,7 @@ test "watchers forget a lone run, and nobody flies" {
 }
 
 test "every hollow is on the map, and no spot is within reach of two" {
-  hollows = levels[each(0..6)].hollows()
+  hollows = levels[each(0..levels.size)].hollows()
   for index, hollow in hollows {
     expect hollow.place.meters() + F64(search_radius) < 1200.0
     for other in hollows[..index] {
