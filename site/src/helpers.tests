@@ -43,20 +43,29 @@ pub fn last_run(tab: BrowserTab) -> (F64, F64) {
   )
 }
 
-// Dances figure eights as a person with a mouse would, until the swarm chooses. Returns how many
-// runs were finished by then.
-pub fn dance_to_the_end(tab: BrowserTab, degrees: F64, time: Duration) -> Int {
+// Dances figure eights as a person with a mouse would, until the swarm chooses. Returns what the
+// coach said of each run that was finished by then.
+pub fn dance_to_the_end(tab: BrowserTab, degrees: F64, time: Duration) -> List<Text> {
   tab.set_frame_rate(10)
   angle = degrees.to_radians()
-  for finished in 0..20 {
-    if tab.is_disabled("Pause") { return finished }
-    waggle_toward(tab, Vector.at_angle(angle, 280.0), time)
-    if tab.is_disabled("Pause") { return finished }
-    side = if finished % 2 == 0 { -0.8 } else { 0.8 }
+  var verdicts = List<Text>()
+  for run in 0..20 {
+    point(tab, Vector.at_angle(angle, 280.0))
+    tab.pointer_down()
+    wait(time)
+    tab.pointer_up()
+    if tab.is_disabled("Pause") { return verdicts }
+    wait(100ms)
+    verdicts.push(text_of(tab, ".coach"))
+
+    side = if run % 2 == 0 { -0.8 } else { 0.8 }
     for spot in [Vector.at_angle(angle + side, 100.0), Vector {}] {
+      if tab.is_disabled("Pause") { return verdicts }
       point(tab, spot)
       wait(700ms)
     }
+
+    if tab.is_disabled("Pause") { return verdicts }
   }
 
   panic("the swarm never chose")

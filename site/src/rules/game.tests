@@ -1,6 +1,7 @@
 import ./helpers { dance_for, finished_run, frame }
 import ./level { levels }
 import ./place { average }
+import ./report { Report, report_on }
 import ./run { directions_to }
 import ./site { search_radius }
 
@@ -97,6 +98,15 @@ test "each site is found from 110 meters away, and not from 111" {
   game.send_to(Place { east: hollow.place.east + east, north: hollow.place.north + north })
   expect (game.swarm.minds[recruit] == :supporting(hollow.site)) == is_found
   expect (game.swarm.minds[recruit] is :undecided(_)) == not is_found
+}
+
+test "the report counts the player's runs that point within 110 meters of the oak" {
+  var game = Game(Level { ..levels[0], oak: Place { north: 760 }, quorum: 2 }, 1)
+  game.bees[recruit].runs_wanted = 3
+  for north in [650, 871, 760] { game.tell(Place { north }) }
+  expect report_on(game) is none
+  game.stand_still(7.0)
+  expect report_on(game) == Report { choice: :oak, seconds: 6, runs: 3, true_runs: 2, stars: 3 }
 }
 
 test "a recruit is counted as she lands, and the day stops at the quorum" {

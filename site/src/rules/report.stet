@@ -13,6 +13,9 @@ pub data Report {
 
 // There's no report until the swarm has chosen.
 pub fn report_on(game: Game) -> Report? {
+  claim result?.choice == game.swarm.choice
+  claim if result is some(report) { (report.stars > 0) == (report.choice == :oak) }
+
   choice = try game.swarm.choice
   seconds = game.time.to_int_clamped(0)
   Report {
