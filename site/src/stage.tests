@@ -5,6 +5,7 @@ import ./rules/vector { Vector }
 with test_tabs
 
 const gold = TestColor { r: 255, g: 201, b: 60, a: 255 }
+const empty_bead = TestColor { r: 93, g: 74, b: 48, a: 255 }
 
 fn color_at(tab: BrowserTab, spot: Vector) -> TestColor {
   pixel = on_screen(tab, spot)
@@ -41,6 +42,75 @@ test "the ring allows for the sun, and is left out on a day that has none" {
     wait(50ms)
     expect (color_at(tab, edge) == gold) == has_ring
   }
+}
+
+// The patch of light where no bee covers it, give or take the canvas's rounding.
+fn is_bare_light(color: TestColor) -> Bool {
+  color.a is 76 | 77 and color.r > 250 and color.g > 215
+}
+
+// How far to one side the patch of light ends on this row, or none if a bee hides its edge.
+fn edge_of_light(tab: BrowserTab, y: F64, side: F64) -> F64? {
+  // It's painted at `inside`, and clear at `outside`.
+  var inside = 0.0, outside = 64.0
+  if color_at(tab, Vector { x: side * outside, y }).a > 0 { return none }
+  while outside - inside > 1.0 {
+    middle = (inside + outside) / 2.0
+    if color_at(tab, Vector { x: side * middle, y }).a > 0 {
+      inside = middle
+    } else {
+      outside = middle
+    }
+  }
+
+  if is_bare_light(color_at(tab, Vector { x: side * (inside - 1.5), y })) { inside } else { none }
+}
+
+// Waggles straight up, and measures across the light. If the crowd hides its edges all the way,
+// this tries another crowd.
+fn width_of_light(tab: BrowserTab) -> F64 {
+  for _ in 0..4 {
+    tab.click("Day 1: First Steps, 0 stars")
+    tab.click("Dance")
+    point(tab, Vector { y: -280.0 })
+    tab.pointer_down()
+    wait(2300ms)
+    for above in 10..190 by 3 {
+      left = edge_of_light(tab, -F64(above), -1.0) else continue
+      right = edge_of_light(tab, -F64(above), 1.0) else continue
+      return left + right
+    }
+
+    tab.pointer_up()
+  }
+
+  panic("the light has no edge to be seen")
+}
+
+test "the patch of light spreads 40 units to each side, which is the player's reach" {
+  set_time_limit(2m)
+  expect width_of_light(start_dancing()).is_near(80.0, 3.0)
+}
+
+// Looks around a run that went straight up, for a gold bead with an empty one beside it.
+fn shows_beads(tab: BrowserTab) -> Bool {
+  for y in -230..0 by 4 {
+    for x in -52..36 by 4 {
+      spot = Vector { x: F64(x), y: F64(y) }
+      if color_at(tab, spot) == gold and color_at(tab, spot + Vector { x: 8.0 }) == empty_bead {
+        return true
+      }
+    }
+  }
+
+  false
+}
+
+test "those who have watched a run wear beads, with the first filled in" {
+  set_time_limit(2m)
+  tab = start_dancing()
+  waggle_toward(tab, Vector { y: -280.0 }, 2s)
+  expect shows_beads(tab)
 }
 
 test "the white dot shows how far the run has gone" {

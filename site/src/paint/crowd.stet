@@ -74,19 +74,37 @@ fn pose_of(bee: Bee, time: F64) -> Pose {
   Pose { stride, waggle: 0.55 * (time * 62.0).sin(), wings: 0.75 + 0.2 * (time * 90.0).sin() }
 }
 
-// Above each watcher is a bead for every run that she wants to see. Those that she has seen are
-// filled in with their dancers' colors.
 pub fn paint_beads(pen: Pen, game: Game) {
-  for number, bee in game.bees {
-    :undecided(seen) = game.swarm.minds[number] else continue
-    if seen.is_empty() { continue }
-    for index in 0..bee.runs_wanted {
-      across = 8.0 * (F64(index) - F64(bee.runs_wanted - 1) / 2.0)
-      spot = bee.body.position + Vector { x: across, y: -19.0 }
-      disc(pen, spot, 4.4, "#1c1208")
-      disc(pen, spot, 3.2, seen.get(index)?.danced_for.color else "#5d4a30")
+  // The beads above a bee are her own.
+  claim before paint_beads_above(_, bee, seen) {
+    any number, it in game.bees {
+      identical(bee, it) and game.swarm.minds[number] is :undecided(her_own) and seen == her_own
     }
   }
+
+  for number, bee in game.bees {
+    :undecided(seen) = game.swarm.minds[number] else continue
+    if not seen.is_empty() { paint_beads_above(pen, bee, seen) }
+  }
+}
+
+fn paint_beads_above(pen: Pen, bee: Bee, seen: [Sighting]) {
+  // There's a bead for every run that she wants to see, and those that she has seen are filled in.
+  claim paint_bead.calls.size == bee.runs_wanted
+  claim before paint_bead(_, _, danced_for) {
+    danced_for == seen.get(paint_bead.calls.size)?.danced_for
+  }
+
+  for index in 0..bee.runs_wanted {
+    across = 8.0 * (F64(index) - F64(bee.runs_wanted - 1) / 2.0)
+    paint_bead(pen, bee.body.position + Vector { x: across, y: -19.0 }, seen.get(index)?.danced_for)
+  }
+}
+
+// A run that has been seen is in its dancer's color.
+fn paint_bead(pen: Pen, spot: Vector, danced_for: Site?) {
+  disc(pen, spot, 4.4, "#1c1208")
+  disc(pen, spot, 3.2, danced_for?.color else "#5d4a30")
 }
 
 // Recruits who are just leaving or coming back. They fly at the angle that was danced.

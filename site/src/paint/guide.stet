@@ -15,6 +15,15 @@ const chalk = "#fff4d9"
 
 // Everything that goes under the bees.
 pub fn paint_ground(pen: Pen, game: Game) {
+  // The light is for the run that's under way, or else for her last.
+  claim before paint_reach(_, run, _) {
+    if game.player_run() is some(current) {
+      identical(run, current)
+    } else {
+      game.performances.last() is some(last) and identical(run, last.run)
+    }
+  }
+
   if game.player_run() is some(run) {
     paint_reach(pen, run, 1.0)
   } else if game.performances.last() is some(last) {
@@ -24,6 +33,13 @@ pub fn paint_ground(pen: Pen, game: Game) {
 
 // Those who stand in this patch of light when the run ends are the ones who have watched it.
 fn paint_reach(pen: Pen, run: Run, brightness: F64) {
+  // It follows the run's track, and spreads to each side by the run's reach.
+  claim before line(_, points, _, width) {
+    identical(points, run.track) and identical(width, 2.0 * run.reach)
+  }
+
+  claim line called
+
   faded(pen, 0.3 * brightness, () => line(pen, run.track, "#ffe08a", 2.0 * run.reach))
 }
 
