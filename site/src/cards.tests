@@ -1,7 +1,33 @@
-import test_tabs { css, open_tab, role, wait }
-import ./helpers { start_dancing, text_of, dance_to_the_end }
+import test_tabs { BrowserTab, TestColor, css, open_tab, role, wait }
+import ./helpers { dance_to_the_end, floor_color, map_color, start_dancing, text_of }
+import ./rules/vector { Vector, turn_between }
 
 with test_tabs
+
+const chimney_red = TestColor { r: 255, g: 122, b: 107, a: 255 }
+const barrel_purple = TestColor { r: 201, g: 160, b: 255, a: 255 }
+
+// The colors on a circle around a home, which is where the swarm flies once it has arrived.
+fn colors_around(tab: BrowserTab, degrees: F64, meters: F64) -> List<TestColor> {
+  home = Vector.at_angle(degrees.to_radians(), meters)
+  List.filled_by(60, step => {
+    spot = home + Vector.at_angle(F64(6 * step).to_radians(), 195.0)
+    map_color(tab, "#chart", spot.x, -spot.y)
+  })
+}
+
+// The angle from the middle of the swarm's picture to the middle of the bees that are in it.
+fn angle_of_bees(tab: BrowserTab) -> F64 {
+  var total = Vector {}
+  for y in -320..=320 by 40 {
+    for x in -320..=320 by 40 {
+      spot = Vector { x: F64(x), y: F64(y) }
+      if floor_color(tab, spot).a > 0 { total += spot }
+    }
+  }
+
+  total.angle()
+}
 
 test "a good dance wins the first day, and leads on to the second" {
   set_time_limit(3m)
@@ -46,6 +72,29 @@ test "dancing the way to the chimney loses the day, and sets no record" {
   expect tab.texts(css(".outcome dd"))[2] == "0 of {runs}"
   expect tab.texts(css(".outcome button")) == ["Dance again"]
   expect tab.is_visible("Day 2: A Rival, 0 stars")
+
+  wait(1s)
+  expect colors_around(tab, 130.0, 650.0).has(chimney_red)
+  expect colors_around(tab, 295.0, 750.0).all(it => it.a == 0)
   tab.click("Dance again")
   expect text_of(tab, ".tally li") == "Hollow Oak 1|Sooty Chimney 1"
+}
+
+// The barrel is 800 meters away at 100°, and the sun is at 240°, so its dance is 140° to the left.
+test "a swarm that chooses the barrel takes off the way that was danced, and flies to the barrel" {
+  set_time_limit(3m)
+  tab = open_tab("/")
+  tab.click("Day 5: By Heart, 0 stars")
+  tab.click("Dance")
+  _ = dance_to_the_end(tab, -140.0, 1800ms)
+  expect text_of(tab, ".tally li") == "Hollow Oak 1|Damp Barrel 30"
+
+  // The card comes while the last of them are still in sight.
+  while tab.count(css(".outcome")) == 0 { wait(100ms) }
+  expect tab.is_visible("The swarm chose the Damp Barrel")
+  expect turn_between(angle_of_bees(tab), (-140.0).to_radians()).abs() < 45.0.to_radians()
+
+  wait(1500ms)
+  expect colors_around(tab, 100.0, 800.0).has(barrel_purple)
+  expect colors_around(tab, 330.0, 750.0).all(it => it.a == 0)
 }

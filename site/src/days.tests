@@ -1,14 +1,8 @@
-import test_tabs { BrowserTab, TestColor, css, open_blank_tab, open_tab, wait }
-import ./helpers { point, start_dancing, text_of, waggle_toward }
+import test_tabs { TestColor, css, open_blank_tab, open_tab, wait }
+import ./helpers { map_color, point, start_dancing, text_of, waggle_toward }
 import ./rules/vector { Vector }
 
 with test_tabs
-
-// The map is 480 units wide with the swarm in the middle, and a unit is 1 / 0.18 meters.
-fn map_color(tab: BrowserTab, canvas: Str, east: F64, north: F64) -> TestColor {
-  scale = tab.bounding_box(css(canvas)).width / 480.0
-  tab.color_at(css(canvas), (240.0 + 0.18 * east) * scale, (240.0 - 0.18 * north) * scale)
-}
 
 fn is_gold(color: TestColor) -> Bool { color.r > 230 and 190 < color.g < 230 and color.b < 110 }
 
@@ -26,6 +20,34 @@ test "choosing a day in the middle of a game shows that day's briefing, sun and 
   expect map_color(tab, "#chart", 0.0, 1200.0).a == 0
   expect text_of(tab, ".note h2") == "Day 3 Morning Sun" and tab.is_focused("Dance")
   expect text_of(tab, "#needed") == "70° right, 1.7 s"
+}
+
+test "each day shows its own quorum, and a tally for each of its sites" {
+  tab = open_tab("/")
+  tab.set_frame_rate(2)
+  for (day, quorum, tallies) in [
+    ("Day 2: A Rival", 30, "Hollow Oak 1|Sooty Chimney 1"),
+    ("Day 3: Morning Sun", 30, "Hollow Oak 1|Tiny Birdhouse 1"),
+    ("Day 4: The Long Way", 30, "Hollow Oak 1|Sooty Chimney 1|Damp Barrel 1"),
+    ("Day 5: By Heart", 30, "Hollow Oak 1|Damp Barrel 1"),
+    ("Day 6: The Great Debate", 30, "Hollow Oak 1|Sooty Chimney 1|Tiny Birdhouse 1|Damp Barrel 1"),
+    ("Day 1: First Steps", 20, "Hollow Oak 1"),
+  ] {
+    tab.click("{day}, 0 stars")
+    expect text_of(tab, ".tally h2") == "First to {quorum} supporters"
+    expect text_of(tab, ".tally li") == tallies
+    bar = tab.bounding_boxes(css(".bar"))[0]
+    for filled in tab.bounding_boxes(css(".bar > div")) {
+      expect filled.width.is_near(bar.width / F64(quorum), 0.5)
+    }
+  }
+}
+
+// The first day's oak is 450 meters east and 536 north.
+test "the gold around the oak covers the 110 meters from which it's found" {
+  tab = open_tab("/")
+  expect is_gold(map_color(tab, "#country", 450.0, 536.0 - 95.0))
+  expect not is_gold(map_color(tab, "#country", 450.0, 536.0 - 125.0))
 }
 
 test "a run is marked on the map by its angle from the sun" {

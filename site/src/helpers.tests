@@ -1,6 +1,6 @@
 // Steps that the page tests share. Spots on the swarm are measured from its middle, as in the
 // rules.
-import test_tabs { BrowserTab, css, open_tab, wait }
+import test_tabs { BrowserTab, TestColor, css, open_tab, wait }
 import ./rules/vector { Vector }
 
 pub fn floor() -> Text { css("#floor") }
@@ -28,6 +28,17 @@ pub fn waggle_toward(tab: BrowserTab, spot: Vector, time: Duration) {
   wait(time)
   tab.pointer_up()
   wait(100ms)
+}
+
+// The map is 480 units wide with the swarm in the middle, and a unit is 1 / 0.18 meters.
+pub fn map_color(tab: BrowserTab, canvas: Str, east: F64, north: F64) -> TestColor {
+  scale = tab.bounding_box(css(canvas)).width / 480.0
+  tab.color_at(css(canvas), (240.0 + 0.18 * east) * scale, (240.0 - 0.18 * north) * scale)
+}
+
+pub fn floor_color(tab: BrowserTab, spot: Vector) -> TestColor {
+  pixel = on_screen(tab, spot)
+  tab.color_at(floor(), pixel.x, pixel.y)
 }
 
 pub fn text_of(tab: BrowserTab, selector: Str) -> Text { tab.texts(css(selector)).join("|") }

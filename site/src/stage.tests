@@ -1,16 +1,11 @@
 import test_tabs { BrowserTab, TestColor, css, open_tab, role, wait }
-import ./helpers { floor, on_screen, point, start_dancing, text_of, waggle_toward }
+import ./helpers { floor_color, point, start_dancing, text_of, waggle_toward }
 import ./rules/vector { Vector }
 
 with test_tabs
 
 const gold = TestColor { r: 255, g: 201, b: 60, a: 255 }
 const empty_bead = TestColor { r: 93, g: 74, b: 48, a: 255 }
-
-fn color_at(tab: BrowserTab, spot: Vector) -> TestColor {
-  pixel = on_screen(tab, spot)
-  tab.color_at(floor(), pixel.x, pixel.y)
-}
 
 fn walk(tab: BrowserTab, spots: [Vector]) {
   for spot in spots {
@@ -25,7 +20,7 @@ test "the gold ring is drawn where a perfect run would end" {
   tab = start_dancing()
   wait(50ms)
   for edge in [Vector { x: 117.0, y: -112.0 }, Vector { x: 94.0, y: -135.0 }] {
-    expect color_at(tab, edge) == gold
+    expect floor_color(tab, edge) == gold
   }
 }
 
@@ -40,7 +35,7 @@ test "the ring allows for the sun, and is left out on a day that has none" {
     tab.click(day)
     tab.click("Dance")
     wait(50ms)
-    expect (color_at(tab, edge) == gold) == has_ring
+    expect (floor_color(tab, edge) == gold) == has_ring
   }
 }
 
@@ -53,17 +48,21 @@ fn is_bare_light(color: TestColor) -> Bool {
 fn edge_of_light(tab: BrowserTab, y: F64, side: F64) -> F64? {
   // It's painted at `inside`, and clear at `outside`.
   var inside = 0.0, outside = 64.0
-  if color_at(tab, Vector { x: side * outside, y }).a > 0 { return none }
+  if floor_color(tab, Vector { x: side * outside, y }).a > 0 { return none }
   while outside - inside > 1.0 {
     middle = (inside + outside) / 2.0
-    if color_at(tab, Vector { x: side * middle, y }).a > 0 {
+    if floor_color(tab, Vector { x: side * middle, y }).a > 0 {
       inside = middle
     } else {
       outside = middle
     }
   }
 
-  if is_bare_light(color_at(tab, Vector { x: side * (inside - 1.5), y })) { inside } else { none }
+  if is_bare_light(floor_color(tab, Vector { x: side * (inside - 1.5), y })) {
+    inside
+  } else {
+    none
+  }
 }
 
 // Waggles straight up, and measures across the light. If the crowd hides its edges all the way,
@@ -97,7 +96,8 @@ fn shows_beads(tab: BrowserTab) -> Bool {
   for y in -230..0 by 4 {
     for x in -52..36 by 4 {
       spot = Vector { x: F64(x), y: F64(y) }
-      if color_at(tab, spot) == gold and color_at(tab, spot + Vector { x: 8.0 }) == empty_bead {
+      if floor_color(tab, spot) == gold
+          and floor_color(tab, spot + Vector { x: 8.0 }) == empty_bead {
         return true
       }
     }
@@ -118,7 +118,7 @@ test "the white dot shows how far the run has gone" {
   point(tab, Vector { y: -280.0 })
   tab.pointer_down()
   wait(1s)
-  expect color_at(tab, Vector { y: -104.0 }) == TestColor { r: 255, g: 255, b: 255, a: 255 }
+  expect floor_color(tab, Vector { y: -104.0 }) == TestColor { r: 255, g: 255, b: 255, a: 255 }
 }
 
 test "the coach talks the player through a good run" {

@@ -14,6 +14,13 @@ const seconds_in_sight = 0.7
 
 // Everyone who is standing on the swarm, but for the player.
 pub fn paint_standing(pen: Pen, game: Game) {
+  // A bee is marked only with the color of the site that she supports.
+  claim before paint_supporter(_, bee, color, _) {
+    any number, it in game.bees {
+      identical(bee, it) and game.swarm.minds[number] is :supporting(site) and color == site.color
+    }
+  }
+
   for number, bee in game.bees {
     if number == player { continue }
     match game.swarm.minds[number] {

@@ -18,6 +18,9 @@ pub const duration = 4.0
 const hidden_bees = 160
 
 pub fn paint_takeoff(pen: Pen, game: Game, choice: Site, seconds: F64) {
+  proved require game.swarm.choice == some(choice)
+  claim before Game.place_of(_, site) { site == choice }
+
   if seconds >= duration { return }
   angle = game.place_of(choice).bearing() - game.sun()
 
@@ -40,6 +43,9 @@ pub fn paint_takeoff(pen: Pen, game: Game, choice: Site, seconds: F64) {
 
 // The swarm crosses the map in a long cloud, and then circles its new home.
 pub fn paint_journey(pen: Pen, game: Game, choice: Site, seconds: F64) {
+  proved require game.swarm.choice == some(choice)
+  claim before country.spot_of(place) { game.level.has(choice, place) }
+
   home = country.spot_of(game.place_of(choice))
   pulse = seconds.floor_mod(1.6) / 1.6
   faded(pen, 1.0 - pulse, () => ring(pen, home, 22.0 + 30.0 * pulse, choice.color, 4.0))
