@@ -11,6 +11,11 @@ pub fn Records.add_win(edit self, day: Int, seconds: Int) {
   // No record is ever lost or made worse.
   claim every won, was in old @best_seconds { @best_seconds.get(won) is some(best) and best <= was }
 
+  // Nor is one made up.
+  claim every won, best in @best_seconds {
+    (won == day and best == seconds) or (old @best_seconds).get(won) == best
+  }
+
   @best_seconds[day] = min(seconds, @best_seconds.get(day) else seconds)
 }
 
