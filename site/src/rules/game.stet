@@ -83,8 +83,8 @@ spec fn is_next_thought(level: Level, bee: Bee, is_scout: Bool, was: Mind, now: 
     :away(destination) if bee.clock >= flight.round_trip_seconds(destination) =>
       is_home_from(level, destination, now)
     :away(_) => now == was
-    :supporting(site) => now
-      == if bee.clock > site.loyalty and not is_scout { :undecided([]) } else { was }
+    :supporting(site) if bee.clock > site.loyalty and not is_scout => now == :undecided([])
+    :supporting(_) => now == was
   }
 }
 
@@ -100,6 +100,10 @@ spec fn is_home_from(level: Level, destination: Place, now: Mind) -> Bool {
 }
 
 pub fn Game.new(level: Level, seed: Int) -> Game {
+  // Nobody but the scouts knows anything yet.
+  claim identical(result.level, level)
+  claim every mind in result.swarm.minds[result.scout_count..] { mind == :undecided([]) }
+
   var rng = random.new(seed)
   scouts = [Site.oak] + level.rivals.map(it => it.hollow.site)
   swarm = Swarm(scouts, undecided_bees, level.quorum)
@@ -256,6 +260,7 @@ fn Game.attraction(edit self) -> Vector? {
 
 fn Game.dance(edit self, number: Size, chosen: Steering?, seconds: F64) {
   // She dances from where she stands, by the sun of that moment.
+  claim Dance.advance.calls.size == if old @bees[number].dancer is none { 0 } else { 1 }
   claim before Dance.advance(dance, body, _, sun, step) {
     old @bees[number].dancer is some(dancer)
       and identical(dance, dancer.dance)
