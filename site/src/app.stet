@@ -4,6 +4,7 @@ import ./days { Days }
 import ./help { Help, Keys }
 import ./input
 import ./play
+import ./rules/dance { Dance }
 import ./rules/game { Game }
 import ./rules/swarm { Swarm }
 import ./sound
@@ -14,6 +15,7 @@ import ./survey { Chart, Readout, Tally }
 claim never uses Swarm.new except [Game.new]
 claim never uses Swarm.show except [Game.present]
 claim never uses Game.present except [Game.dance]
+claim never uses Dance.advance except [Game.dance]
 claim never uses Swarm.send_out except [Game.think]
 claim never uses Swarm.come_home except [Game.think]
 claim never uses Swarm.lose_interest except [Game.think]
