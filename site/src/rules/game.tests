@@ -86,6 +86,15 @@ test "a bee flies once she has seen a run for each of her beads, and no sooner" 
   expect game.swarm.minds[recruit] == :away(Place { east: mean })
 }
 
+test "a run that ends in the same instant as a bee's last doesn't lead her astray" {
+  var game = Game(levels[0], 1)
+  game.bees[recruit].runs_wanted = each(2, 3, 4)
+  for _ in 0..game.bees[recruit].runs_wanted { game.tell(levels[0].oak) }
+  game.tell(Place { east: -900 })
+  game.stand_still(frame)
+  expect game.swarm.minds[recruit] == :away(levels[0].oak)
+}
+
 test "a crowd has bees who want two, three and four runs" (seed: Int) {
   bees = Game(levels[0], seed).bees
   for wanted in [2, 3, 4] { expect bees.count(it => it.runs_wanted == wanted) >= 10 }
