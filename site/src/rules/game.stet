@@ -57,6 +57,10 @@ pub type Game {
         and @level.has(dancer.dance.site, dancer.routine.target)
     }
   }
+  // No bee goes by a run that her beads don't show.
+  claim every number, bee in @bees {
+    if @swarm.minds[number] is :undecided(seen) { seen.size <= bee.runs_wanted }
+  }
   claim every method {
     identical(@level, old @level) and @bees.size == old @bees.size
   }
