@@ -11,7 +11,7 @@ import ./level { Level }
 import ./place { Place }
 import ./run { Run }
 import ./site { Hollow, Site, is_found_from }
-import ./swarm { Mind, Sighting, Swarm, destination_of }
+import ./swarm { Mind, Onlooker, Sighting, Swarm, destination_of }
 import ./vector { Vector }
 
 // The player's number among the bees.
@@ -69,9 +69,11 @@ pub type Game {
     every number, was in old @bees { @bees[number].runs_wanted == was.runs_wanted }
   }
 
-// What a bee's mind becomes when a run ends, if she's standing at `position`.
-spec fn is_shown(run: Run, position: Vector, was: Mind, now: Mind) -> Bool {
-  if was is :undecided(seen) and run.is_visible_from(position) {
+// What a bee's mind becomes when a run ends.
+spec fn is_shown(run: Run, bee: Bee, was: Mind, now: Mind) -> Bool {
+  if was is :undecided(seen)
+      and seen.size < bee.runs_wanted
+      and run.is_visible_from(bee.body.position) {
     now is :undecided(more)
       and more == seen + [Sighting { place: run.points_to(), danced_for: run.danced_for }]
   } else {
@@ -292,9 +294,7 @@ fn Game.dance(edit self, number: Size, chosen: Steering?, seconds: F64) {
 
 fn Game.present(edit self, dancer: Size, take run: Run) {
   claim every number, was in old @swarm.minds {
-    if old @swarm.choice is none {
-      is_shown(run, old @bees[number].body.position, was, @swarm.minds[number])
-    }
+    if old @swarm.choice is none { is_shown(run, old @bees[number], was, @swarm.minds[number]) }
   }
 
   // Each run that she sees starts her clock again.
@@ -305,7 +305,9 @@ fn Game.present(edit self, dancer: Size, take run: Run) {
   claim every number, was in old @bees { identical(@bees[number].body, was.body) }
 
   before = copy @swarm.minds
-  @swarm.show(run, @bees.map(bee => bee.body.position))
+  onlookers =
+    @bees.map(bee => Onlooker { position: bee.body.position, runs_wanted: bee.runs_wanted })
+  @swarm.show(run, onlookers)
   var audience = 0
   for number, edit bee in @bees {
     if @swarm.minds[number] == before[number] { continue }

@@ -56,7 +56,7 @@ fn Referee.think(edit self, game: Game, number: Size) {
   @notes[number].seconds += frame
   seconds = @notes[number].seconds
   mind: Mind = match @notes[number].mind {
-    :undecided(seen) if seen.size >= game.bees[number].runs_wanted => :away(middle_of(seen))
+    :undecided(seen) if seen.size == game.bees[number].runs_wanted => :away(middle_of(seen))
     :undecided([_, ..]) if seconds > 8.0 => :undecided([])
     :away(destination) if seconds >= flight.round_trip_seconds(destination) => {
       home_from(game.level, destination)
@@ -93,6 +93,7 @@ fn Referee.watch(edit self, before: Game, now: Game, dancer: Size, run: Run) {
   sighting = Sighting { place: run.points_to(), danced_for: site }
   for number in 0..@notes.size {
     :undecided(seen) = @notes[number].mind else continue
+    if seen.size == now.bees[number].runs_wanted { continue }
     position = before.bees[number].body.position
     distance = run.track.map(spot => (spot - position).length()).min() else panic("no track")
 

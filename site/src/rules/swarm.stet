@@ -7,6 +7,9 @@ import ./vector { Vector }
 
 pub data Sighting { place: Place, danced_for: Site }
 
+// Where a bee stands as a run ends, and how many runs she watches before she flies.
+pub data Onlooker { position: Vector, runs_wanted: Int }
+
 // A bee has one mind, and a mind has room for one site, so she can never support two.
 pub type Mind = undecided(seen: List<Sighting>) | away(destination: Place) | supporting(site: Site)
 
@@ -89,12 +92,16 @@ pub fn Swarm.support(self, site: Site) -> Int {
   supporters(@minds, site)
 }
 
-// Shows a finished run to every undecided bee who is close enough to watch it, and to nobody else.
-pub fn Swarm.show(edit self, run: Run, positions: [Vector]) {
-  require positions.size == @minds.size
+// Shows a finished run to every undecided bee who wants another and is close enough to watch it,
+// and to nobody else.
+pub fn Swarm.show(edit self, run: Run, onlookers: [Onlooker]) {
+  require onlookers.size == @minds.size
   spec sighting = Sighting { place: run.points_to(), danced_for: run.danced_for }
   claim every bee, was in old @minds {
-    if old @choice is none and was is :undecided(seen) and run.is_visible_from(positions[bee]) {
+    if old @choice is none
+        and was is :undecided(seen)
+        and seen.size < onlookers[bee].runs_wanted
+        and run.is_visible_from(onlookers[bee].position) {
       @minds[bee] is :undecided(now) and now == seen + [sighting]
     } else {
       @minds[bee] == was
@@ -103,8 +110,10 @@ pub fn Swarm.show(edit self, run: Run, positions: [Vector]) {
 
   if @choice is not none { return }
   place = run.points_to()
-  for bee, position in positions {
-    if edit @minds[bee] is :undecided(seen) and run.is_visible_from(position) {
+  for bee, onlooker in onlookers {
+    if edit @minds[bee] is :undecided(seen)
+        and seen.size < onlooker.runs_wanted
+        and run.is_visible_from(onlooker.position) {
       seen.push(Sighting { place, danced_for: run.danced_for })
     }
   }

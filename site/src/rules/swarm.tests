@@ -12,7 +12,10 @@ fn spot_of(bee: Int) -> Vector { Vector { x: 100.0 * F64(bee) } }
 
 fn Swarm.dance_beside(edit self, bees: [Int], angle: F64, seconds: F64 = 1.0) {
   run = Run { danced_for: :oak, track: bees.map(spot_of), angle, seconds, sun: 0.0, reach: 60.0 }
-  @show(run, List.filled_by(@minds.size, spot_of))
+  @show(run, List.filled_by(@minds.size, bee => Onlooker {
+    position: spot_of(bee),
+    runs_wanted: 2,
+  }))
 }
 
 fn Swarm.recruit(edit self, bee: Size, angle: F64) {
