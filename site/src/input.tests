@@ -94,6 +94,7 @@ test "on a touch screen, one finger steers and another waggles, unless they're i
 }
 
 test "a second finger that brushes the waggle button doesn't end the run" {
+  set_time_limit(2m)
   tab = start_by_touch()
   tab.finger_down("Hold to waggle", 20.0, 20.0)
   wait(500ms)
@@ -106,6 +107,7 @@ test "a second finger that brushes the waggle button doesn't end the run" {
 }
 
 test "a second finger that brushes the swarm doesn't stop her following the first" {
+  set_time_limit(2m)
   tab = start_by_touch()
   (steering, stray) = (on_screen(tab, Vector { x: 280.0 }), on_screen(tab, Vector { x: -280.0 }))
   tab.finger_down(floor(), steering.x, steering.y)
@@ -116,4 +118,78 @@ test "a second finger that brushes the swarm doesn't stop her following the firs
   tab.finger_up(finger: 3)
   wait(100ms)
   expect last_run(tab).0.is_near(90.0, 10.0)
+}
+
+type Control = key(Text) | mouse | thumb(Int)
+
+fn press(tab: BrowserTab, control: Control) {
+  match control {
+    :key(name) => tab.key_down(name)
+    :mouse => {
+      point(tab, Vector { y: -280.0 })
+      tab.pointer_down()
+    }
+    :thumb(number) => tab.finger_down("Hold to waggle", 40.0 * F64(number), 20.0, finger: number)
+  }
+}
+
+fn release(tab: BrowserTab, control: Control) {
+  match control {
+    :key(name) => tab.key_up(name)
+    :mouse => tab.pointer_up()
+    :thumb(number) => tab.finger_up(finger: number)
+  }
+}
+
+// Presses two controls in a new game, lets go of one, and holds `kept` for 0.3 seconds.
+fn hold_one_of_two(tab: BrowserTab, kept: Control, dropped: Control, is_kept_first: Bool) {
+  for control in if is_kept_first { [kept, dropped] } else { [dropped, kept] } {
+    press(tab, control)
+  }
+
+  release(tab, dropped)
+  wait(300ms)
+  release(tab, kept)
+}
+
+fn start_over(tab: BrowserTab) {
+  tab.press("p")
+  tab.click("Start over")
+}
+
+test "any way of waggling goes on when any other is let go" {
+  set_time_limit(3m)
+  tab = start_by_touch()
+  tab.set_frame_rate(10)
+  ways = [Control.key("space"), :mouse, :thumb(1), :thumb(2)]
+  is_kept_first = each(true, false)
+  for kept in ways {
+    for dropped in ways.filter(it => it != kept) {
+      start_over(tab)
+      hold_one_of_two(tab, kept, dropped, is_kept_first)
+      wait(100ms)
+      expect (kept, dropped, text_of(tab, "#danced").ends_with(", 0.3 s")) == (kept, dropped, true)
+    }
+  }
+}
+
+// In 0.3 seconds she turns 41° on the spot, and 69° if she's walking too.
+test "either key for a move goes on working when the other is let go" {
+  set_time_limit(3m)
+  tab = start_dancing()
+  tab.set_frame_rate(10)
+  is_kept_first = each(true, false)
+  for (arrow, letter, degrees) in [("left", "a", -41.0), ("right", "d", 41.0), ("up", "w", 69.0)] {
+    for (kept, dropped) in [(arrow, letter), (letter, arrow)] {
+      start_over(tab)
+      if arrow == "up" { tab.key_down("right") }
+      hold_one_of_two(tab, :key(kept), :key(dropped), is_kept_first)
+      if arrow == "up" { tab.key_up("right") }
+      tab.key_down("space")
+      wait(1s)
+      tab.key_up("space")
+      wait(100ms)
+      expect last_run(tab).0.is_near(degrees, 10.0)
+    }
+  }
 }
