@@ -1,6 +1,6 @@
 // The game that's on the screen, and the loop that moves it.
 import storage
-import ./rules/controls { Controls, Input }
+import ./rules/controls { Controls, Input, Source }
 import ./rules/game { Game }
 import ./rules/level { levels }
 import ./rules/records { Records }
@@ -55,9 +55,10 @@ pub fn interrupt() {
   @game.abandon_run()
 }
 
-pub fn point_at(pointer: Vector?) { @controls.point_at(pointer) }
-pub fn hold(input: Input) { @controls.hold(input) }
-pub fn let_go(input: Input) { @controls.let_go(input) }
+pub fn point_at(source: Source, spot: Vector) { @controls.point_at(source, spot) }
+pub fn stop_pointing(source: Source) { @controls.stop_pointing(source) }
+pub fn hold(source: Source, input: Input) { @controls.hold(source, input) }
+pub fn let_go(source: Source) { @controls.let_go(source) }
 
 // A key that's let go in another window is never reported.
 task pause_when_away {

@@ -55,7 +55,7 @@ view Floor() {
     on.pointerdown={input.press_pointer(event)}
     on.pointermove={input.move_pointer(event)}
     on.pointerup={input.release_pointer(event)}
-    on.pointerleave={play.point_at(none)}
+    on.pointerleave={play.stop_pointing(input.source_of(event))}
     on.pointercancel={play.interrupt()}
     on.contextmenu={if play.phase == :dancing { event.prevent_default() }}
   ></canvas>
@@ -76,9 +76,9 @@ pub view WaggleButton() {
   <button
     class="waggle primary"
     disabled={play.phase != :dancing}
-    on.pointerdown={play.hold(:waggle_button)}
+    on.pointerdown={play.hold(input.source_of(event), :waggle)}
     on.pointermove={}
-    on.pointerup={play.let_go(:waggle_button)}
+    on.pointerup={play.let_go(input.source_of(event))}
     on.pointercancel={play.interrupt()}
     on.contextmenu={event.prevent_default()}
   >

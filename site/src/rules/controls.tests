@@ -2,8 +2,8 @@ const facing_up = Body { position: Vector {} }
 
 fn pressed_at(pointer: Vector) -> Controls {
   var controls = Controls()
-  controls.point_at(pointer)
-  controls.hold(:mouse_button)
+  controls.point_at(:mouse, pointer)
+  controls.hold(:mouse, :waggle)
   controls
 }
 
@@ -28,18 +28,30 @@ test "a press right on top of her starts a run after a moment, and she doesn't d
 
 test "a waggle lasts until everything that asked for it is let go" {
   var controls = pressed_at(Vector { y: -90.0 })
-  controls.hold(:space)
-  controls.let_go(:mouse_button)
+  controls.hold(:key("Space"), :waggle)
+  controls.let_go(:mouse)
   expect controls.steer(facing_up, 0.01).is_waggling
-  controls.let_go(:space)
+  controls.let_go(:key("Space"))
   expect not controls.steer(facing_up, 0.01).is_waggling
 }
 
 test "an arrow key takes over from the pointer" {
   var controls = Controls()
-  controls.point_at(Vector { x: 90.0 })
-  controls.hold(:left)
+  controls.point_at(:mouse, Vector { x: 90.0 })
+  controls.hold(:key("ArrowLeft"), :left)
   expect controls.steer(facing_up, 0.01).turn < 0.0
-  controls.let_go(:left)
+  controls.let_go(:key("ArrowLeft"))
+  expect controls.steer(facing_up, 0.01) == Steering {}
+}
+
+test "she follows the finger that moved last, then one that's still down, but not a resting mouse" {
+  var controls = Controls()
+  controls.point_at(:mouse, Vector { y: -90.0 })
+  controls.point_at(:finger(1), Vector { x: 90.0 })
+  controls.point_at(:finger(2), Vector { x: -90.0 })
+  expect controls.steer(facing_up, 0.01).turn == -1.0
+  controls.stop_pointing(:finger(2))
+  expect controls.steer(facing_up, 0.01).turn == 1.0
+  controls.stop_pointing(:finger(1))
   expect controls.steer(facing_up, 0.01) == Steering {}
 }
