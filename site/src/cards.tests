@@ -59,6 +59,17 @@ test "a good dance wins the first day, and leads on to the second" {
   expect tab.is_visible("Your best time is {time}.")
 }
 
+test "the outcome isn't skipped by a player who is still holding Space when it appears" {
+  set_time_limit(3m)
+  tab = start_dancing()
+  _ = dance_to_the_end(tab, 40.0, 1600ms)
+  tab.key_down("space")
+  wait(3500ms)
+  tab.key_repeat("space")
+  tab.key_up("space")
+  expect text_of(tab, ".note h2") == "The swarm chose the Hollow Oak"
+}
+
 test "dancing the way to the chimney loses the day, and sets no record" {
   set_time_limit(3m)
   tab = open_tab("/")

@@ -73,6 +73,16 @@ test "pausing or leaving in the middle of a run drops it, and lets go of the key
   expect not tab.is_visible("Paused") and text_of(tab, "#danced") == "None yet"
 }
 
+test "letting go of Space after clicking Pause leaves the game paused" {
+  tab = start_dancing()
+  tab.key_down("space")
+  wait(500ms)
+  tab.click("Pause")
+  tab.key_repeat("space")
+  tab.key_up("space")
+  expect tab.is_visible("Paused")
+}
+
 test "on a touch screen, one finger steers and another waggles, unless they're interrupted" {
   set_time_limit(2m)
   tab = start_by_touch()
