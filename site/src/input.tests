@@ -83,6 +83,34 @@ test "letting go of Space after clicking Pause leaves the game paused" {
   expect tab.is_visible("Paused")
 }
 
+fn keep_holding_and_let_go(tab: BrowserTab, key: Str) {
+  for _ in 0..3 { tab.key_repeat(key) }
+  tab.key_up(key)
+}
+
+test "however a card comes up, its button ignores a key that's already held, and obeys a new one" {
+  set_time_limit(2m)
+  key = each("space", "enter")
+  tab = start_dancing()
+  for way in ["Pause", "escape", "leave", "Day 2: A Rival, 0 stars"] {
+    tab.key_down(key)
+    match way {
+      "escape" => tab.press("escape")
+      "leave" => {
+        tab.hide()
+        tab.show()
+      }
+      else => tab.click(way)
+    }
+
+    keep_holding_and_let_go(tab, key)
+    expect (way, tab.count(css(".note"))) == (way, 1)
+    tab.key_down(key)
+    keep_holding_and_let_go(tab, key)
+    expect (way, tab.count(css(".note"))) == (way, 0)
+  }
+}
+
 test "on a touch screen, one finger steers and another waggles, unless they're interrupted" {
   set_time_limit(2m)
   tab = start_by_touch()
