@@ -19,6 +19,9 @@ pub fn press_key(event: KeyEvent) {
     if play.phase == :paused { play.resume() } else { play.pause() }
   }
 
+  // A card takes the focus as it appears, and a key that's still held mustn't press its button.
+  if event.repeat and event.key is " " | "Enter" { event.prevent_default() }
+
   if play.phase != :dancing { return }
   input = input_for(event.code) else return
   event.prevent_default()
