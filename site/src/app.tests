@@ -27,6 +27,15 @@ test "opening the help pauses the game, and Escape closes only the help" {
   expect tab.count(role(:dialog)) == 0 and tab.is_visible("Paused")
 }
 
+test "on a small screen, the help opens at its beginning" {
+  set_time_limit(2m)
+  (width, height) = each((375, 667), (844, 390))
+  tab = open_tab("/")
+  tab.resize(width, height)
+  tab.click("How to play")
+  expect tab.bounding_box(css(".help h2")).y >= tab.bounding_box(role(:dialog)).y
+}
+
 test "on a phone, the swarm, the map, the tally and the waggle button are all in view" {
   set_time_limit(2m)
   (width, height) = each((375, 667), (844, 390))
