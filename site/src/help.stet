@@ -32,7 +32,8 @@ pub view Keys() {
 
 pub view Help(on.close) {
   <dialog.Dialog class="help" aria-label="How to play" on.close={on.close()}>
-    <h2>"How to play"</h2>
+    // Otherwise Close would take the focus, and scroll a small screen to the end.
+    <h2 tabindex="-1" autofocus>"How to play"</h2>
     <Steps/>
     <Keys/>
     <dl>

@@ -31,7 +31,7 @@ dialog.help {
   color: var(--cream);
 }
 
-.help h2 { color: var(--honey); font: 700 1.5rem var(--font-heading) }
+.help h2 { outline: none; color: var(--honey); font: 700 1.5rem var(--font-heading) }
 .help .keys { margin-top: 10px; text-align: left }
 .help dl { display: block }
 .help dt { margin-top: 10px; color: var(--cream); font-weight: 700 }
