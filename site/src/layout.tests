@@ -34,3 +34,46 @@ test "on a small phone that's on its side, the last run isn't cut off" {
   box = tab.bounding_box(css("#danced"))
   expect box.x + box.width <= 667.0
 }
+
+// Says what's out of the window, on top of something else, or spilling out of its panel.
+fn faults(tab: BrowserTab, parts: [Str], width: Int, height: Int) -> List<Text> {
+  var found = List<Text>()
+  boxes = parts.map(part => tab.bounding_box(css(part)))
+  for index, box in boxes {
+    if box.x < 0.0
+        or box.x + box.width > F64(width)
+        or box.y < 0.0
+        or box.y + box.height > F64(height) {
+      found.push("{parts[index]} is cut off")
+    }
+
+    if boxes[..index].any(other => other.overlaps(box)) { found.push("{parts[index]} overlaps") }
+  }
+
+  if tab.overflows_horizontally(css("html, .tally, .readout")) { found.push("some words spill") }
+  if tab.bounding_box(css("#chart")).width < 100.0 { found.push("the map is too small") }
+  (coach, floor) = (tab.bounding_box(css(".coach")), tab.bounding_box(css("#floor")))
+  if coach.y + coach.height > floor.y + floor.height { found.push("the coach is off the swarm") }
+  found
+}
+
+// These lie on both sides of each size at which the style sheets change the layout.
+const widths = [360, 375, 412, 600, 640, 667, 700, 768, 844, 960, 1024, 1133, 1366, 1920]
+const heights = [340, 375, 412, 540, 541, 600, 660, 700, 768, 900, 1080]
+
+test "the whole game is in view in any window from 360 by 600, or 640 by 340" {
+  set_time_limit(5m)
+  has_touch = each(false, true)
+  tab = fullest_page(has_touch)
+  var parts: List<Str> = [".tools", "#floor", "#chart", ".tally", ".readout"]
+  if has_touch { parts.push(".waggle") }
+  var found = List<Text>()
+  for width in widths {
+    for height in heights.filter(it => width >= 640 or it >= 600) {
+      tab.resize(width, height)
+      found.extend(faults(tab, parts, width, height).map(it => "{width}x{height}: {it}"))
+    }
+  }
+
+  expect found == []
+}
