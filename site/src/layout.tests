@@ -61,7 +61,7 @@ fn faults(tab: BrowserTab, parts: [Str], width: Int, height: Int) -> List<Text> 
 const widths = [360, 375, 412, 600, 640, 667, 700, 768, 844, 960, 1024, 1133, 1366, 1920]
 const heights = [340, 375, 412, 540, 541, 600, 660, 700, 768, 900, 1080]
 
-test "the whole game is in view in any window from 360 by 600, or 640 by 340" {
+test "the whole game fits in a window of any shape from 360 by 600, or 640 by 340" {
   set_time_limit(5m)
   has_touch = each(false, true)
   tab = fullest_page(has_touch)

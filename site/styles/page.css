@@ -15,9 +15,10 @@ body {
 
 /* The swarm is as large as the window allows, and the map's column is sized to match. */
 main {
-  --stage: min(100dvh - 88px, (100vw - 56px) * 0.61);
+  --stage: min(100dvh - 88px, (100vw - 56px) * 0.61, 100vw - 336px);
+  --side: max(var(--stage) * 0.62, 280px);
   display: grid;
-  grid-template-columns: var(--stage) calc(var(--stage) * 0.62);
+  grid-template-columns: var(--stage) var(--side);
   grid-template-rows: 64px auto;
   column-gap: 16px;
   place-content: center;

@@ -5,7 +5,7 @@
   .tools { grid-area: tools; align-self: center; justify-self: end }
   .days { grid-area: days; justify-content: center }
   .stage { grid-area: stage }
-  .map { grid-area: map; width: 100% }
+  .map { grid-area: map; width: 100%; height: auto; align-self: center }
   .tally { grid-area: tally }
   .readout { grid-area: readout }
   .waggle { grid-area: waggle }
@@ -15,6 +15,10 @@
   .tally ul { gap: 0 6px }
   .readout dt { font-size: 0.7rem }
   .readout dd { font-size: 0.75rem }
+}
+
+/* What lies over a small swarm is small too. */
+@media (max-aspect-ratio: 1/1), (max-height: 540px), (max-width: 760px) {
   .chip, .coach, .note p, .steps { font-size: 0.8rem }
   .note { inset: auto 6px 6px; gap: 8px 10px; padding: 10px 12px }
   .note > div:first-child { flex-basis: 10rem }
@@ -27,7 +31,7 @@
 /* Upright, the map goes above the swarm and the waggle button below it. */
 @media (max-aspect-ratio: 1/1) {
   main {
-    --stage: max(min(100vw - 16px, (100dvh - 140px) / 1.42), 280px);
+    --stage: max(min(100vw - 16px, (100dvh - 140px) / 1.42, 100dvh - 300px), 280px);
     grid-template:
       "title title tools" 44px
       "map tally tally" auto
@@ -35,12 +39,13 @@
       "stage stage stage" auto
       "waggle waggle waggle" auto
       "days days days" auto
-      / calc(var(--stage) * 0.42) calc(var(--stage) * 0.58 - 132px) 120px;
+      / minmax(0, calc(var(--stage) * 0.42)) max(var(--stage) * 0.58 - 132px, 76px) 120px;
     gap: 6px;
+    padding-inline: 8px;
   }
 
+  .waggle { justify-self: center; width: var(--stage) }
   .days { margin-top: 14px }
-  .readout { gap: 0 6px }
 }
 
 /* The waggle button has nothing to do yet, so the briefing covers it and leaves the dance in view. */
@@ -53,14 +58,14 @@
   main {
     --stage: min(100dvh - 12px, 46vw);
     grid-template:
-      "stage title tools" 40px
+      "stage title tools" 44px
       "stage days days" auto
       "stage map tally" auto
       "stage map readout" 1fr
       "stage waggle waggle" auto
-      / var(--stage) calc(var(--stage) * 0.52) calc(var(--stage) * 0.56);
+      / var(--stage) minmax(0, calc(var(--stage) * 0.52)) max(var(--stage) * 0.56, 202px);
     gap: 4px 8px;
-    padding: 0;
+    padding: 0 4px;
   }
 
   .waggle { min-height: 56px }

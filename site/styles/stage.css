@@ -1,4 +1,4 @@
-.stage { position: relative }
+.stage { position: relative; place-self: start center; width: var(--stage) }
 
 /* Canvases of the same size, one above another. */
 .layers {

@@ -1,13 +1,13 @@
+/* In a short window, the map gives way to what's below it. */
 aside {
-  display: flex;
-  flex-direction: column;
+  display: grid;
+  grid-template: minmax(0, var(--side)) / 100%;
   gap: 10px;
-  min-width: 0;
+  align-content: start;
+  max-height: calc(100dvh - 80px);
 }
 
-/* In a short window, the map gives way to what's below it. */
-.map { align-self: center; width: min(100%, var(--stage) - var(--below-map, 215px)) }
-aside:has(.tally li:nth-child(3)) { --below-map: 265px }
+.map { justify-self: center; height: 100%; aspect-ratio: 1 }
 
 .tally, .readout {
   margin: 0;
@@ -40,8 +40,9 @@ aside:has(.tally li:nth-child(3)) { --below-map: 265px }
 .bar { height: 12px; overflow: hidden; border-radius: 6px; background: #0d1610 }
 .bar > div { height: 100%; border-radius: 6px; transition: width 0.25s }
 
-.readout { display: grid; grid-template-columns: 1fr 1fr; gap: 4px 12px }
-.readout dt { color: var(--faint); font-size: 0.8rem; font-weight: 400 }
+.readout { display: block }
+.readout > div { display: flex; gap: 6px; align-items: baseline; justify-content: space-between }
+.readout dt { color: var(--faint); font-size: 0.8rem; font-weight: 400; white-space: nowrap }
 
 .readout dd {
   margin: 0;
