@@ -35,6 +35,14 @@ pub type Swarm {
   claim every method except [come_home] {
     every bee, was in old @minds { @minds[bee] is not :supporting(_) or @minds[bee] == was }
   }
+  // Only being sent out starts a flight.
+  claim every method except [send_out] {
+    every bee, was in old @minds { @minds[bee] is not :away(_) or @minds[bee] == was }
+  }
+  // Only finding nothing or losing interest empties a bee's mind.
+  claim every method except [come_home, lose_interest] {
+    every bee, was in old @minds { @minds[bee] != :undecided([]) or @minds[bee] == was }
+  }
   claim every method {
     every bee, was in old @minds { may_follow(was, @minds[bee]) }
   }
