@@ -68,6 +68,12 @@ pub fn Dance.advance(
   // A finished run is just what `run_so_far` last said, which is what the patch of light showed.
   claim if result is not none { identical((old self).run_so_far(old body, sun), result) }
 
+  // A run ends when she stops or it reaches the map's edge, and only a twitch goes unreported.
+  spec ends_now = old @waggle is some(run)
+    and (not steering.is_waggling or run.seconds >= 2.4)
+    and not (run.seconds < 0.2)
+  claim (result is not none) == ends_now
+
   // It's over, so it can't be shown a second time.
   claim if result is not none { not @is_waggling() }
 
