@@ -14,7 +14,8 @@ const seconds_in_sight = 0.7
 
 // Everyone who is standing on the swarm, but for the player.
 pub fn paint_standing(pen: Pen, game: Game) {
-  // A bee is marked only with the color of the site that she supports.
+  // Every other supporter is marked, and only with the color of the site that she supports.
+  claim paint_supporter.calls.size == game.swarm.minds.count(it => it is :supporting(_)) - 1
   claim before paint_supporter(_, bee, color, _) {
     any number, it in game.bees {
       identical(bee, it) and game.swarm.minds[number] is :supporting(site) and color == site.color
@@ -22,6 +23,9 @@ pub fn paint_standing(pen: Pen, game: Game) {
   }
 
   for number, bee in game.bees {
+    invariant paint_supporter.calls.size
+      == game.swarm.minds[..number].count(it => it is :supporting(_)) - min(number, 1)
+
     if number == player { continue }
     match game.swarm.minds[number] {
       :away(_) => {}
@@ -82,7 +86,8 @@ fn pose_of(bee: Bee, time: F64) -> Pose {
 }
 
 pub fn paint_beads(pen: Pen, game: Game) {
-  // The beads above a bee are her own.
+  // Every bee who has seen a run has beads above her, and they're her own.
+  claim paint_beads_above.calls.size == game.swarm.minds.count(it => it is :undecided([_, ..]))
   claim before paint_beads_above(_, bee, seen) {
     any number, it in game.bees {
       identical(bee, it) and game.swarm.minds[number] is :undecided(her_own) and seen == her_own

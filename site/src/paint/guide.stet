@@ -24,6 +24,8 @@ pub fn paint_ground(pen: Pen, game: Game) {
     }
   }
 
+  claim if game.player_run() is not none { paint_reach called }
+
   if game.player_run() is some(run) {
     paint_reach(pen, run, 1.0)
   } else if game.performances.last() is some(last) {
