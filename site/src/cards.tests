@@ -1,11 +1,10 @@
 import test_tabs { BrowserTab, TestColor, css, open_tab, role, wait }
-import ./helpers { dance_to_the_end, floor_color, map_color, start_dancing, text_of }
+import ./helpers {
+  barrel_purple, chimney_red, dance_to_the_end, floor_color, map_color, start_dancing, text_of,
+}
 import ./rules/vector { Vector, turn_between }
 
 with test_tabs
-
-const chimney_red = TestColor { r: 255, g: 122, b: 107, a: 255 }
-const barrel_purple = TestColor { r: 201, g: 160, b: 255, a: 255 }
 
 // The colors on a circle around a home, which is where the swarm flies once it has arrived.
 fn colors_around(tab: BrowserTab, degrees: F64, meters: F64) -> List<TestColor> {
@@ -57,6 +56,19 @@ test "a good dance wins the first day, and leads on to the second" {
   expect text_of(tab, ".note h2") == "Day 2 A Rival"
   tab.click("Day 1: First Steps, 3 stars")
   expect tab.is_visible("Your best time is {time}.")
+}
+
+test "a win is kept under the day that was won" {
+  set_time_limit(3m)
+  tab = open_tab("/")
+  tab.click("Day 2: A Rival, 0 stars")
+  tab.click("Dance")
+  _ = dance_to_the_end(tab, 295.0, 1700ms)
+  time = tab.texts(role(:timer))[0]
+  tab.reload()
+  expect text_of(tab, ".note h2") == "Day 1 First Steps" and tab.count(css(".best")) == 0
+  tab.click(css(".days button:nth-child(2)"))
+  expect text_of(tab, ".best") == "Your best time is {time}."
 }
 
 test "the outcome isn't skipped by a player who is still holding Space when it appears" {

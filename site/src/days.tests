@@ -1,5 +1,5 @@
-import test_tabs { TestColor, css, open_blank_tab, open_tab, wait }
-import ./helpers { map_color, point, start_dancing, text_of, waggle_toward }
+import test_tabs { TestColor, becomes_true, css, open_blank_tab, open_tab, wait }
+import ./helpers { chimney_red, map_color, point, start_dancing, text_of, waggle_toward }
 import ./rules/vector { Vector }
 
 with test_tabs
@@ -85,6 +85,26 @@ test "recruits cross the map the way that was danced, and not toward the oak" {
   }
 
   expect sightings > 0
+}
+
+// On the second day, the chimney is at 130°, and there's nothing at 220°.
+test "recruits fly home in the color of the site that they found, or in gray if they found none" {
+  set_time_limit(3m)
+  gray = TestColor { r: 124, g: 128, b: 120, a: 255 }
+  (degrees, color) = each((130.0, chimney_red), (220.0, gray))
+  angle = degrees.to_radians()
+  tab = open_tab("/")
+  tab.set_frame_rate(10)
+  tab.click("Day 2: A Rival, 0 stars")
+  tab.click("Dance")
+  for _ in 0..4 {
+    point(tab, Vector {})
+    wait(1s)
+    waggle_toward(tab, Vector.at_angle(angle, 280.0), 1600ms)
+  }
+
+  way = List.filled_by(12, step => Vector.at_angle(angle, 200.0 + 25.0 * F64(step)))
+  expect becomes_true(8s, () => way.any(it => map_color(tab, "#chart", it.x, -it.y) == color))
 }
 
 test "on the last day, the way to the oak turns as the sun moves" {

@@ -1,5 +1,8 @@
 import test_tabs { BrowserTab, TestColor, css, open_tab, role, wait }
-import ./helpers { floor_color, point, start_dancing, text_of, waggle_toward }
+import ./helpers {
+  barrel_purple, birdhouse_blue, chimney_red, floor_color, point, start_dancing, text_of,
+  waggle_toward,
+}
 import ./rules/vector { Vector }
 
 with test_tabs
@@ -111,6 +114,29 @@ test "those who have watched a run wear beads, with the first filled in" {
   tab = start_dancing()
   waggle_toward(tab, Vector { y: -280.0 }, 2s)
   expect shows_beads(tab)
+}
+
+fn shows_near(tab: BrowserTab, middle: Vector, color: TestColor) -> Bool {
+  for y in -48..=48 by 6 {
+    for x in -48..=48 by 6 {
+      if floor_color(tab, middle + Vector { x: F64(x), y: F64(y) }) == color { return true }
+    }
+  }
+
+  false
+}
+
+// By now each has shouldered her way to the start of her first run. Nobody has any beads yet.
+test "each rival's scout is marked with the color of her own site" {
+  set_time_limit(2m)
+  tab = open_tab("/")
+  tab.set_frame_rate(10)
+  tab.click("Day 6: The Great Debate, 0 stars")
+  tab.click("Dance")
+  wait(1500ms)
+  expect shows_near(tab, Vector { x: -114.0, y: -5.0 }, chimney_red)
+  expect shows_near(tab, Vector { x: 88.0, y: -113.0 }, birdhouse_blue)
+  expect shows_near(tab, Vector { x: 69.0, y: 57.0 }, barrel_purple)
 }
 
 test "the white dot shows how far the run has gone" {
