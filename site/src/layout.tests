@@ -36,7 +36,9 @@ test "on a small phone that's on its side, the last run isn't cut off" {
 }
 
 // Says what's out of the window, on top of something else, or spilling out of its panel.
-fn faults(tab: BrowserTab, parts: [Str], width: Int, height: Int) -> List<Text> {
+fn faults(tab: BrowserTab, has_touch: Bool, width: Int, height: Int) -> List<Text> {
+  var parts: List<Str> = [".tools", "#floor", "#chart", ".tally", ".readout"]
+  if has_touch { parts.push(".waggle") }
   var found = List<Text>()
   boxes = parts.map(part => tab.bounding_box(css(part)))
   for index, box in boxes {
@@ -65,15 +67,35 @@ test "the whole game fits in a window of any shape from 360 by 600, or 640 by 34
   set_time_limit(5m)
   has_touch = each(false, true)
   tab = fullest_page(has_touch)
-  var parts: List<Str> = [".tools", "#floor", "#chart", ".tally", ".readout"]
-  if has_touch { parts.push(".waggle") }
   var found = List<Text>()
   for width in widths {
     for height in heights.filter(it => width >= 640 or it >= 600) {
       tab.resize(width, height)
-      found.extend(faults(tab, parts, width, height).map(it => "{width}x{height}: {it}"))
+      found.extend(faults(tab, has_touch, width, height).map(it => "{width}x{height}: {it}"))
     }
   }
 
   expect found == []
+}
+
+fn open_on_phone(width: Int, height: Int) -> BrowserTab {
+  tab = open_blank_tab()
+  tab.add_touch_screen()
+  tab.resize(width, height)
+  tab.visit("/")
+  tab.set_frame_rate(10)
+  tab
+}
+
+fn scroll_to_the_bottom(tab: BrowserTab) { tab.scroll_by(css(".tally"), 0.0, 5000.0) }
+
+test "on a phone, a day that's chosen from the row at the bottom starts with everything in view" {
+  set_time_limit(2m)
+  (width, height) = each((390, 664), (360, 600))
+  tab = open_on_phone(width, height)
+  scroll_to_the_bottom(tab)
+  tab.tap("Day 6: The Great Debate, 0 stars")
+  expect tab.bounding_box("Pause").y < 0.0
+  tab.tap("Dance")
+  expect faults(tab, true, width, height) == []
 }
