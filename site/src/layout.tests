@@ -1,6 +1,6 @@
 // Whether the game fits the window. A player has no hand free to scroll with.
-import test_tabs { BrowserTab, css, open_blank_tab }
-import ./helpers { waggle_toward }
+import test_tabs { BrowserTab, css, open_blank_tab, wait }
+import ./helpers { dance_to_the_end, waggle_toward }
 import ./rules/vector { Vector }
 
 with test_tabs
@@ -63,19 +63,30 @@ fn faults(tab: BrowserTab, has_touch: Bool, width: Int, height: Int) -> List<Tex
 const widths = [360, 375, 412, 600, 640, 667, 700, 768, 844, 960, 1024, 1133, 1366, 1920]
 const heights = [340, 375, 412, 540, 541, 600, 660, 700, 768, 900, 1080]
 
-test "the whole game fits in a window of any shape from 360 by 600, or 640 by 340" {
+fn scroll_to_the_bottom(tab: BrowserTab) { tab.scroll_by(css(".tally"), 0.0, 5000.0) }
+
+test "the whole game fits any window from 360 by 600, or 640 by 340, even after scrolling" {
   set_time_limit(5m)
   has_touch = each(false, true)
   tab = fullest_page(has_touch)
-  var found = List<Text>()
+  var found = List<Text>(), scrolls = 0
   for width in widths {
     for height in heights.filter(it => width >= 640 or it >= 600) {
       tab.resize(width, height)
       found.extend(faults(tab, has_touch, width, height).map(it => "{width}x{height}: {it}"))
+      if tab.bounding_box(css("main")).height <= F64(height) { continue }
+
+      tab.press("p")
+      scroll_to_the_bottom(tab)
+      if tab.bounding_box(css("main")).y < 0.0 { scrolls += 1 }
+      tab.press("p")
+      after = faults(tab, has_touch, width, height)
+      found.extend(after.map(it => "{width}x{height}, after scrolling: {it}"))
     }
   }
 
   expect found == []
+  expect scrolls > 0
 }
 
 fn open_on_phone(width: Int, height: Int) -> BrowserTab {
@@ -87,8 +98,6 @@ fn open_on_phone(width: Int, height: Int) -> BrowserTab {
   tab
 }
 
-fn scroll_to_the_bottom(tab: BrowserTab) { tab.scroll_by(css(".tally"), 0.0, 5000.0) }
-
 test "on a phone, a day that's chosen from the row at the bottom starts with everything in view" {
   set_time_limit(2m)
   (width, height) = each((390, 664), (360, 600))
@@ -98,4 +107,28 @@ test "on a phone, a day that's chosen from the row at the bottom starts with eve
   expect tab.bounding_box("Pause").y < 0.0
   tab.tap("Dance")
   expect faults(tab, true, width, height) == []
+}
+
+test "on a phone, every way of starting or carrying on brings everything back into view" {
+  set_time_limit(3m)
+  (width, height) = each((390, 664), (360, 600))
+  tab = open_on_phone(width, height)
+  var found = List<Text>()
+  for way in ["Dance", "Carry on", "Start over", "p", "escape", "Dance again"] {
+    match way {
+      "Dance" => tab.tap("Day 2: A Rival, 0 stars")
+      "Dance again" => {
+        _ = dance_to_the_end(tab, 130.0, 1500ms)
+        wait(3500ms)
+      }
+      else => tab.tap("Pause")
+    }
+
+    scroll_to_the_bottom(tab)
+    expect (way, tab.bounding_box("Pause").y < 0.0) == (way, true)
+    if way is "p" | "escape" { tab.press(way) } else { tab.tap(way) }
+    found.extend(faults(tab, true, width, height).map(it => "{way}: {it}"))
+  }
+
+  expect found == []
 }
