@@ -39,6 +39,9 @@ pub fn start() {
 pub fn resume() {
   @controls = Controls()
   @phase = :dancing
+
+  // The player has no hand free to scroll with, and all that she needs is at the top of the page.
+  Window.scroll("html", 0, 0)
   Window.focus("floor")
 }
 
