@@ -20,19 +20,21 @@ test "holding the mouse button waggles toward the pointer" {
   expect degrees.is_near(-45.0, 6.0) and seconds.is_near(1.5, 0.11)
 }
 
-test "the arrow keys turn her, and Space waggles" {
+test "the arrow keys turn her, slowly at a tap and quickly if they're held, and Space waggles" {
+  set_time_limit(2m)
+  (time, turn) = each((100ms, 11.0), (500ms, 144.0), (1s, 350.0 - 360.0))
   tab = start_dancing()
   tab.key_down("right")
-  wait(500ms)
+  wait(time)
   tab.key_up("right")
   tab.key_down("space")
   wait(1s)
   tab.key_up("space")
   wait(100ms)
 
-  // She turns 2.4 radians a second, which is 69° in half a second. The crowd nudges her a little.
+  // The crowd nudges her a little. controls.tests measures her turns without it.
   (degrees, seconds) = last_run(tab)
-  expect degrees.is_near(69.0, 10.0) and seconds == 1.0
+  expect degrees.is_near(turn, 10.0) and seconds == 1.0
 }
 
 test "letting go of D doesn't stop her turning while the right arrow is held" {
@@ -46,7 +48,7 @@ test "letting go of D doesn't stop her turning while the right arrow is held" {
   wait(1s)
   tab.key_up("space")
   wait(100ms)
-  expect last_run(tab).0.is_near(69.0, 10.0)
+  expect last_run(tab).0.is_near(144.0, 10.0)
 }
 
 test "a click is too short to be a run" {
@@ -211,13 +213,13 @@ test "any way of waggling goes on when any other is let go" {
   }
 }
 
-// In 0.3 seconds she turns 41° on the spot, and 69° if she's walking too.
+// In 0.3 seconds she turns 62° on the spot, and 85° if she's walking too.
 test "either key for a move goes on working when the other is let go" {
   set_time_limit(3m)
   tab = start_dancing()
   tab.set_frame_rate(10)
   is_kept_first = each(true, false)
-  for (arrow, letter, degrees) in [("left", "a", -41.0), ("right", "d", 41.0), ("up", "w", 69.0)] {
+  for (arrow, letter, degrees) in [("left", "a", -62.0), ("right", "d", 62.0), ("up", "w", 85.0)] {
     for (kept, dropped) in [(arrow, letter), (letter, arrow)] {
       start_over(tab)
       if arrow == "up" { tab.key_down("right") }

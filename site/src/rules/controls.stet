@@ -15,10 +15,23 @@ const longest_turn = 0.35
 // A pointer that's closer than this says nothing about which way to go.
 const dead_zone = 16.0
 
+// A turning key is a tap for this many seconds. That's longer than a tenth, since the game sees a
+// press in whole frames.
+const longest_tap = 0.15
+
+// After that, her turn quickens by this much of `Steering.turn` each second, up to the sharpest.
+const quickening = 5.0
+const sharpest_turn = 0.9
+
+// With the mouse she slows a little for a sharp turn, so a full pace would outrun it.
+const walking_pace = 0.95
+
 pub type Controls {
   // She follows the last of these, which is the one that moved most recently.
   pointers: List<Pointer> = [],
   held: Map<Source, Input> = Map(),
+  // How many seconds the keys have been turning her the way that they do now.
+  turned_for: F64 = 0.0,
   waited: F64 = 0.0,
   is_waggling: Bool = false,
 }
@@ -42,7 +55,9 @@ pub fn Controls.hold(edit self, source: Source, input: Input) {
     @held.get(other) == if other == source { some(input) } else { (old @held).get(other) }
   }
 
+  way = @way_to_turn()
   @held[source] = input
+  if @way_to_turn() != way { @turned_for = 0.0 }
   if input != :waggle { @pointers.clear() }
 }
 
@@ -51,10 +66,15 @@ pub fn Controls.let_go(edit self, source: Source) {
     @held.get(other) == if other == source { none } else { (old @held).get(other) }
   }
 
+  way = @way_to_turn()
   _ = @held.swap_remove(source)
+  if @way_to_turn() != way { @turned_for = 0.0 }
 }
 
 fn Controls.is_held(self, input: Input) -> Bool { @held.any((_, it) => it == input) }
+
+// Left is -1, and right is 1.
+fn Controls.way_to_turn(self) -> Int { Int(@is_held(:right)) - Int(@is_held(:left)) }
 
 // Returns what she does for the next `seconds`.
 pub fn Controls.steer(edit self, body: Body, seconds: F64) -> Steering {
@@ -65,6 +85,12 @@ pub fn Controls.steer(edit self, body: Body, seconds: F64) -> Steering {
 
   claim @is_waggling == result.is_waggling
 
+  // The keys never aim for her: with no pointer to follow, her body has no say in the result.
+  claim if @pointers.is_empty() {
+    identical(result, Steering { ..@by_keys(), is_waggling: @is_held(:waggle) })
+  }
+
+  @turned_for += seconds
   followed = @pointers.last()?.spot
   if not @is_held(:waggle) {
     @waited = 0.0
@@ -91,12 +117,21 @@ pub fn Controls.steer(edit self, body: Body, seconds: F64) -> Steering {
   }
 }
 
-// She turns more slowly on the spot, which is for aiming, than on the move, which is for looping.
+// She turns slowly at a tap, which is for aiming, and quickly if the key is held, which is for
+// looping.
 fn Controls.by_keys(self) -> Steering {
-  turn = F64(Int(@is_held(:right)) - Int(@is_held(:left)))
-  if @is_held(:forward) {
-    Steering { turn: turn * 0.5, pace: 0.75 }
+  spec is_left = any _, input in @held { input == :left }
+  spec is_right = any _, input in @held { input == :right }
+  claim (result.turn < 0.0) == (is_left and not is_right)
+  claim (result.turn > 0.0) == (is_right and not is_left)
+  claim (result.pace > 0.0) == any _, input in @held { input == :forward }
+
+  (at_a_tap, pace) = if @is_held(:forward) { (0.45, walking_pace) } else { (0.25, 0.0) }
+  turn = if @turned_for > longest_tap {
+    min(at_a_tap + quickening * (@turned_for - longest_tap), sharpest_turn)
   } else {
-    Steering { turn: turn * 0.3 }
+    at_a_tap
   }
+
+  Steering { turn: F64(@way_to_turn()) * turn, pace }
 }
