@@ -1,14 +1,11 @@
 import test_tabs { BrowserTab, TestColor, css, open_tab, role, wait }
 import ./helpers {
-  barrel_purple, birdhouse_blue, chimney_red, floor_color, point, start_dancing, text_of,
-  waggle_toward,
+  barrel_purple, birdhouse_blue, chimney_red, empty_bead, floor_color, gold, point, start_dancing,
+  text_of, waggle_toward,
 }
 import ./rules/vector { Vector }
 
 with test_tabs
-
-const gold = TestColor { r: 255, g: 201, b: 60, a: 255 }
-const empty_bead = TestColor { r: 93, g: 74, b: 48, a: 255 }
 
 fn walk(tab: BrowserTab, spots: [Vector]) {
   for spot in spots {

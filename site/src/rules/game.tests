@@ -205,6 +205,24 @@ test "watchers forget a lone run, and nobody flies" {
   expect game.swarm.minds[1..].all(it => it == :undecided([]))
 }
 
+test "dropping a run changes no bee's mind, then or later" (seed: Int) {
+  set_time_limit(2m)
+  var game = Game(levels[1], seed)
+  dance_for(edit game, levels[1].oak, 16.0, _ => {})
+  game.stand_still(frame)
+
+  // She lets go of this run while it's still a twitch, so it says nothing in the other game either.
+  game.advance(0.1, (_, _) => Steering { is_waggling: true })
+  var uninterrupted = copy game
+  game.abandon_run()
+  expect game.player_run() is none
+  for _ in 0..20 {
+    expect game.swarm == uninterrupted.swarm
+    game.stand_still(0.5)
+    uninterrupted.stand_still(0.5)
+  }
+}
+
 test "every hollow is on the map, and no spot is within reach of two" {
   hollows = levels[each(0..levels.size)].hollows()
   for index, hollow in hollows {

@@ -1,0 +1,120 @@
+// What an interruption does to the bees, as far as the pictures show it. The page's clock moves
+// only while a test waits, so a picture can be compared with one from before, pixel for pixel.
+import test_tabs { BrowserTab, TestColor, open_blank_tab, wait }
+import ./helpers {
+  chimney_red, empty_bead, floor, floor_color, gold, map_color, point, start_dancing, text_of,
+  waggle_toward,
+}
+import ./rules/vector { Vector }
+
+with test_tabs
+
+// The spots at which beads show, in a part of the swarm that has this spot at its top left.
+fn beads_from(tab: BrowserTab, corner: Vector) -> List<(Vector, TestColor)> {
+  var found = List<(Vector, TestColor)>()
+  for y in 0..120 by 6 {
+    for x in 0..120 by 6 {
+      spot = corner + Vector { x: F64(x), y: F64(y) }
+      color = floor_color(tab, spot)
+      if color == empty_bead or color == chimney_red or color == gold { found.push((spot, color)) }
+    }
+  }
+
+  found
+}
+
+fn has_empty(beads: [(Vector, TestColor)]) -> Bool { beads.any(it => it.1 == empty_bead) }
+
+// Carries on, and pauses again before any time has passed, so that the swarm is painted afresh.
+fn carry_on_and_look(tab: BrowserTab) {
+  tab.click("Carry on")
+  tab.click("Pause")
+  wait(200ms)
+}
+
+test "watchers keep their beads through a pause, and forget after eight seconds of play" {
+  set_time_limit(3m)
+  around_the_run = Vector { x: -60.0, y: -150.0 }
+  tab = start_dancing()
+  tab.set_frame_rate(10)
+  waggle_toward(tab, Vector { y: -280.0 }, 2s)
+  wait(3s)
+  beads = beads_from(tab, around_the_run)
+  expect has_empty(beads)
+
+  tab.click("Pause")
+  wait(20s)
+  carry_on_and_look(tab)
+  expect beads_from(tab, around_the_run) == beads
+
+  tab.click("Carry on")
+  wait(4800ms)
+  expect has_empty(beads_from(tab, around_the_run))
+  wait(300ms)
+  expect not has_empty(beads_from(tab, around_the_run))
+}
+
+// The map's colors on the way to the second day's oak, which are clear unless a recruit is there.
+fn flight_path(tab: BrowserTab) -> List<TestColor> {
+  List.filled_by(30, step => {
+    spot = Vector.at_angle(295.0.to_radians(), 300.0 + 10.0 * F64(step))
+    map_color(tab, "#chart", spot.x, -spot.y)
+  })
+}
+
+// The player's own marks change when her run is dropped, so this looks at her rival's watchers.
+const around_the_rival = Vector { x: 70.0, y: 70.0 }
+
+fn second_day_in_full_swing() -> BrowserTab {
+  tab = open_blank_tab()
+  tab.add_touch_screen()
+  tab.visit("/")
+  tab.set_frame_rate(10)
+  tab.click("Day 2: A Rival, 0 stars")
+  tab.click("Dance")
+  for _ in 0..5 {
+    waggle_toward(tab, Vector.at_angle(295.0.to_radians(), 280.0), 1700ms)
+    point(tab, Vector {})
+    wait(1s)
+  }
+
+  tab
+}
+
+test "leaving, pausing or an interrupted touch drops the run, and does nothing else to any bee" {
+  set_time_limit(3m)
+  way = each("leave", "Pause", "How to play", "touch")
+  tab = second_day_in_full_swing()
+  last_run = text_of(tab, "#danced")
+  tab.finger_down("Hold to waggle", 20.0, 20.0)
+  wait(800ms)
+  expect text_of(tab, ".coach") == "Let go when the white dot is in the gold ring."
+  (tallies, beads) = (text_of(tab, ".tally li"), beads_from(tab, around_the_rival))
+  flights = flight_path(tab)
+  expect not tallies.starts_with("Hollow Oak 1|")
+  expect has_empty(beads) and flights.any(it => it.a == 255)
+
+  match way {
+    "leave" => {
+      tab.hide()
+      tab.show()
+    }
+    "touch" => {
+      tab.cancel_touch()
+      expect text_of(tab, ".coach").contains("Loop back")
+      tab.click("Pause")
+    }
+    else => tab.click(way)
+  }
+
+  if way == "How to play" { tab.click("Close") }
+  wait(2s)
+  carry_on_and_look(tab)
+  expect text_of(tab, ".tally li") == tallies
+  expect beads_from(tab, around_the_rival) == beads
+  expect flight_path(tab) == flights
+
+  tab.click("Carry on")
+  wait(3s)
+  expect text_of(tab, "#danced") == last_run
+}
