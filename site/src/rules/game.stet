@@ -68,6 +68,38 @@ pub type Game {
   claim every method {
     every number, was in old @bees { @bees[number].runs_wanted == was.runs_wanted }
   }
+  // Minds and clocks change only in `think`, `present` and `take_turn`, whose claims say just how.
+  // The others here lead to or from those, and add no change of their own.
+  claim every method except [advance, step, take_turn, think, land, move, dance, present] {
+    has_same_minds(self, old self)
+  }
+
+// Every bee knows and supports the same in both, and has done so for just as long.
+pub spec fn has_same_minds(game: Game, other: Game) -> Bool {
+  identical(game.swarm, other.swarm)
+    and game.bees.size == other.bees.size
+    and every number, bee in game.bees { identical(bee.clock, other.bees[number].clock) }
+}
+
+// A change of mind starts a bee's clock again, and nothing else does while the day lasts.
+spec fn restarts_clocks(game: Game, earlier: Game) -> Bool {
+  every number, was in earlier.bees {
+    if game.swarm.minds[number] != earlier.swarm.minds[number] {
+      game.bees[number].clock == 0.0
+    } else {
+      earlier.swarm.choice is not none or identical(game.bees[number].clock, was.clock)
+    }
+  }
+}
+
+// Minds and clocks are as the run that was presented left them, or untouched if there was none.
+spec fn is_as_run_left(game: Game, at_first: Game) -> Bool {
+  if Game.present never called {
+    has_same_minds(game, at_first)
+  } else {
+    last Game.present(left) returned _ and has_same_minds(game, left)
+  }
+}
 
 // What a bee's mind becomes when a run ends.
 spec fn is_shown(run: Run, bee: Bee, was: Mind, now: Mind) -> Bool {
@@ -164,11 +196,25 @@ pub fn Game.is_home(self, number: Size) -> Bool { @swarm.minds[number] is not :a
 // Moves the day on by `seconds`, or until the swarm chooses. At each step, `steer` is given the
 // player's body and the step's seconds. If it returns none, she dances by herself.
 pub fn Game.advance(edit self, seconds: F64, steer: fn(Body, F64) -> Steering?) {
+  // Each step finds the bees' minds as the last one left them, and so does the caller.
+  claim before Game.step(game, _, _) { is_as_last_step_left(game, old self) }
+  claim is_as_last_step_left(self, old self)
+
   steps = (seconds / longest_step).ceil().to_int_clamped(0)
   for _ in 0..steps {
+    invariant is_as_last_step_left(self, old self)
+
     if @swarm.choice is not none { return }
     step = seconds / F64(steps)
     @step(step, steer(@player_body(), step))
+  }
+}
+
+spec fn is_as_last_step_left(game: Game, at_first: Game) -> Bool {
+  if Game.step never called {
+    has_same_minds(game, at_first)
+  } else {
+    last Game.step(left) returned _ and has_same_minds(game, left)
   }
 }
 
@@ -177,11 +223,18 @@ fn Game.step(edit self, seconds: F64, steering: Steering?) {
   claim before Game.think(_, number) { number == Game.think.calls.size }
   claim Game.think.calls.size == @bees.size
 
+  // Each turn finds the bees' minds as the last one left them, and so does the caller.
+  claim before Game.take_turn(game, _, _, step) {
+    is_as_last_turn_left(game, old self) and identical(step, seconds)
+  }
+
+  claim is_as_last_turn_left(self, old self)
+
   @time += seconds
   for number in 0..@bees.size {
-    @bees[number].clock += seconds
-    @think(number)
-    @move(number, if number == player { steering } else { none }, seconds)
+    invariant is_as_last_turn_left(self, old self)
+
+    @take_turn(number, if number == player { steering } else { none }, seconds)
   }
 
   for edit drone in @drones {
@@ -190,6 +243,37 @@ fn Game.step(edit self, seconds: F64, steering: Steering?) {
 
   @jostle_everyone(seconds)
   @extend_trail(@player_body().position)
+}
+
+spec fn is_as_last_turn_left(game: Game, at_first: Game) -> Bool {
+  if Game.take_turn never called {
+    has_same_minds(game, at_first)
+  } else {
+    last Game.take_turn(left) returned _ and has_same_minds(game, left)
+  }
+}
+
+fn Game.take_turn(edit self, number: Size, steering: Steering?, seconds: F64) {
+  // Her clock moves on by the step before she thinks, and no other bee's does.
+  claim before Game.think(game, thinker) {
+    thinker == number and identical(game.swarm, old @swarm) and every other, was in old @bees {
+      identical(
+        game.bees[other].clock,
+        if other == number { was.clock + seconds } else { was.clock },
+      )
+    }
+  }
+
+  claim before Game.move(game, _, _, _) {
+    last Game.think(left) returned _ and has_same_minds(game, left)
+  }
+
+  claim last Game.move(left) returned _ and has_same_minds(self, left)
+  claim Game.think.calls.size == 1 and Game.move.calls.size == 1
+
+  @bees[number].clock += seconds
+  @think(number)
+  @move(number, steering, seconds)
 }
 
 fn Game.extend_trail(edit self, position: Vector) {
@@ -211,8 +295,7 @@ fn Game.think(edit self, number: Size) {
 
   claim every other, was in old @swarm.minds { other == number or @swarm.minds[other] == was }
 
-  // A change of mind starts her clock again.
-  claim @swarm.minds[number] == old @swarm.minds[number] or @bees[number].clock == 0.0
+  claim restarts_clocks(self, old self)
 
   clock = @bees[number].clock
   match @swarm.minds[number] {
@@ -239,6 +322,9 @@ fn Game.land(edit self, number: Size) {
 }
 
 fn Game.move(edit self, number: Size, steering: Steering?, seconds: F64) {
+  claim before Game.present(game, _, _) { is_as_run_left(game, old self) }
+  claim is_as_run_left(self, old self)
+
   match @swarm.minds[number] {
     :away(_) => {}
     :supporting(_) if @bees[number].dancer is not none => @dance(number, steering, seconds)
@@ -282,6 +368,9 @@ fn Game.dance(edit self, number: Size, chosen: Steering?, seconds: F64) {
 
   claim Game.present.calls.size == if Dance.advance returned some(_) { 1 } else { 0 }
 
+  claim before Game.present(game, _, _) { is_as_run_left(game, old self) }
+  claim is_as_run_left(self, old self)
+
   sun = @sun()
   edit bee = @bees[number]
   if edit bee.dancer is some(dancer) {
@@ -297,11 +386,7 @@ fn Game.present(edit self, dancer: Size, take run: Run) {
     if old @swarm.choice is none { is_shown(run, old @bees[number], was, @swarm.minds[number]) }
   }
 
-  // Each run that she sees starts her clock again.
-  claim every number, was in old @swarm.minds {
-    @swarm.minds[number] == was or @bees[number].clock == 0.0
-  }
-
+  claim restarts_clocks(self, old self)
   claim every number, was in old @bees { identical(@bees[number].body, was.body) }
 
   before = copy @swarm.minds
