@@ -13,6 +13,7 @@ import ./survey { Chart, Readout, Tally }
 
 // Nothing on the page can go around the functions whose claims say how a bee's mind changes.
 claim never uses Swarm.new except [Game.new]
+claim never uses Game.advance except [play.advance]
 claim never uses Swarm.show except [Game.present]
 claim never uses Game.present except [Game.dance]
 claim never uses Dance.advance except [Game.dance]

@@ -1,7 +1,7 @@
 // The game that's on the screen, and the loop that moves it.
 import storage
 import ./rules/controls { Controls, Input, Source }
-import ./rules/game { Game }
+import ./rules/game { Game, has_same_minds }
 import ./rules/level { levels }
 import ./rules/records { Records }
 import ./rules/report { Report, report_on }
@@ -46,6 +46,8 @@ pub fn resume() {
 }
 
 pub fn pause() {
+  claim has_same_minds(@game, old @game)
+
   if @phase != :dancing { return }
   interrupt()
   @phase = :paused
@@ -53,15 +55,36 @@ pub fn pause() {
 
 // The player didn't choose to end her run here, so it mustn't send anyone anywhere.
 pub fn interrupt() {
+  claim has_same_minds(@game, old @game)
+
   if @phase != :dancing { return }
   @controls = Controls()
   @game.abandon_run()
 }
 
-pub fn point_at(source: Source, spot: Vector) { @controls.point_at(source, spot) }
-pub fn stop_pointing(source: Source) { @controls.stop_pointing(source) }
-pub fn hold(source: Source, input: Input) { @controls.hold(source, input) }
-pub fn let_go(source: Source) { @controls.let_go(source) }
+pub fn point_at(source: Source, spot: Vector) {
+  claim has_same_minds(@game, old @game)
+
+  @controls.point_at(source, spot)
+}
+
+pub fn stop_pointing(source: Source) {
+  claim has_same_minds(@game, old @game)
+
+  @controls.stop_pointing(source)
+}
+
+pub fn hold(source: Source, input: Input) {
+  claim has_same_minds(@game, old @game)
+
+  @controls.hold(source, input)
+}
+
+pub fn let_go(source: Source) {
+  claim has_same_minds(@game, old @game)
+
+  @controls.let_go(source)
+}
 
 // A key that's let go in another window is never reported.
 task pause_when_away {
@@ -81,6 +104,8 @@ task run_frames {
 }
 
 fn advance(seconds: F64) {
+  claim if old @phase is :paused | :over(_) { has_same_minds(@game, old @game) }
+
   match @phase {
     :briefing if Window.matches_media("(prefers-reduced-motion: reduce)") => {}
     :briefing => {
@@ -88,14 +113,26 @@ fn advance(seconds: F64) {
       if @game.swarm.choice is not none { @game = new_game(@day) }
     }
     :dancing => {
-      var steered = copy @controls
-      @game.advance(seconds, (body, step) => steered.steer(body, step))
-      @controls = steered
+      play_for(seconds)
       if report_on(@game) is some(report) { finish(report) }
     }
     :paused => {}
     :over(_) => @seconds_since_choice += seconds
   }
+}
+
+fn play_for(seconds: F64) {
+  // The day moves on once, by the frame's time, and nothing else here changes a bee's mind.
+  claim Game.advance.calls.size == 1
+  claim before Game.advance(game, time, _) {
+    has_same_minds(game, old @game) and identical(time, seconds)
+  }
+
+  claim last Game.advance(left) returned _ and has_same_minds(@game, left)
+
+  var steered = copy @controls
+  @game.advance(seconds, (body, step) => steered.steer(body, step))
+  @controls = steered
 }
 
 fn finish(report: Report) {

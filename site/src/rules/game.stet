@@ -427,3 +427,8 @@ fn Game.jostle_everyone(edit self, seconds: F64) {
 
   for edit drone in @drones { drone.body.ride_swell(@time, @level.swell, seconds) }
 }
+
+// The prover needs one game that keeps the type's claims, before it will reason about a var of one.
+pub spec fn sample_game() -> Game {
+  Game(Level { title: "", briefing: "", oak: Place {}, quorum: 2, par: 1 }, 0)
+}

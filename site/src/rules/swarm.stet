@@ -20,10 +20,10 @@ pub type Swarm {
   pub readonly choice: Site?,
 }
   // A site is chosen exactly when it has a quorum, so no two sites ever have one.
-  claim every site: Site {
+  claim every site in Site.all {
     (@choice == some(site)) == (supporters(@minds, site) == @quorum)
   }
-  claim every site: Site { supporters(@minds, site) <= @quorum }
+  claim every site in Site.all { supporters(@minds, site) <= @quorum }
   // Once the swarm has chosen, nothing changes.
   claim every method { old @choice is none or identical(self, old self) }
   claim every method { @quorum == old @quorum and @minds.size == old @minds.size }
