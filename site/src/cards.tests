@@ -1,10 +1,13 @@
 import test_tabs { BrowserTab, TestColor, css, open_tab, role, wait }
 import ./helpers {
-  barrel_purple, chimney_red, dance_to_the_end, floor_color, map_color, start_dancing, text_of,
+  barrel_purple, chimney_red, dance_to_the_end, directions_in, floor_color, map_color, point,
+  start_dancing, text_of,
 }
 import ./rules/vector { Vector, turn_between }
 
 with test_tabs
+
+const farewell = "That was the last swarm of the season. Well danced!"
 
 // The colors on a circle around a home, which is where the swarm flies once it has arrived.
 fn colors_around(tab: BrowserTab, degrees: F64, meters: F64) -> List<TestColor> {
@@ -39,6 +42,7 @@ test "a good dance wins the first day, and leads on to the second" {
   wait(3500ms)
   expect tab.is_visible("The swarm chose the Hollow Oak")
   figures = tab.texts(css(".outcome dd"))
+  expect not tab.is_visible(farewell)
   expect figures.size == 3 and figures[..2] == [time, "0:35"]
 
   // A shove may spoil a run. The coach gives no verdict on one that nobody saw, or that ends as the
@@ -93,7 +97,7 @@ test "dancing the way to the chimney loses the day, and sets no record" {
   wait(3500ms)
   expect tab.is_visible("The swarm chose the Sooty Chimney")
   expect tab.texts(css(".outcome dd"))[2] == "0 of {runs}"
-  expect tab.texts(css(".outcome button")) == ["Dance again"]
+  expect tab.texts(css(".outcome button")) == ["Dance again"] and not tab.is_visible(farewell)
   expect tab.is_visible("Day 2: A Rival, 0 stars")
 
   wait(1s)
@@ -120,4 +124,72 @@ test "a swarm that chooses the barrel takes off the way that was danced, and fli
   wait(1500ms)
   expect colors_around(tab, 100.0, 800.0).has(barrel_purple)
   expect colors_around(tab, 330.0, 750.0).all(it => it.a == 0)
+}
+
+// Dances figure eights around the middle, the way that the readout says, until the swarm chooses.
+fn follow_the_readout(tab: BrowserTab) {
+  tab.set_frame_rate(10)
+  for run in 0..80 {
+    (degrees, seconds) = directions_in(tab, "#needed")
+
+    // The sun will have moved on by the end of the run.
+    angle = (degrees - 3.0).to_radians()
+    side = if run % 2 == 0 { -1.4 } else { 1.4 }
+    for spot in [Vector.at_angle(angle + side, 70.0), Vector.at_angle(angle, -85.0)] {
+      if tab.is_disabled("Pause") { return }
+      point(tab, spot)
+      wait(800ms)
+    }
+
+    if tab.is_disabled("Pause") { return }
+    point(tab, Vector.at_angle(angle, 290.0))
+    tab.pointer_down()
+    wait(300ms + 100ms * (10.0 * seconds).round().to_int_clamped(0, 24))
+    tab.pointer_up()
+  }
+
+  panic("the swarm never chose")
+}
+
+// The rivals may win, so she has three tries. Returns her time.
+fn win(tab: BrowserTab, day: Str) -> Text {
+  tab.click("{day}, 0 stars")
+  tab.click("Dance")
+  for _ in 0..3 {
+    follow_the_readout(tab)
+    wait(3500ms)
+    if tab.is_visible("The swarm chose the Hollow Oak") { return tab.texts(role(:timer))[0] }
+    tab.click("Dance again")
+  }
+
+  panic("she never won")
+}
+
+test "winning the last day ends the season" {
+  set_time_limit(8m)
+  tab = open_tab("/")
+  time = win(tab, "Day 6: The Great Debate")
+  expect tab.is_visible(farewell)
+  expect tab.texts(css(".outcome button")) == ["Dance again"] and tab.is_focused("Dance again")
+
+  tab.click("Dance again")
+  expect tab.count(css(".note")) == 0 and tab.texts(role(:timer)) == ["0:00"]
+  expect text_of(tab, ".days [aria-current=true]") == "6"
+  expect text_of(tab, "#needed") == "75° right, 1.6 s" and tab.count(css(".tally li")) == 4
+
+  tab.reload()
+  for day in 1..=6 {
+    tab.click(css(".days button:nth-child({day})"))
+    expect text_of(tab, ".best") == if day == 6 { "Your best time is {time}." } else { "" }
+  }
+}
+
+test "winning the last day but one leads on to the last" {
+  set_time_limit(5m)
+  tab = open_tab("/")
+  _ = win(tab, "Day 5: By Heart")
+  expect not tab.is_visible(farewell)
+  expect tab.texts(css(".outcome button")) == ["Next day", "Dance again"]
+  tab.click("Next day")
+  expect text_of(tab, ".note h2") == "Day 6 The Great Debate"
 }

@@ -126,6 +126,13 @@ test "saved times earn stars, and the page opens on the first day that isn't won
   expect earned == [1, 2, 0, 3, 0, 0]
 }
 
+test "once every day is won, the page opens on the last" {
+  tab = open_blank_tab()
+  tab.store(:local, "hollow-oak-records", `{"best_seconds":[[0,9],[1,9],[2,9],[3,9],[4,9],[5,9]]}`)
+  tab.visit("/")
+  expect text_of(tab, ".note h2") == "Day 6 The Great Debate"
+}
+
 test "records that can't be read are like having none" {
   tab = open_blank_tab()
   tab.store(:local, "hollow-oak-records", "buzz")

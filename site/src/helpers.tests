@@ -49,9 +49,11 @@ pub fn floor_color(tab: BrowserTab, spot: Vector) -> TestColor {
 
 pub fn text_of(tab: BrowserTab, selector: Str) -> Text { tab.texts(css(selector)).join("|") }
 
+pub fn last_run(tab: BrowserTab) -> (F64, F64) { directions_in(tab, "#danced") }
+
 // Reads "38° left, 1.2 s" as (-38.0, 1.2).
-pub fn last_run(tab: BrowserTab) -> (F64, F64) {
-  text = text_of(tab, "#danced").replace("straight up", "0° right").replace("°", "")
+pub fn directions_in(tab: BrowserTab, selector: Str) -> (F64, F64) {
+  text = text_of(tab, selector).replace("straight up", "0° right").replace("°", "")
   [degrees, side, seconds, _] = text.split(' ').list() else panic("no run is shown: {text}")
   size = degrees.to_float() else panic("the angle isn't a number")
   (
