@@ -2,7 +2,7 @@
 import ./help { Steps }
 import ./play
 import ./rules/level { levels }
-import ./rules/report { Report }
+import ./rules/report { Report, sequel_to }
 import ./rules/site { Site }
 import ./rules/wording
 import ./sound
@@ -56,23 +56,22 @@ view Paused() {
 view Outcome(report: Report) {
   live level = levels[play.day]
   live has_won = report.choice == :oak
-  live has_next = @has_won and play.day + 1 < levels.size
+  live sequel = sequel_to(play.day, report.choice)
+  live has_next = @sequel is :next_day(_)
 
   <section class="note outcome">
     if @has_won { <Stars count={report.stars}/> }
     <h2>"The swarm chose the {report.choice.title}"</h2>
     <p>{epilogue(report.choice)}</p>
-    if @has_won and not @has_next { <p>"That was the last swarm of the season. Well danced!"</p> }
+    if @sequel == :end_of_season { <p>"That was the last swarm of the season. Well danced!"</p> }
     <dl>
       <div><dt>"Time"</dt><dd>{wording.clock(F64(report.seconds))}</dd></div>
       <div><dt>"For three stars"</dt><dd>{wording.clock(F64(@level.par))}</dd></div>
       <div><dt>"Runs on the oak"</dt><dd>"{report.true_runs} of {report.runs}"</dd></div>
     </dl>
     <div class="choices">
-      if @has_next {
-        <button class="primary" autofocus on.click={play.choose_day(play.day + 1)}>
-          "Next day"
-        </button>
+      if @sequel is :next_day(next) {
+        <button class="primary" autofocus on.click={play.choose_day(next)}>"Next day"</button>
       }
       <button class.primary={not @has_next} autofocus={not @has_next} on.click={play.start()}>
         "Dance again"

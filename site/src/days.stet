@@ -11,6 +11,8 @@ pub view Days() {
 }
 
 view Day(day: Int, level: Level) {
+  require 0 <= day < levels.size
+
   live stars = play.best_seconds(day).map(best => stars_for(best, level.par)) else 0
 
   <button

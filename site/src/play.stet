@@ -26,6 +26,8 @@ fn new_game(day: Int) -> Game { Game(levels[day], Random.below(1_000_000)) }
 pub fn best_seconds(day: Int) -> Int? { @records.value.best_seconds.get(day) }
 
 pub fn choose_day(chosen: Int) {
+  proved require 0 <= chosen < levels.size
+
   @day = chosen
   @game = new_game(chosen)
   @phase = :briefing

@@ -21,6 +21,8 @@ pub fn Records.add_win(edit self, day: Int, seconds: Int) {
 
 // The first day that hasn't been won, or the last day if all have.
 pub fn Records.next_day(self, days: Int) -> Int {
+  claim if days > 0 { 0 <= result < days }
+
   for day in 0..days {
     if not @best_seconds.has(day) { return day }
   }

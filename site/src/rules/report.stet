@@ -1,5 +1,6 @@
 // How a finished day went.
 import ./game { Game }
+import ./level { levels }
 import ./site { Site, search_radius }
 
 pub data Report {
@@ -27,6 +28,21 @@ pub fn report_on(game: Game) -> Report? {
     ),
     stars: if choice == :oak { stars_for(seconds, game.level.par) } else { 0 },
   }
+}
+
+// What follows a finished day. Days are counted from 0.
+pub type Sequel = another_try | next_day(Int) | end_of_season
+
+pub fn sequel_to(day: Int, choice: Site) -> Sequel {
+  require 0 <= day < levels.size
+
+  // Winning the sixth day ends the season, and winning any other leads to the one after it.
+  claim (result == :end_of_season) == (choice == :oak and day == 5)
+  claim (result == :another_try) == (choice != :oak)
+  claim if result is :next_day(next) { next == day + 1 and next < levels.size }
+
+  if choice != :oak { return :another_try }
+  if day + 1 < levels.size { :next_day(day + 1) } else { :end_of_season }
 }
 
 pub fn stars_for(seconds: Int, par: Int) -> Int {
