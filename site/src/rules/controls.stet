@@ -90,6 +90,9 @@ pub fn Controls.steer(edit self, body: Body, seconds: F64) -> Steering {
     identical(result, Steering { ..@by_keys(), is_waggling: @is_held(:waggle) })
   }
 
+  claim identical(@held, old @held) and identical(@pointers, old @pointers)
+  claim identical(@turned_for, old @turned_for + seconds)
+
   @turned_for += seconds
   followed = @pointers.last()?.spot
   if not @is_held(:waggle) {
