@@ -1,5 +1,5 @@
-import test_tabs { css, open_blank_tab, open_tab, role, wait }
-import ./helpers { start_dancing, text_of }
+import test_tabs { BrowserTab, css, open_blank_tab, open_tab, role, wait }
+import ./helpers { map_color, start_dancing, text_of, white }
 
 with test_tabs
 
@@ -71,6 +71,17 @@ test "clicking and typing at random breaks nothing" {
   expect tab.is_visible("Dance for the Hollow Oak")
 }
 
+// The first day's oak is 450 meters east and 536 north.
+fn marks_a_run_near_the_oak(tab: BrowserTab) -> Bool {
+  for east in 290..=610 by 20 {
+    for north in 376..=696 by 20 {
+      if map_color(tab, "#chart", F64(east), F64(north)) == white { return true }
+    }
+  }
+
+  false
+}
+
 test "the demonstration dances by itself, unless less motion has been asked for" {
   set_time_limit(2m)
   is_reduced = each(false, true)
@@ -79,5 +90,8 @@ test "the demonstration dances by itself, unless less motion has been asked for"
   tab.visit("/")
   tab.set_frame_rate(10)
   wait(3s)
-  expect (text_of(tab, "#danced") == "None yet") == is_reduced
+  expect marks_a_run_near_the_oak(tab) == not is_reduced
+
+  // That run wasn't the player's.
+  expect text_of(tab, "#danced") == "None yet"
 }

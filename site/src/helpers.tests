@@ -3,6 +3,7 @@
 import test_tabs { BrowserTab, TestColor, css, open_tab, wait }
 import ./rules/vector { Vector }
 
+pub const white = TestColor { r: 255, g: 255, b: 255, a: 255 }
 pub const gold = TestColor { r: 255, g: 201, b: 60, a: 255 }
 pub const empty_bead = TestColor { r: 93, g: 74, b: 48, a: 255 }
 pub const chimney_red = TestColor { r: 255, g: 122, b: 107, a: 255 }

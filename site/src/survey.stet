@@ -69,8 +69,9 @@ pub view Readout() {
     wording.directions(angle, seconds)
   }
 
-  live danced =
-    play.game.performances.last().map(it => wording.directions(it.run.angle, it.run.seconds))
+  // The demonstration's runs aren't the player's.
+  live last = if play.phase == :briefing { none } else { play.game.performances.last() }
+  live danced = @last.map(it => wording.directions(it.run.angle, it.run.seconds))
 
   <dl class="readout">
     <div><dt>"To the oak"</dt><dd id="needed">{@needed}</dd></div>
