@@ -8,6 +8,9 @@ import ./guide
 import ./shapes
 
 pub fn paint(canvas: HTMLCanvasElement, game: Game, seconds_since_choice: F64) {
+  // No flying bee covers the white dot or its seconds.
+  claim after crowd.paint_flying(_, _) returned _ { guide.paint_dot called }
+
   pen = shapes.fresh_pen(canvas, bough.size, bough.origin) else return
   if game.swarm.choice is some(choice) {
     departure.paint_takeoff(pen, game, choice, seconds_since_choice)
@@ -19,6 +22,6 @@ pub fn paint(canvas: HTMLCanvasElement, game: Game, seconds_since_choice: F64) {
   crowd.paint_beads(pen, game)
   guide.paint_marks(pen, game)
   crowd.paint_player(pen, game)
-  guide.paint_dot(pen, game)
   crowd.paint_flying(pen, game)
+  guide.paint_dot(pen, game)
 }
