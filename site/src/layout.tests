@@ -1,6 +1,7 @@
 // Whether the game fits the window. A player has no hand free to scroll with.
-import test_tabs { BrowserTab, css, open_blank_tab, wait }
+import test_tabs { BoundingBox, BrowserTab, css, open_blank_tab, wait }
 import ./helpers { dance_to_the_end, waggle_toward }
+import ./rules/level { levels }
 import ./rules/vector { Vector }
 
 with test_tabs
@@ -131,4 +132,32 @@ test "on a phone, every way of starting or carrying on brings everything back in
   }
 
   expect found == []
+}
+
+test "on a phone, the map's seconds can be read, lie on their rings, and cover no home" {
+  set_time_limit(2m)
+  (width, height) = each((360, 600), (640, 340))
+  tab = open_on_phone(width, height)
+  for day, level in levels {
+    tab.tap(css(".days button:nth-child({day + 1})"))
+    expect tab.texts(css(".map span")) == ["1 s", "2 s"]
+    (map, labels) = (tab.bounding_box(css("#chart")), tab.bounding_boxes(css(".map span")))
+    expect not labels[0].overlaps(labels[1])
+
+    // The map is 480 units wide, and a unit is 1 / 0.18 meters.
+    (swarm, meter) = (middle_of(map), map.width * 0.18 / 480.0)
+    for index, label in labels {
+      expect label.height >= 13.0
+      expect middle_of(label).distance_to(swarm).is_near(500.0 * F64(index + 1) * meter, 1.0)
+      for hollow in level.hollows() {
+        corner = swarm + (hollow.place.offset() - Vector { x: 110.0, y: 110.0 }) * meter
+        home = BoundingBox { x: corner.x, y: corner.y, width: 220.0 * meter, height: 220.0 * meter }
+        expect (day, label.overlaps(home)) == (day, false)
+      }
+    }
+  }
+}
+
+fn middle_of(box: BoundingBox) -> Vector {
+  Vector { x: box.x + box.width / 2.0, y: box.y + box.height / 2.0 }
 }

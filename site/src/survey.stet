@@ -3,6 +3,7 @@ import browser
 import ./paint/chart
 import ./paint/country
 import ./play
+import ./rules/level { levels }
 import ./rules/run { directions_to }
 import ./rules/site { Site }
 import ./rules/wording
@@ -32,7 +33,16 @@ pub view Chart() {
       aria-label="The map"
       on.mount={await animate(element)}
     ></canvas>
+    for seconds in country.ring_seconds { <RingLabel seconds={seconds}/> }
   </div>
+}
+
+// These aren't painted, since paint would shrink with the map until it couldn't be read.
+view RingLabel(seconds: Int) {
+  live share =
+    (country.label_spot(levels[play.day], seconds) + country.origin) * (100.0 / country.size)
+
+  <span aria-hidden="true" style.left="{@share.x}%" style.top="{@share.y}%">"{seconds} s"</span>
 }
 
 pub view Tally() {

@@ -7,7 +7,17 @@ aside {
   max-height: calc(100dvh - 80px);
 }
 
-.map { justify-self: center; height: 100%; aspect-ratio: 1 }
+.map { position: relative; justify-self: center; height: 100%; aspect-ratio: 1 }
+
+.map > span {
+  position: absolute;
+  padding: 0 2px;
+  border-radius: 4px;
+  background: #20170bd9;
+  font: 700 12px / 1.1 var(--font-sans);
+  white-space: nowrap;
+  translate: -50% -50%;
+}
 
 .tally, .readout {
   margin: 0;

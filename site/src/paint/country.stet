@@ -18,6 +18,9 @@ pub const origin = Vector { x: 240.0, y: 240.0 }
 pub const units_per_meter = 0.18
 pub const radius = F64(place.farthest) * units_per_meter
 
+// There's a ring for each second of waggling.
+pub const ring_seconds: List<Int> = [1, 2]
+
 const crops: List<Literal> = ["#a9c873", "#b9d07f", "#93ba68", "#d6d08a", "#c3d68c", "#9fc27a"]
 
 pub fn spot_of(location: Place) -> Vector { location.offset() * units_per_meter }
@@ -37,7 +40,7 @@ pub fn paint(canvas: HTMLCanvasElement, level: Level) {
 
   paint_woods(pen, level, edit rng)
   pen.restore()
-  paint_scale(pen, level)
+  paint_scale(pen)
   paint_hollows(pen, level)
   paint_north(pen)
 }
@@ -77,14 +80,25 @@ fn paint_woods(pen: Pen, level: Level, edit rng: Rng) {
   }
 }
 
-// A ring for each second of waggling. Their labels go on the side away from the oak.
-fn paint_scale(pen: Pen, level: Level) {
-  for seconds in [1.0, 2.0] {
-    distance = seconds * meters_per_second * units_per_meter
-    dashed(pen, 2.0, 6.0, () => ring(pen, Vector {}, distance, "#2c3d1f99", 1.5))
-    spot = Vector.at_angle(level.oak.bearing() + 2.6, distance)
-    label(pen, "{seconds.to_fixed(0)} s", spot, 12.0, "#fff4d9")
+fn paint_scale(pen: Pen) {
+  for seconds in ring_seconds {
+    dashed(pen, 2.0, 6.0, () => ring(pen, Vector {}, ring_radius(seconds), "#2c3d1f99", 1.5))
   }
+}
+
+fn ring_radius(seconds: Int) -> F64 { F64(seconds) * meters_per_second * units_per_meter }
+
+// Where a ring's label goes. On a phone the labels are large for the map, so they keep away from
+// the homes and the sun, and are never side by side.
+pub fn label_spot(level: Level, seconds: Int) -> Vector {
+  sights = level.hollows().map(it => spot_of(it.place))
+    + [Vector.at_angle(level.sun.to_radians(), radius)]
+  bearing = [0.0, 45.0, 135.0, 180.0, 225.0, 315.0].map(it => it.to_radians()).max_by(angle => {
+    spots = ring_seconds.map(it => Vector.at_angle(angle, ring_radius(it)))
+    spots.flat_map(spot => sights.map(it => it.distance_to(spot))).min() else panic("no homes")
+  })
+
+  Vector.at_angle(bearing else panic("no bearings"), ring_radius(seconds))
 }
 
 fn paint_hollows(pen: Pen, level: Level) {
