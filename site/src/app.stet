@@ -19,7 +19,7 @@ claim never uses Game.present except [Game.dance]
 claim never uses Dance.advance except [Game.dance]
 claim never uses Swarm.send_out except [Game.think]
 claim never uses Swarm.come_home except [Game.think]
-claim never uses Swarm.lose_interest except [Game.think]
+claim never uses Swarm.lose_interest except [Game.think, Game.stop]
 
 view Page() {
   var shows_help = false

@@ -99,6 +99,12 @@ pub fn Dance.advance(
 // Drops the run that's under way, so that nobody learns anything from it.
 pub fn Dance.abandon_run(edit self) { @waggle = none }
 
+// Drops her figure eight too, and the flair that it had earned.
+pub fn Dance.start_afresh(edit self) {
+  @abandon_run()
+  @figure = none
+}
+
 fn Dance.begin_run(edit self, start: Vector) {
   figure = @figure?.continued_from(start) else Figure { start }
   @waggle = Waggle { figure, track: [start] }

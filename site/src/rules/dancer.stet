@@ -34,3 +34,8 @@ pub fn Dancer.recruit(hollow: Hollow, center: Vector, edit rng: Rng) -> Dancer {
   routine = Routine(center, hollow.place, Manner { sloppiness: 130.0, pause: 0.3 }, edit rng)
   Dancer { dance: Dance(hollow.site, 18.0), routine, runs_left: 3 }
 }
+
+pub fn Dancer.start_afresh(edit self) {
+  @dance.start_afresh()
+  @routine.start_afresh()
+}

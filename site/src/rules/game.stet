@@ -10,6 +10,7 @@ import ./flight
 import ./level { Level }
 import ./place { Place }
 import ./run { Run }
+import ./signal { Signal }
 import ./site { Hollow, Site, is_found_from }
 import ./swarm { Mind, Onlooker, Sighting, Swarm, destination_of }
 import ./vector { Vector }
@@ -38,6 +39,8 @@ pub type Game {
   pub readonly drones: List<Drone>,
   pub readonly time: F64 = 0.0,
   pub readonly performances: List<Performance> = [],
+  // Every stop signal that has landed today, oldest first.
+  pub readonly signals: List<Signal> = [],
   // Where the player has just been, oldest first.
   pub readonly trail: List<Vector> = [],
   scout_count: Size,
@@ -68,11 +71,20 @@ pub type Game {
   claim every method {
     every number, was in old @bees { @bees[number].runs_wanted == was.runs_wanted }
   }
-  // Minds and clocks change only in `think`, `present` and `take_turn`, whose claims say just how.
-  // The others here lead to or from those, and add no change of their own.
-  claim every method except [advance, step, take_turn, think, land, move, dance, present] {
-    has_same_minds(self, old self)
-  }
+  // Minds and clocks change only in `think`, `present`, `stop` and `take_turn`, whose claims say
+  // just how. The others here lead to or from those, and add no change of their own.
+  claim every method except [
+    advance,
+    step,
+    take_turn,
+    think,
+    land,
+    move,
+    dance,
+    present,
+    give_signal,
+    stop,
+  ] { has_same_minds(self, old self) }
 
 // Every bee knows and supports the same in both, and has done so for just as long.
 pub spec fn has_same_minds(game: Game, other: Game) -> Bool {
@@ -192,6 +204,27 @@ pub fn Game.abandon_run(edit self) {
 }
 
 pub fn Game.is_home(self, number: Size) -> Bool { @swarm.minds[number] is not :away(_) }
+
+pub fn Game.is_scout(self, number: Size) -> Bool { number < @scout_count }
+
+// The player presses Stop. If that reaches nobody, nothing at all comes of it.
+pub fn Game.give_signal(edit self) {
+  receiver = signal.target(self) else return
+  @stop(player, receiver)
+}
+
+// A scout is silenced by the signal's being on the list. A recruit gives up her site.
+fn Game.stop(edit self, sender: Size, receiver: Size) {
+  if @is_scout(receiver) {
+    if edit @bees[receiver].dancer is some(dancer) { dancer.start_afresh() }
+  } else {
+    @swarm.lose_interest(receiver)
+    @bees[receiver].stop_dancing()
+    @bees[receiver].clock = 0.0
+  }
+
+  @signals.push(Signal { sender, receiver, time: @time })
+}
 
 // Moves the day on by `seconds`, or until the swarm chooses. At each step, `steer` is given the
 // player's body and the step's seconds. If it returns none, she dances by herself.
@@ -327,6 +360,7 @@ fn Game.move(edit self, number: Size, steering: Steering?, seconds: F64) {
 
   match @swarm.minds[number] {
     :away(_) => {}
+    :supporting(_) if signal.is_silenced(self, number) => {}
     :supporting(_) if @bees[number].dancer is not none => @dance(number, steering, seconds)
     :undecided(seen) if seen.size > 0 => {
       dancer = @bees[@bees[number].watching].body.position
@@ -340,7 +374,8 @@ fn Game.move(edit self, number: Size, steering: Steering?, seconds: F64) {
   }
 }
 
-// The spot where a scout has caught an idle bee's eye, if any has. Flair makes that likelier.
+// The spot where a scout has caught an idle bee's eye, if any has. That takes flair, and a silenced
+// scout has none.
 fn Game.attraction(edit self) -> Vector? {
   for scout in @bees[..@scout_count] {
     dancer = scout.dancer else continue

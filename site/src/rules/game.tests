@@ -233,3 +233,191 @@ test "every hollow is on the map, and no spot is within reach of two" {
     }
   }
 }
+
+// The stop signal is staged from here on.
+
+const chimney_scout = 1
+
+// The chimney is the only rival, and nothing but the bees themselves moves anyone.
+const still_day = Level { ..levels[1], drones: 0, swell: 0.0 }
+
+// Sends a bee to `place` at once. She's counted when she lands.
+fn Game.launch(edit self, number: Size, place: Place) {
+  (angle, seconds) = directions_to(place, 0.0)
+  track = [@bees[number].body.position]
+  for _ in 0..@bees[number].runs_wanted {
+    @present(number, Run { danced_for: :oak, track, angle, seconds, sun: 0.0, reach: 0.0 })
+  }
+
+  @think(number)
+}
+
+// Makes a bee a dancing recruit of the site, with no time passing.
+fn Game.enlist(edit self, number: Size, site: Site) {
+  @launch(number, @place_of(site))
+  @land(number)
+  expect @swarm.minds[number] == :supporting(site)
+}
+
+// Puts a bee this far to the player's right.
+fn Game.put(edit self, number: Size, distance: F64) {
+  @bees[number].body.position = @player_body().position + Vector { x: distance }
+}
+
+// Has a bee waggle straight up for a second, with no time passing for the others.
+fn Game.waggle(edit self, number: Size) {
+  @bees[number].body.heading = 0.0
+  for _ in 0..16 { @dance(number, Steering { is_waggling: true }, 1.0 / 16.0) }
+}
+
+fn Game.is_waggling(self, number: Size) -> Bool {
+  @bees[number].dancer?.dance.is_waggling() else false
+}
+
+fn Game.tallies(self) -> List<Int> { Site.all.map(site => @swarm.support(site)) }
+
+fn Game.stopped(self) -> List<Size> { @signals.map(it => it.receiver) }
+
+test "stopping a recruit takes her off the tally at once, and her watcher keeps her one bead" {
+  (watcher, latecomer) = (100, 101)
+  var game = Game(still_day, 1)
+  for number in recruit..recruit + 28 { game.enlist(number, :chimney) }
+  for number in recruit + 1..recruit + 28 { game.bees[number].stop_dancing() }
+  game.launch(latecomer, game.place_of(:chimney))
+  game.bees[latecomer].clock = flight.round_trip_seconds(game.place_of(:chimney)) - 0.1
+
+  game.bees[watcher].runs_wanted = 3
+  game.bees[watcher].body.position = Vector { x: 60.0, y: 5.0 }
+  game.bees[recruit].body.position = Vector { x: 50.0, y: 104.0 }
+  game.waggle(recruit)
+  game.dance(recruit, Steering {}, frame)
+  game.bees[recruit].body.position = Vector { x: 50.0, y: 104.0 }
+  game.waggle(recruit)
+  beads = copy game.swarm.minds[watcher]
+  expect beads is :undecided([seen]) and seen.danced_for == :chimney
+  expect game.tallies() == [1, 29, 0, 0] and game.is_waggling(recruit)
+
+  game.give_signal()
+  expect game.tallies() == [1, 28, 0, 0]
+  expect game.swarm.minds[recruit] == :undecided([]) and game.bees[recruit].dancer is none
+  expect game.swarm.minds[watcher] == beads
+
+  game.stand_still(0.2)
+  expect game.tallies() == [1, 29, 0, 0] and game.swarm.choice is none
+  expect game.swarm.minds[watcher] == beads
+}
+
+test "anyone may recruit a stopped recruit again, and she dances at once" {
+  site = each(Site.oak, :chimney)
+  var game = Game(still_day, 1)
+  game.enlist(recruit, :chimney)
+  game.put(recruit, 50.0)
+  game.give_signal()
+  game.enlist(recruit, site)
+  expect game.stopped() == [recruit] and signal.dancing_for(game, recruit) == site
+}
+
+test "the signal passes over all but a rival's dancers, and a press that's too soon isn't saved" {
+  (undecided, oak_dancer, resting) = (60, 61, 62)
+  var game = Game(still_day, 1)
+  game.enlist(oak_dancer, :oak)
+  game.enlist(resting, :chimney)
+  game.bees[resting].stop_dancing()
+  game.enlist(recruit, :chimney)
+  in_order = [undecided, oak_dancer, resting, chimney_scout, recruit]
+  for index, number in in_order { game.put(number, 30.0 + 10.0 * F64(index)) }
+  expect signal.target(game) == chimney_scout
+  game.give_signal()
+  expect signal.is_silenced(game, chimney_scout) and game.tallies() == [2, 3, 0, 0]
+
+  for seconds in [1.0, 0.99] {
+    game.stand_still(seconds)
+    game.put(recruit, 70.0)
+    expect signal.target(game) is none and signal.wait_left(game) is not none
+    game.give_signal()
+  }
+
+  game.stand_still(0.02)
+  expect game.stopped() == [chimney_scout] and signal.wait_left(game) is none
+  for index, number in in_order { game.put(number, 30.0 + 10.0 * F64(index)) }
+  game.give_signal()
+  expect game.stopped() == [chimney_scout, recruit] and game.tallies() == [2, 2, 0, 0]
+}
+
+test "of two who are equally near, the signal goes to the one with the lower number" {
+  var game = Game(still_day, 1)
+  for number in [recruit, recruit + 1] { game.enlist(number, :chimney) }
+  side = each(-1.0, 1.0)
+  game.put(recruit, 40.0 * side)
+  game.put(recruit + 1, -40.0 * side)
+  expect signal.target(game) == recruit
+  game.put(recruit + 1, -39.9 * side)
+  expect signal.target(game) == recruit + 1
+}
+
+test "the signal reaches 72 units and no farther, and a press that misses costs nothing" {
+  var game = Game(still_day, 1)
+  game.put(chimney_scout, 72.01)
+  expect signal.target(game) is none
+  game.give_signal()
+  game.stand_still(0.5)
+  expect game.stopped() == []
+
+  game.put(chimney_scout, 71.99)
+  expect signal.target(game) == chimney_scout
+  game.give_signal()
+  expect game.stopped() == [chimney_scout]
+}
+
+test "a silenced scout's run is never watched, and she dances afresh after ten seconds" {
+  var game = Game(still_day, 1)
+  while game.bees[chimney_scout].dancer?.dance.flair() != some(2) { game.stand_still(frame) }
+  game.stand_still(1.0)
+  expect game.is_waggling(chimney_scout)
+  game.bees[player].body.position = game.bees[chimney_scout].body.position
+  game.give_signal()
+  game.bees[player].body.position = Vector {}
+
+  // With nobody else dancing, no bead can be filled and no crowd can be drawn.
+  for number in 2..game.bees.size { game.swarm.lose_interest(number) }
+  for number in 2..game.bees.size { game.bees[number].stop_dancing() }
+  for frames in 1..600 {
+    game.stand_still(frame)
+    left = signal.silence_left(game, chimney_scout) else panic("she's free after {frames} frames")
+    expect left.is_near(10.0 - F64(frames) * frame, 1e-6)
+    expect not game.is_waggling(chimney_scout) and game.attraction() is none
+  }
+
+  expect game.swarm.minds[2..].all(it => it == :undecided([])) and game.tallies() == [1, 1, 0, 0]
+  game.stand_still(2.0 * frame)
+  expect signal.dancing_for(game, chimney_scout) == some(:chimney)
+
+  while game.swarm.minds[2..].all(it => it == :undecided([])) { game.stand_still(frame) }
+  expect game.bees[chimney_scout].dancer?.dance.flair() == 0
+  expect game.swarm.minds.any(mind => {
+    mind is :undecided([seen]) and seen.place.is_within(200, game.place_of(:chimney))
+  })
+}
+
+test "the player can't signal as she waggles, and signaling as she loops back costs no flair" {
+  var game = Game(still_day, 1)
+  while game.player_dance().flair() < 2 { game.advance(frame, (_, _) => none) }
+  game.put(chimney_scout, 50.0)
+  game.give_signal()
+  expect game.stopped() == [] and game.player_dance().is_waggling()
+
+  while game.player_dance().is_waggling() { game.advance(frame, (_, _) => none) }
+  expect game.stopped() == []
+  game.put(chimney_scout, 50.0)
+  dance = game.player_dance()
+  game.give_signal()
+  expect game.stopped() == [chimney_scout] and game.player_dance() == dance
+}
+
+test "nobody is stopped once the swarm has chosen" {
+  var game = Game(Level { ..still_day, quorum: 3 }, 1)
+  for number in [recruit, recruit + 1] { game.enlist(number, :chimney) }
+  game.put(each(recruit, chimney_scout), 40.0)
+  game.give_signal()
+  expect game.stopped() == [] and game.swarm.choice == some(:chimney)
+}

@@ -68,6 +68,9 @@ pub fn Routine.steer(edit self, body: Body, sun: F64, seconds: F64, edit rng: Rn
   }
 }
 
+// Whatever she was doing, she goes back to where her runs begin.
+pub fn Routine.start_afresh(edit self) { @begin(:coming_round) }
+
 fn Routine.walk_to(edit self, body: Body, spot: Vector, near_enough: F64, next: Leg) -> Steering {
   if body.position.distance_to(spot) < near_enough or @leg_seconds > patience { @begin(next) }
   body.steer_toward(spot)
