@@ -8,7 +8,7 @@ import ./rules/dance { Dance }
 import ./rules/game { Game }
 import ./rules/swarm { Swarm }
 import ./sound
-import ./stage { Stage, WaggleButton }
+import ./stage { Stage, TouchButtons }
 import ./survey { Chart, Readout, Tally }
 
 // Nothing on the page can go around the functions whose claims say how a bee's mind changes.
@@ -29,7 +29,13 @@ view Page() {
     @shows_help = true
   }
 
-  <main class="dark" on.keydown={input.press_key(event)} on.keyup={input.release_key(event)}>
+  // The right button signals, and a waggle may have taken the pointer off the swarm.
+  <main
+    class="dark"
+    on.keydown={input.press_key(event)}
+    on.keyup={input.release_key(event)}
+    on.contextmenu={if play.phase == :dancing { event.prevent_default() }}
+  >
     <header>
       <h1>"Dance for the Hollow Oak"</h1>
       <Days/>
@@ -41,7 +47,7 @@ view Page() {
       <Tally/>
       <Readout/>
       <Keys/>
-      <WaggleButton/>
+      <TouchButtons/>
     </aside>
     if @shows_help { <Help on.close={@shows_help = false}/> }
   </main>

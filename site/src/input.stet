@@ -1,4 +1,5 @@
 // Handlers for the keyboard, the mouse and fingers.
+import browser
 import ./paint/bough
 import ./play
 import ./rules/controls { Input, Source }
@@ -23,6 +24,11 @@ pub fn press_key(event: KeyEvent) {
   if event.repeat and event.key is " " | "Enter" { event.prevent_default() }
 
   if play.phase != :dancing { return }
+  if event.code is "ArrowDown" | "KeyS" {
+    event.prevent_default()
+    if not event.repeat { play.give_signal() }
+  }
+
   input = input_for(event.code) else return
   event.prevent_default()
   play.hold(:key(event.code), input)
@@ -40,15 +46,22 @@ pub fn source_of(event: PointerEvent) -> Source {
   if event.touch { :finger(event.id) } else { :mouse }
 }
 
-// A mouse steers by hovering, which leaves its button free to waggle. A finger only steers.
-pub fn press_pointer(event: PointerEvent) {
-  move_pointer(event)
-  if not event.touch and event.button == 0 { play.hold(:mouse, :waggle) }
-}
-
-pub fn move_pointer(event: PointerEvent) {
+// A mouse steers by hovering, which leaves its buttons free to waggle and signal. A finger only
+// steers. While one button is down, the browser reports the other's press or release as a move.
+pub fn move_or_press_pointer(event: PointerEvent) {
   spot = Vector { x: event.x, y: event.y } * (bough.size / event.width) - bough.origin
   play.point_at(source_of(event), spot)
+  if event.touch { return }
+  match event.button {
+    0 => if is_down(event, 1) { play.hold(:mouse, :waggle) } else { play.let_go(:mouse) }
+    2 => if is_down(event, 2) { play.give_signal() }
+    else => {}
+  }
+}
+
+// The browser has a bit for each button that's down: 1 for the left, and 2 for the right.
+fn is_down(event: PointerEvent, bit: Int) -> Bool {
+  browser.event_of(event.handle)?.as<MouseEvent>() is some(mouse) and (mouse.buttons & bit) != 0
 }
 
 pub fn release_pointer(event: PointerEvent) {

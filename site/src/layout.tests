@@ -18,11 +18,11 @@ fn fullest_page(has_touch: Bool) -> BrowserTab {
   tab
 }
 
-test "on a tablet, the waggle button and the coach are in view" {
+test "on a tablet, the touch buttons and the coach are in view" {
   set_time_limit(2m)
   tab = fullest_page(true)
   tab.resize(1133, 660)
-  for part in [".waggle", ".coach"] {
+  for part in [".waggle", ".stop", ".coach"] {
     box = tab.bounding_box(css(part))
     expect box.y + box.height <= 660.0
   }
@@ -39,7 +39,7 @@ test "on a small phone that's on its side, the last run isn't cut off" {
 // Says what's out of the window, on top of something else, or spilling out of its panel.
 fn faults(tab: BrowserTab, has_touch: Bool, width: Int, height: Int) -> List<Text> {
   var parts: List<Str> = [".tools", "#floor", "#chart", ".tally", ".readout"]
-  if has_touch { parts.push(".waggle") }
+  if has_touch { parts.extend([".waggle", ".stop"]) }
   var found = List<Text>()
   boxes = parts.map(part => tab.bounding_box(css(part)))
   for index, box in boxes {

@@ -88,6 +88,12 @@ pub fn let_go(source: Source) {
   @controls.let_go(source)
 }
 
+pub fn give_signal() {
+  claim if old @phase != :dancing { identical(@game, old @game) }
+
+  if @phase == :dancing { @game.give_signal() }
+}
+
 // A key that's let go in another window is never reported.
 task pause_when_away {
   loop {

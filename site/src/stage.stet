@@ -9,6 +9,7 @@ import ./paint/floor
 import ./play
 import ./rules/coach
 import ./rules/figure { most_flair }
+import ./rules/signal
 
 fn animate(canvas: HTMLCanvasElement) {
   loop {
@@ -52,27 +53,51 @@ view Floor() {
     aria-label="The swarm"
     tabindex="-1"
     on.mount={await animate(element)}
-    on.pointerdown={input.press_pointer(event)}
-    on.pointermove={input.move_pointer(event)}
+    on.pointerdown={input.move_or_press_pointer(event)}
+    on.pointermove={input.move_or_press_pointer(event)}
     on.pointerup={input.release_pointer(event)}
     on.pointerleave={play.stop_pointing(input.source_of(event))}
     on.pointercancel={play.interrupt()}
-    on.contextmenu={if play.phase == :dancing { event.prevent_default() }}
   ></canvas>
 }
 
 view Gauges() {
   live flair = play.game.player_dance().flair()
+  live wait = signal.wait_left(play.game)
 
   <p class="chip left" role="timer">{wording.clock(play.game.time)}</p>
   <p class="chip right flair" role="img" aria-label="Flair {@flair} of {most_flair}">
     "Flair"
     for step in 0..most_flair { <Icon name={icons.infinity} class.lit={step < @flair}/> }
   </p>
+  <p class="chip left signal" class.ready={@wait is none}>
+    <Icon name={icons.octagon_x} role="img" aria-label="Stop signal"/>
+    if @wait is some(seconds) { {wording.countdown(seconds)} } else { "Ready" }
+  </p>
 }
 
-// This is shown only on a touch screen, for the thumb that isn't steering.
-pub view WaggleButton() {
+// These are shown only on a touch screen, for the thumb that isn't steering.
+pub view TouchButtons() {
+  <div class="touch-buttons">
+    <WaggleButton/>
+    <StopButton/>
+  </div>
+}
+
+// It acts as it's touched, since a second finger on the screen makes no click.
+view StopButton() {
+  <button
+    class="stop"
+    class.ready={signal.wait_left(play.game) is none}
+    disabled={play.phase != :dancing}
+    on.pointerdown={play.give_signal()}
+    on.contextmenu={event.prevent_default()}
+  >
+    "Stop"
+  </button>
+}
+
+view WaggleButton() {
   <button
     class="waggle primary"
     disabled={play.phase != :dancing}

@@ -2,6 +2,7 @@
   --font-heading: "Iowan Old Style", "Palatino Linotype", Palatino, Georgia, serif;
   --radius: 12px;
   --honey: #ffc93c;
+  --stop: #d9203c;
   --cream: #fff4d9;
   --faint: #cbc5a5;
   --panel: #1f3024;

@@ -8,7 +8,7 @@
   .map { grid-area: map; width: 100%; height: auto; align-self: center }
   .tally { grid-area: tally }
   .readout { grid-area: readout }
-  .waggle { grid-area: waggle }
+  .touch-buttons { grid-area: buttons }
   aside > .keys { display: none }
   .tally, .readout { padding: 6px 10px; border-radius: 12px; font-size: 0.8rem }
   .tally h2 { margin-bottom: 2px; font-size: 0.85rem }
@@ -28,7 +28,7 @@
   .steps { gap: 8px; padding-top: 6px }
 }
 
-/* Upright, the map goes above the swarm and the waggle button below it. */
+/* Upright, the map goes above the swarm and the touch buttons below it. */
 @media (max-aspect-ratio: 1/1) {
   main {
     --stage: max(min(100vw - 16px, (100dvh - 140px) / 1.42, 100dvh - 300px), 280px);
@@ -37,23 +37,23 @@
       "map tally tally" auto
       "map readout readout" auto
       "stage stage stage" auto
-      "waggle waggle waggle" auto
+      "buttons buttons buttons" auto
       "days days days" auto
       / minmax(0, calc(var(--stage) * 0.42)) max(var(--stage) * 0.58 - 132px, 76px) 120px;
     gap: 6px;
     padding-inline: 8px;
   }
 
-  .waggle { justify-self: center; width: var(--stage) }
+  .touch-buttons { justify-self: center; width: var(--stage) }
   .days { margin-top: 14px }
 }
 
-/* The waggle button has nothing to do yet, so the briefing covers it and leaves the dance in view. */
+/* The buttons have nothing to do yet, so the briefing covers them and leaves the dance in view. */
 @media (max-aspect-ratio: 1/1) and (any-pointer: coarse) {
   .note.briefing { inset: auto 0 -70px; z-index: 1; border-radius: 10px; background: #16241b }
 }
 
-/* On its side, a phone has the swarm under one thumb and the waggle button under the other. */
+/* On its side, a phone has the swarm under one thumb and the buttons under the other. */
 @media (min-aspect-ratio: 1001/1000) and (max-height: 540px) {
   main {
     --stage: min(100dvh - 12px, 46vw);
@@ -62,13 +62,13 @@
       "stage days days" auto
       "stage map tally" auto
       "stage map readout" 1fr
-      "stage waggle waggle" auto
+      "stage buttons buttons" auto
       / var(--stage) minmax(0, calc(var(--stage) * 0.52)) max(var(--stage) * 0.56, 202px);
     gap: 4px 8px;
     padding: 0 4px;
   }
 
-  .waggle { min-height: 56px }
+  .touch-buttons button { min-height: 56px }
   h1 { font-size: 1rem; white-space: nowrap }
   .stage { align-self: center }
   .readout { align-self: start }

@@ -21,8 +21,9 @@
   -webkit-user-select: none;
 }
 
-.waggle {
-  display: none;
+.touch-buttons { display: none; grid-template-columns: 2fr 1fr; gap: 6px }
+
+.touch-buttons button {
   min-height: 64px;
   font-size: 1.1rem;
   touch-action: none;
@@ -30,7 +31,9 @@
   -webkit-user-select: none;
 }
 
-@media (any-pointer: coarse) { .waggle { display: block } }
+.stop.ready:enabled { border-color: var(--stop); background: var(--stop); color: #fff }
+
+@media (any-pointer: coarse) { .touch-buttons { display: grid } }
 
 /* Words that float over the swarm let the pointer through. */
 .chip, .coach {
@@ -58,6 +61,11 @@
 .chip.right { right: 12px }
 .flair svg { width: 22px; height: 22px; color: #56684f; stroke-width: 2.5 }
 .flair svg.lit { color: var(--honey) }
+
+.chip.signal { top: calc(26px + 1lh); padding-inline: 8px 10px; color: var(--faint) }
+.signal svg { width: 1.2em; height: 1.2em; color: #56684f }
+.chip.signal.ready { color: var(--cream) }
+.signal.ready svg { color: #fff; fill: var(--stop) }
 
 .coach {
   bottom: 10px;

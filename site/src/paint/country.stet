@@ -91,8 +91,8 @@ fn ring_radius(seconds: Int) -> F64 { F64(seconds) * meters_per_second * units_p
 // Where a ring's label goes. On a phone the labels are large for the map, so they keep away from
 // the homes and the sun, and are never side by side.
 pub fn label_spot(level: Level, seconds: Int) -> Vector {
-  sights = level.hollows().map(it => spot_of(it.place))
-    + [Vector.at_angle(level.sun.to_radians(), radius)]
+  sights =
+    level.hollows().map(it => spot_of(it.place)) + [Vector.at_angle(level.sun.to_radians(), radius)]
   bearing = [0.0, 45.0, 135.0, 180.0, 225.0, 315.0].map(it => it.to_radians()).max_by(angle => {
     spots = ring_seconds.map(it => Vector.at_angle(angle, ring_radius(it)))
     spots.flat_map(spot => sights.map(it => it.distance_to(spot))).min() else panic("no homes")

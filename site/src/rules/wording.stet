@@ -18,6 +18,10 @@ pub fn clock(seconds: F64) -> Text {
   "{whole / 60}:{(whole % 60).zero_pad(2)}"
 }
 
+// It's rounded up, so that it never says that there's no time left while there's some.
+pub fn countdown(seconds: F64) -> Text { "{((seconds * 10.0).ceil() / 10.0).to_fixed(1)} s" }
+
+expect countdown(2.0) == "2.0 s" and countdown(0.01) == "0.1 s"
 expect clock(0.0) == "0:00" and clock(65.9) == "1:05"
 expect directions(40.0.to_radians(), 1.44) == "40° right, 1.4 s"
 expect directions(295.0.to_radians(), 2.0) == "65° left, 2.0 s"

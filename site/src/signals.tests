@@ -1,0 +1,106 @@
+// The stop signal, as it's given and seen on the page. game.tests stages its rules exactly.
+import test_tabs { BrowserTab, css, open_blank_tab, wait }
+import ./helpers { floor, last_run, point, text_of }
+import ./rules/vector { Vector }
+
+with test_tabs
+
+// The second day's scout waits about here for her first run, which begins after four seconds.
+const scouts_spot = Vector { x: 72.0, y: 118.0 }
+
+fn start_second_day() -> BrowserTab {
+  tab = open_blank_tab()
+  tab.add_touch_screen()
+  tab.visit("/")
+  tab.set_frame_rate(10)
+  tab.click("Day 2: A Rival, 0 stars")
+  tab.click("Dance")
+  tab
+}
+
+fn walk_to_the_scout(tab: BrowserTab) {
+  point(tab, scouts_spot + Vector { x: 45.0, y: 20.0 })
+  wait(1500ms)
+}
+
+fn signal_by(tab: BrowserTab, way: Str) {
+  match way {
+    "mouse" => tab.right_click(floor())
+    "touch" => {
+      tab.finger_down("Stop", 20.0, 20.0, finger: 2)
+      tab.finger_up(finger: 2)
+    }
+    else => tab.press(way)
+  }
+}
+
+fn readiness(tab: BrowserTab) -> Text { text_of(tab, ".signal") }
+
+test "each control signals a rival in reach, and the page shows the two seconds that follow" {
+  set_time_limit(2m)
+  way = each("mouse", "down", "s", "touch")
+  tab = start_second_day()
+  point(tab, Vector {})
+  signal_by(tab, way)
+  walk_to_the_scout(tab)
+  expect readiness(tab) == "Ready" and tab.count(css(".stop.ready")) == 1
+
+  signal_by(tab, way)
+  expect readiness(tab) == "2.0 s" and tab.count(css(".stop.ready")) == 0
+  wait(1900ms)
+  expect readiness(tab) is "0.1 s" | "0.2 s"
+  wait(200ms)
+  expect readiness(tab) == "Ready" and tab.count(css(".stop.ready")) == 1
+  expect text_of(tab, ".tally li") == "Hollow Oak 1|Sooty Chimney 1"
+  expect text_of(tab, "#danced") == "None yet"
+}
+
+test "a key that's kept down gives no signal when one could be given, but a new press does" {
+  set_time_limit(2m)
+  key = each("down", "s")
+  tab = start_second_day()
+  tab.key_down(key)
+  walk_to_the_scout(tab)
+  tab.key_repeat(key)
+  wait(100ms)
+  tab.key_up(key)
+  expect readiness(tab) == "Ready"
+  tab.press(key)
+  expect readiness(tab) == "2.0 s"
+}
+
+// test/two-buttons.mjs tries this with both of the mouse's buttons, which a page test can't hold.
+test "a press in the middle of a waggle stops nobody, and the run goes on" {
+  set_time_limit(2m)
+  way = each("s", "mouse", "touch")
+  tab = start_second_day()
+  walk_to_the_scout(tab)
+  point(tab, scouts_spot + Vector { x: -200.0, y: 60.0 })
+  if way == "touch" { tab.finger_down("Hold to waggle", 20.0, 20.0) } else { tab.key_down("space") }
+  wait(700ms)
+  signal_by(tab, way)
+  wait(300ms)
+  expect text_of(tab, "#danced") == "None yet"
+  if way == "touch" { tab.finger_up() } else { tab.key_up("space") }
+  wait(100ms)
+  expect readiness(tab) == "Ready" and last_run(tab).1 >= 0.6
+
+  // The scout was there to be stopped.
+  signal_by(tab, way)
+  expect readiness(tab) == "2.0 s"
+}
+
+test "nobody is signaled during a pause, or afterward for a press that came in it" {
+  set_time_limit(2m)
+  tab = start_second_day()
+  walk_to_the_scout(tab)
+  tab.click("Pause")
+  point(tab, scouts_spot)
+  for way in ["mouse", "s"] { signal_by(tab, way) }
+  expect tab.is_disabled("Stop")
+  tab.click("Carry on")
+  wait(200ms)
+  expect readiness(tab) == "Ready"
+  tab.press("s")
+  expect readiness(tab) == "2.0 s"
+}
