@@ -1,6 +1,6 @@
 // The stop signal, as it's given and seen on the page. game.tests stages its rules exactly.
-import test_tabs { BrowserTab, css, open_blank_tab, wait }
-import ./helpers { floor, last_run, point, text_of }
+import test_tabs { BrowserTab, TestColor, css, open_blank_tab, wait }
+import ./helpers { floor, floor_color, last_run, point, text_of }
 import ./rules/vector { Vector }
 
 with test_tabs
@@ -101,6 +101,73 @@ test "nobody is signaled during a pause, or afterward for a press that came in i
   tab.click("Carry on")
   wait(200ms)
   expect readiness(tab) == "Ready"
+  tab.press("s")
+  expect readiness(tab) == "2.0 s"
+}
+
+const stop_red = TestColor { r: 217, g: 32, b: 60, a: 255 }
+const hush_gray = TestColor { r: 223, g: 232, b: 240, a: 255 }
+
+// How many spots have this color, of those near the scout.
+fn amount_of(tab: BrowserTab, color: TestColor) -> Int {
+  var count = 0
+  for y in -54..=54 by 6 {
+    for x in -54..=54 by 6 {
+      if floor_color(tab, scouts_spot + Vector { x: F64(x), y: F64(y) }) == color { count += 1 }
+    }
+  }
+
+  count
+}
+
+test "a rival is marked just when a press would reach her, and the signal is seen to land" {
+  set_time_limit(3m)
+  tab = start_second_day()
+  point(tab, Vector {})
+  wait(1s)
+  expect amount_of(tab, stop_red) == 0
+  walk_to_the_scout(tab)
+  expect amount_of(tab, stop_red) > 10 and amount_of(tab, hush_gray) == 0
+
+  // She can't be marked once she's silenced, so this red is the signal's.
+  tab.press("s")
+  wait(200ms)
+  expect amount_of(tab, stop_red) > 10
+  wait(2s)
+  expect amount_of(tab, stop_red) == 0 and amount_of(tab, hush_gray) > 10
+}
+
+test "a scout's ten seconds of silence run out before the player's eyes, and count play only" {
+  set_time_limit(3m)
+  tab = start_second_day()
+  walk_to_the_scout(tab)
+  tab.press("s")
+  wait(1s)
+  at_first = amount_of(tab, hush_gray)
+  wait(3s)
+  tab.click("Pause")
+  wait(20s)
+  tab.click("Carry on")
+  expect 0 < amount_of(tab, hush_gray) < at_first
+
+  wait(5800ms)
+  tab.press("s")
+  expect readiness(tab) == "Ready"
+  wait(400ms)
+  tab.press("s")
+  expect readiness(tab) == "2.0 s"
+}
+
+test "starting over leaves nobody silenced, and the signal ready" {
+  set_time_limit(3m)
+  tab = start_second_day()
+  walk_to_the_scout(tab)
+  tab.press("s")
+  wait(each(0s, 4s))
+  tab.click("Pause")
+  tab.click("Start over")
+  expect readiness(tab) == "Ready"
+  walk_to_the_scout(tab)
   tab.press("s")
   expect readiness(tab) == "2.0 s"
 }

@@ -9,6 +9,7 @@ pub live is_on = not @muted.value
 
 live is_waggling = play.phase == :dancing and play.game.player_dance().is_waggling()
 live oak_support = if play.phase == :briefing { 0 } else { play.game.swarm.support(:oak) }
+live signals = if play.phase == :briefing { 0 } else { play.game.signals.size }
 live choice: Site? = if play.phase is :over(report) { report.choice } else { none }
 
 var audio: AudioContext? = none
@@ -45,6 +46,16 @@ task chime {
     }
 
     heard = @oak_support
+  }
+}
+
+// A real stop signal is a beep of about 380 Hz, which lasts for a sixth of a second or so.
+task beep {
+  var heard = 0
+  loop {
+    await until @signals != heard
+    if @signals > heard { play_note(380.0, :square, volume: 0.12, seconds: 0.3) }
+    heard = @signals
   }
 }
 

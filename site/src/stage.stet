@@ -13,7 +13,7 @@ import ./rules/signal
 
 fn animate(canvas: HTMLCanvasElement) {
   loop {
-    floor.paint(canvas, play.game, play.seconds_since_choice)
+    floor.paint(canvas, play.game, play.phase == :dancing, play.seconds_since_choice)
     _ = await Window.next_frame()
   }
 }

@@ -3,6 +3,7 @@ import browser
 import ../rules/bee { Bee }
 import ../rules/flight
 import ../rules/game { Game, player }
+import ../rules/signal
 import ../rules/site { Site }
 import ../rules/swarm { Mind, Sighting }
 import ../rules/vector { Vector }
@@ -16,7 +17,7 @@ const seconds_in_sight = 0.7
 pub fn paint_standing(pen: Pen, game: Game) {
   // Every other supporter is marked, and only with the color of the site that she supports.
   claim paint_supporter.calls.size == game.swarm.minds.count(it => it is :supporting(_)) - 1
-  claim before paint_supporter(_, bee, color, _) {
+  claim before paint_supporter(_, bee, color, _, _) {
     any number, it in game.bees {
       identical(bee, it) and game.swarm.minds[number] is :supporting(site) and color == site.color
     }
@@ -30,7 +31,10 @@ pub fn paint_standing(pen: Pen, game: Game) {
     match game.swarm.minds[number] {
       :away(_) => {}
       :undecided(seen) => paint_undecided(pen, bee, seen, game.time)
-      :supporting(site) => paint_supporter(pen, bee, site.color, game.time)
+      :supporting(site) => {
+        is_dancing = signal.dancing_for(game, number) is not none
+        paint_supporter(pen, bee, site.color, is_dancing, game.time)
+      }
     }
   }
 
@@ -54,8 +58,7 @@ fn paint_undecided(pen: Pen, bee: Bee, seen: [Sighting], time: F64) {
   )
 }
 
-fn paint_supporter(pen: Pen, bee: Bee, color: Str, time: F64) {
-  is_dancing = bee.dancer is not none
+fn paint_supporter(pen: Pen, bee: Bee, color: Str, is_dancing: Bool, time: F64) {
   if is_dancing {
     faded(pen, 0.75, () => glow(pen, bee.body.position, 30.0, color))
   }

@@ -6,8 +6,9 @@ import ./crowd
 import ./departure
 import ./guide
 import ./shapes
+import ./stops
 
-pub fn paint(canvas: HTMLCanvasElement, game: Game, seconds_since_choice: F64) {
+pub fn paint(canvas: HTMLCanvasElement, game: Game, is_playing: Bool, seconds_since_choice: F64) {
   // No flying bee covers the white dot or its seconds.
   claim after crowd.paint_flying(_, _) returned _ { guide.paint_dot called }
 
@@ -23,5 +24,7 @@ pub fn paint(canvas: HTMLCanvasElement, game: Game, seconds_since_choice: F64) {
   guide.paint_marks(pen, game)
   crowd.paint_player(pen, game)
   crowd.paint_flying(pen, game)
+  stops.paint(pen, game)
+  if is_playing { stops.paint_target(pen, game) }
   guide.paint_dot(pen, game)
 }
