@@ -139,7 +139,8 @@ fn play_for(seconds: F64) {
   claim last Game.advance(left) returned _ and has_same_minds(@game, left)
 
   var steered = copy @controls
-  @game.advance(seconds, (body, step) => steered.steer(body, step))
+  is_hushed = @game.is_player_hushed()
+  @game.advance(seconds, (body, step) => steered.steer(body, step, is_hushed: is_hushed))
   @controls = steered
 }
 

@@ -1,10 +1,12 @@
-// The stop signal on the swarm: whom it would reach, where it has landed, and who is silenced.
+// The stop signal on the swarm: whom it would reach, who is about to give one, where it has landed,
+// and who is silenced.
 import browser
 import math { tau }
-import ../rules/game { Game }
+import ../rules/game { Game, player }
+import ../rules/hunt
 import ../rules/signal { Signal }
 import ../rules/vector { Vector }
-import ./shapes { Pen, faded, label, line, ring }
+import ./shapes { Pen, dashed, disc, faded, label, line, ring }
 
 const stop_red = "#d9203c"
 const hush_gray = "#dfe8f0"
@@ -14,8 +16,13 @@ const seconds_in_sight = 0.8
 
 pub fn paint(pen: Pen, game: Game) {
   for number, bee in game.bees {
+    :warning(since) = hunt.stage_of(game, number) else continue
+    paint_warning(pen, bee.body.position, (game.time - since) / hunt.warning_seconds)
+  }
+
+  for number, bee in game.bees {
     left = signal.silence_left(game, number) else continue
-    paint_silence(pen, bee.body.position, left, signal.silence)
+    paint_silence(pen, bee.body.position, left, signal.silence(number))
   }
 
   for landed in game.signals {
@@ -26,18 +33,28 @@ pub fn paint(pen: Pen, game: Game) {
 
 pub fn paint_target(pen: Pen, game: Game) {
   // The mark is on the bee whom a press would reach, and there's none if it would reach nobody.
-  claim paint_stop_sign.calls.size == if signal.target(game) is none { 0 } else { 1 }
+  claim paint_stop_sign.calls.size == if signal.target(game, player) is none { 0 } else { 1 }
   claim before paint_stop_sign(_, spot) {
-    signal.target(game) is some(number) and identical(spot, game.bees[number].body.position)
+    signal.target(game, player) is some(number) and identical(spot, game.bees[number].body.position)
   }
 
-  if signal.target(game) is some(number) { paint_stop_sign(pen, game.bees[number].body.position) }
+  if signal.target(game, player) is some(number) {
+    paint_stop_sign(pen, game.bees[number].body.position)
+  }
 }
 
 fn paint_stop_sign(pen: Pen, spot: Vector) {
   corners = List.filled_by(9, index => spot + Vector.at_angle((F64(index) + 0.5) * tau / 8.0, 29.0))
   line(pen, corners, "#ffffff", 11.0)
   line(pen, corners, stop_red, 6.0)
+}
+
+// The circle is her reach, and she signals when it has filled.
+fn paint_warning(pen: Pen, spot: Vector, part: F64) {
+  faded(pen, 0.45, () => disc(pen, spot, signal.reach * part, stop_red))
+  ring(pen, spot, signal.reach, stop_red, 8.0)
+  dashed(pen, 4.0, 14.0, () => ring(pen, spot, signal.reach, "#ffffff", 4.0))
+  label(pen, "!", spot - Vector { y: 34.0 }, 44.0, "#ffffff")
 }
 
 // Her ring runs out as her time does.

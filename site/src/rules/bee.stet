@@ -56,6 +56,10 @@ pub fn Bee.watch(edit self, dancer: Vector, seconds: F64) {
   @body.walk(Steering { ..@body.steer_toward(dancer), pace: 0.0 }, strolling, seconds)
 }
 
+pub fn Bee.walk_silently(edit self, steering: Steering, seconds: F64) {
+  if edit @dancer is some(dancer) { dancer.dance.walk_silently(edit @body, steering, seconds) }
+}
+
 pub fn Bee.start_dancing(edit self, take dancer: Dancer) {
   @dancer = dancer
   @body.weight = dancer_weight

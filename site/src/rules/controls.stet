@@ -76,8 +76,9 @@ fn Controls.is_held(self, input: Input) -> Bool { @held.any((_, it) => it == inp
 // Left is -1, and right is 1.
 fn Controls.way_to_turn(self) -> Int { Int(@is_held(:right)) - Int(@is_held(:left)) }
 
-// Returns what she does for the next `seconds`.
-pub fn Controls.steer(edit self, body: Body, seconds: F64) -> Steering {
+// Returns what she does for the next `seconds`. While she's hushed, no waggle will come of asking
+// for one, so that doesn't keep her from walking.
+pub fn Controls.steer(edit self, body: Body, seconds: F64, is_hushed: Bool = false) -> Steering {
   // Once she's waggling, she keeps on for just as long as anything asks her to.
   claim if old @is_waggling {
     result.is_waggling == any _, input in @held { input == :waggle }
@@ -95,10 +96,11 @@ pub fn Controls.steer(edit self, body: Body, seconds: F64) -> Steering {
 
   @turned_for += seconds
   followed = @pointers.last()?.spot
-  if not @is_held(:waggle) {
+  if is_hushed or not @is_held(:waggle) {
     @waited = 0.0
-    @is_waggling = false
-    return followed.map(it => body.steer_toward(it.limited_to(floor_radius))) else @by_keys()
+    @is_waggling = @is_held(:waggle)
+    walk = followed.map(it => body.steer_toward(it.limited_to(floor_radius))) else @by_keys()
+    return Steering { ..walk, is_waggling: @is_waggling }
   }
 
   @waited += seconds

@@ -19,13 +19,16 @@ const stride = 6.0
 // A run that's under way. Its figure takes the place of the last one only if it's finished.
 data Waggle { figure: Figure, track: List<Vector>, seconds: F64 = 0.0 }
 
+// Why a run was cut off, or couldn't begin.
+pub type Hitch = edge_of_map | silence
+
 pub type Dance {
   pub readonly site: Site,
   pub readonly figure: Figure? = none,
   plain_reach: F64,
   waggle: Waggle? = none,
-  // After a run is cut off, she has to stop waggling before she can begin another.
-  is_spent: Bool = false,
+  // After one of these, she has to stop waggling before she can begin another run.
+  pub readonly hitch: Hitch? = none,
 }
   claim every method { @site == old @site }
 
@@ -77,12 +80,12 @@ pub fn Dance.advance(
   // It's over, so it can't be shown a second time.
   claim if result is not none { not @is_waggling() }
 
-  if not steering.is_waggling { @is_spent = false }
-  if steering.is_waggling and not @is_spent and @waggle is none { @begin_run(body.position) }
+  if not steering.is_waggling { @hitch = none }
+  if steering.is_waggling and @hitch is none and @waggle is none { @begin_run(body.position) }
 
   if edit @waggle is some(waggle) {
     if not steering.is_waggling or waggle.seconds >= longest_run {
-      @is_spent = steering.is_waggling
+      if steering.is_waggling { @hitch = :edge_of_map }
       return @finish_run(body, sun)
     }
 
@@ -94,6 +97,12 @@ pub fn Dance.advance(
   }
 
   none
+}
+
+// Moves her on by `seconds` while she's silenced.
+pub fn Dance.walk_silently(edit self, edit body: Body, steering: Steering, seconds: F64) {
+  @hitch = if steering.is_waggling { :silence } else { none }
+  body.walk(steering, circling, seconds)
 }
 
 // Drops the run that's under way, so that nobody learns anything from it.

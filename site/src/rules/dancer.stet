@@ -2,6 +2,7 @@
 // dances less well than either.
 import random { Rng }
 import ./dance { Dance }
+import ./hunt { Hunt }
 import ./level { Rival }
 import ./place { Place }
 import ./routine { Manner, Routine }
@@ -15,6 +16,7 @@ pub data Dancer {
   runs_left: Int? = none,
   // For each step of her flair, this share of idle bees' strolls head for her.
   charm: F64 = 0.0,
+  hunt: Hunt = :peaceful,
 }
 
 // Her routine is used only for the demonstration, which is staged high enough to clear the
@@ -27,7 +29,8 @@ pub fn Dancer.player(oak: Place, edit rng: Rng) -> Dancer {
 pub fn Dancer.rival(rival: Rival, center: Vector, edit rng: Rng) -> Dancer {
   manner = Manner { sloppiness: 45.0, pause: rival.pause }
   routine = Routine(center, rival.hollow.place, manner, edit rng)
-  Dancer { dance: Dance(rival.hollow.site, 37.0), routine, charm: 0.03 }
+  hunt = rival.hunts_from.map(time => Hunt.due(time)) else :peaceful
+  Dancer { dance: Dance(rival.hollow.site, 37.0), routine, charm: 0.03, hunt }
 }
 
 pub fn Dancer.recruit(hollow: Hollow, center: Vector, edit rng: Rng) -> Dancer {
@@ -35,7 +38,8 @@ pub fn Dancer.recruit(hollow: Hollow, center: Vector, edit rng: Rng) -> Dancer {
   Dancer { dance: Dance(hollow.site, 18.0), routine, runs_left: 3 }
 }
 
-pub fn Dancer.start_afresh(edit self) {
-  @dance.start_afresh()
+// Whatever breaks off her dance, she takes it up again from the start of a run.
+pub fn Dancer.turn_to(edit self, hunt: Hunt) {
+  @hunt = hunt
   @routine.start_afresh()
 }

@@ -7,6 +7,7 @@ import ./dance { Dance }
 import ./dancer { Dancer }
 import ./drone { Drone }
 import ./flight
+import ./hunt
 import ./level { Level }
 import ./place { Place }
 import ./run { Run }
@@ -83,6 +84,7 @@ pub type Game {
     dance,
     present,
     give_signal,
+    hunt,
     stop,
   ] { has_same_minds(self, old self) }
 
@@ -209,14 +211,34 @@ pub fn Game.is_scout(self, number: Size) -> Bool { number < @scout_count }
 
 // The player presses Stop. If that reaches nobody, nothing at all comes of it.
 pub fn Game.give_signal(edit self) {
-  receiver = signal.target(self) else return
+  receiver = signal.target(self, player) else return
   @stop(player, receiver)
+}
+
+// Whether the player is silenced, or is still holding a waggle that she held as that ended.
+pub fn Game.is_player_hushed(self) -> Bool {
+  signal.is_silenced(self, player) or @player_dance().hitch == some(:silence)
+}
+
+// Takes a rival's scout to the next stage of her hunt. She signals as her warning ends.
+fn Game.hunt(edit self, scout: Size) {
+  stage = hunt.next_stage(self, scout)
+  if stage == hunt.stage_of(self, scout) { return }
+  if hunt.has_warned(self, scout) and signal.target(self, scout) is some(receiver) {
+    @stop(scout, receiver)
+  }
+
+  if edit @bees[scout].dancer is some(dancer) { dancer.turn_to(stage) }
 }
 
 // A scout is silenced by the signal's being on the list. A recruit gives up her site.
 fn Game.stop(edit self, sender: Size, receiver: Size) {
   if @is_scout(receiver) {
-    if edit @bees[receiver].dancer is some(dancer) { dancer.start_afresh() }
+    stage = hunt.after_stop(self, receiver)
+    if edit @bees[receiver].dancer is some(dancer) {
+      dancer.dance.start_afresh()
+      dancer.turn_to(stage)
+    }
   } else {
     @swarm.lose_interest(receiver)
     @bees[receiver].stop_dancing()
@@ -276,6 +298,9 @@ fn Game.step(edit self, seconds: F64, steering: Steering?) {
 
   @jostle_everyone(seconds)
   @extend_trail(@player_body().position)
+
+  // This comes last, so that a rival's reach is measured where everyone is seen to stand.
+  for scout in player + 1..@scout_count { @hunt(scout) }
 }
 
 spec fn is_as_last_turn_left(game: Game, at_first: Game) -> Bool {
@@ -360,8 +385,12 @@ fn Game.move(edit self, number: Size, steering: Steering?, seconds: F64) {
 
   match @swarm.minds[number] {
     :away(_) => {}
-    :supporting(_) if signal.is_silenced(self, number) => {}
-    :supporting(_) if @bees[number].dancer is not none => @dance(number, steering, seconds)
+    :supporting(_) if signal.is_silenced(self, number) => {
+      @bees[number].walk_silently(steering else Steering {}, seconds)
+    }
+    :supporting(_) if @bees[number].dancer is not none => {
+      @dance(number, steering else hunt.pursuit(self, number), seconds)
+    }
     :undecided(seen) if seen.size > 0 => {
       dancer = @bees[@bees[number].watching].body.position
       @bees[number].watch(dancer, seconds)

@@ -1,5 +1,6 @@
+import ./controls { Controls }
 import ./helpers { dance_for, finished_run, frame }
-import ./level { levels }
+import ./level { Rival, levels }
 import ./place { average }
 import ./report { Report, report_on }
 import ./run { directions_to }
@@ -326,14 +327,14 @@ test "the signal passes over all but a rival's dancers, and a press that's too s
   game.enlist(recruit, :chimney)
   in_order = [undecided, oak_dancer, resting, chimney_scout, recruit]
   for index, number in in_order { game.put(number, 30.0 + 10.0 * F64(index)) }
-  expect signal.target(game) == chimney_scout
+  expect signal.target(game, player) == chimney_scout
   game.give_signal()
   expect signal.is_silenced(game, chimney_scout) and game.tallies() == [2, 3, 0, 0]
 
   for seconds in [1.0, 0.99] {
     game.stand_still(seconds)
     game.put(recruit, 70.0)
-    expect signal.target(game) is none and signal.wait_left(game) is not none
+    expect signal.target(game, player) is none and signal.wait_left(game) is not none
     game.give_signal()
   }
 
@@ -350,21 +351,21 @@ test "of two who are equally near, the signal goes to the one with the lower num
   side = each(-1.0, 1.0)
   game.put(recruit, 40.0 * side)
   game.put(recruit + 1, -40.0 * side)
-  expect signal.target(game) == recruit
+  expect signal.target(game, player) == recruit
   game.put(recruit + 1, -39.9 * side)
-  expect signal.target(game) == recruit + 1
+  expect signal.target(game, player) == recruit + 1
 }
 
 test "the signal reaches 72 units and no farther, and a press that misses costs nothing" {
   var game = Game(still_day, 1)
   game.put(chimney_scout, 72.01)
-  expect signal.target(game) is none
+  expect signal.target(game, player) is none
   game.give_signal()
   game.stand_still(0.5)
   expect game.stopped() == []
 
   game.put(chimney_scout, 71.99)
-  expect signal.target(game) == chimney_scout
+  expect signal.target(game, player) == chimney_scout
   game.give_signal()
   expect game.stopped() == [chimney_scout]
 }
@@ -420,4 +421,159 @@ test "nobody is stopped once the swarm has chosen" {
   game.put(each(recruit, chimney_scout), 40.0)
   game.give_signal()
   expect game.stopped() == [] and game.swarm.choice == some(:chimney)
+}
+
+// Its scouts hunt from the start. The chimney's comes first, and then the barrel's.
+const day_of_hunts = Level {
+  ..levels[3],
+  rivals: levels[3].rivals.map(it => Rival { ..it, hunts_from: 0.0 }),
+  drones: 0,
+  swell: 0.0,
+}
+
+const barrel_scout = 2
+
+fn Game.is_warning(self, scout: Size) -> Bool { hunt.stage_of(self, scout) is :warning(_) }
+
+fn Game.set_hunt(edit self, scout: Size, stage: hunt.Hunt) {
+  if edit @bees[scout].dancer is some(dancer) { dancer.turn_to(stage) }
+}
+
+// The chimney's scout has come up to the player, who has danced one run, and has just begun to
+// warn.
+fn at_a_warning() -> Game {
+  var game = Game(day_of_hunts, 1)
+  game.set_hunt(barrel_scout, :peaceful)
+  game.waggle(player)
+  game.dance(player, Steering {}, frame)
+  while not game.is_warning(chimney_scout) and game.time < 5.0 { game.stand_still(frame) }
+  expect game.is_warning(chimney_scout)
+  game
+}
+
+// Brings a scout's warning to its end, with everyone just where they are.
+fn Game.end_warning(edit self, scout: Size) {
+  @set_hunt(scout, :warning(@time - 1.001))
+  @hunt(scout)
+}
+
+test "after a second's warning, the player's run is dropped and she's silenced for three" {
+  var game = at_a_warning()
+  game.bees[player].body.heading =
+    (game.bees[chimney_scout].body.position - game.player_body().position).angle()
+  game.advance(0.99, (_, _) => Steering { is_waggling: true })
+  expect game.is_warning(chimney_scout) and game.is_waggling(player)
+  minds = copy game.swarm.minds
+  game.advance(frame, (_, _) => Steering { is_waggling: true })
+  expect game.stopped() == [player] and not game.is_warning(chimney_scout)
+
+  // She walks, and tries to waggle and to signal, right up to the end.
+  start = game.player_body().position
+  for frames in 1..180 {
+    game.advance(frame, (_, _) => Steering { pace: 0.2, is_waggling: frames % 60 < 40 })
+    expect not game.is_waggling(player)
+    expect signal.wait_left(game) is some(left) and left.is_near(3.0 - F64(frames) * frame, 1e-6)
+    var pressed = copy game
+    pressed.put(chimney_scout, 40.0)
+    pressed.give_signal()
+    expect pressed.stopped() == [player]
+  }
+
+  expect game.player_body().position.distance_to(start) > 100.0
+  expect game.performances.size == 1 and game.swarm.support(:oak) == 1
+  for number, mind in game.swarm.minds {
+    if mind is :undecided(seen) and minds[number] is :undecided(earlier) {
+      expect seen.count(it => it.danced_for == :oak) == earlier.count(it => it.danced_for == :oak)
+    }
+  }
+
+  game.stand_still(2.0 * frame)
+  expect signal.wait_left(game) is none
+  game.advance(frame, (_, _) => Steering { is_waggling: true })
+  expect game.is_waggling(player)
+}
+
+test "the player escapes a warning by stepping away, or by signaling first" {
+  var game = at_a_warning()
+  game.stand_still(0.4)
+  away = (game.player_body().position - game.bees[chimney_scout].body.position).angle()
+  signals_first = each(false, true)
+  if signals_first { game.give_signal() }
+  game.bees[player].body.heading = away
+  game.advance(0.7, (_, _) => Steering { pace: if signals_first { 0.0 } else { 1.0 } })
+  expect not game.is_warning(chimney_scout)
+  expect game.stopped() == if signals_first { [chimney_scout] } else { [] }
+}
+
+test "a rival's signal reaches 72 units and no farther" {
+  (distance, is_stopped) = each((71.99, true), (72.01, false))
+  var game = at_a_warning()
+  game.put(chimney_scout, distance)
+  game.end_warning(chimney_scout)
+  expect signal.is_silenced(game, player) == is_stopped
+}
+
+test "a rival stops the player if she can, or else the oak's nearest recruit, and nobody else" {
+  (barrel_recruit, resting, farther) = (60, 61, 40)
+  var game = at_a_warning()
+  for number in [recruit, resting, farther] { game.enlist(number, :oak) }
+  game.enlist(barrel_recruit, :barrel)
+  game.bees[resting].stop_dancing()
+  (distance, stopped, oak_support) = each((70.0, player, 4), (80.0, recruit, 3))
+  in_order = [chimney_scout, barrel_scout, barrel_recruit, resting, recruit, farther]
+  for index, number in in_order { game.put(number, distance + 10.0 * F64(index)) }
+  game.end_warning(chimney_scout)
+  expect game.stopped() == [stopped] and game.tallies() == [oak_support, 1, 0, 2]
+}
+
+test "no rival silences the player again until eight seconds after she was stopped" {
+  (seconds, stopped) = each((2.0, 1), (7.99, 1), (8.01, 2))
+  var game = at_a_warning()
+  game.end_warning(chimney_scout)
+  game.set_hunt(chimney_scout, :peaceful)
+  game.stand_still(seconds)
+  game.dance(barrel_scout, Steering {}, frame)
+  game.put(barrel_scout, 40.0)
+  game.end_warning(barrel_scout)
+  expect game.stopped().count(it => it == player) == stopped
+}
+
+test "a silenced rival neither warns nor signals, and dances before she hunts again" {
+  var game = at_a_warning(), has_waggled = false
+  game.give_signal()
+  stopped_at = game.time
+  while not game.is_warning(chimney_scout) and game.time < 30.0 {
+    game.stand_still(frame)
+    has_waggled = has_waggled or game.is_waggling(chimney_scout)
+  }
+
+  expect game.is_warning(chimney_scout) and game.time > stopped_at + 10.0 and has_waggled
+  expect game.stopped() == [chimney_scout]
+}
+
+test "a waggle that's held through a silence has to be pressed again, and she walks meanwhile" {
+  var game = at_a_warning(), controls = Controls()
+  controls.point_at(:mouse, Vector { y: 250.0 })
+  controls.hold(:mouse, :waggle)
+  game.end_warning(chimney_scout)
+  for (spot, frames) in [(Vector { y: 200.0 }, 170), (Vector { x: -200.0 }, 130)] {
+    controls.point_at(:mouse, spot)
+    for _ in 0..frames {
+      game.play_by(edit controls)
+      expect not game.is_waggling(player)
+    }
+
+    expect game.player_body().position.distance_to(spot) < 20.0
+  }
+
+  controls.let_go(:mouse)
+  game.play_by(edit controls)
+  controls.hold(:mouse, :waggle)
+  for _ in 0..30 { game.play_by(edit controls) }
+  expect game.is_waggling(player)
+}
+
+fn Game.play_by(edit self, edit controls: Controls) {
+  is_hushed = @is_player_hushed()
+  @advance(frame, (body, step) => controls.steer(body, step, is_hushed: is_hushed))
 }

@@ -3,7 +3,8 @@ import ./place { Place }
 import ./site { Hollow, Site }
 
 // A rival has one scout, who dances for it all day, and waits `pause` seconds before each run.
-pub data Rival { hollow: Hollow, pause: F64 }
+// If she signals the oak's dancers, she first goes after one at `hunts_from` seconds.
+pub data Rival { hollow: Hollow, pause: F64, hunts_from: F64? = none }
 
 pub data Level {
   title: Text,
