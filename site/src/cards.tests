@@ -127,18 +127,22 @@ test "a swarm that chooses the barrel takes off the way that was danced, and fli
 }
 
 // Dances figure eights around the middle, the way that the readout says, until the swarm chooses.
+// She can't see the rivals, so she presses Stop all the way round each loop.
 fn follow_the_readout(tab: BrowserTab) {
   tab.set_frame_rate(10)
   for run in 0..80 {
     (degrees, seconds) = directions_in(tab, "#needed")
 
-    // The sun will have moved on by the end of the run.
-    angle = (degrees - 3.0).to_radians()
+    // The sun may have moved on by the end of the run.
+    angle = (degrees - 2.0).to_radians()
     side = if run % 2 == 0 { -1.4 } else { 1.4 }
     for spot in [Vector.at_angle(angle + side, 70.0), Vector.at_angle(angle, -85.0)] {
       if tab.is_disabled("Pause") { return }
       point(tab, spot)
-      wait(800ms)
+      for _ in 0..4 {
+        wait(200ms)
+        tab.press("s")
+      }
     }
 
     if tab.is_disabled("Pause") { return }
@@ -166,30 +170,35 @@ fn win(tab: BrowserTab, day: Str) -> Text {
 }
 
 test "winning the last day ends the season" {
-  set_time_limit(8m)
+  set_time_limit(10m)
   tab = open_tab("/")
-  time = win(tab, "Day 6: The Great Debate")
+  time = win(tab, "Day 9: The Last Word")
   expect tab.is_visible(farewell)
   expect tab.texts(css(".outcome button")) == ["Dance again"] and tab.is_focused("Dance again")
 
   tab.click("Dance again")
   expect tab.count(css(".note")) == 0 and tab.texts(role(:timer)) == ["0:00"]
-  expect text_of(tab, ".days [aria-current=true]") == "6"
-  expect text_of(tab, "#needed") == "75° right, 1.6 s" and tab.count(css(".tally li")) == 4
+  expect text_of(tab, ".days [aria-current=true]") == "9"
+  expect text_of(tab, "#needed") == "60° right, 1.7 s" and tab.count(css(".tally li")) == 4
 
   tab.reload()
-  for day in 1..=6 {
+  for day in 1..=9 {
     tab.click(css(".days button:nth-child({day})"))
-    expect text_of(tab, ".best") == if day == 6 { "Your best time is {time}." } else { "" }
+    expect text_of(tab, ".best") == if day == 9 { "Your best time is {time}." } else { "" }
   }
 }
 
-test "winning the last day but one leads on to the last" {
-  set_time_limit(5m)
+test "winning day 6, or the last day but one, leads on to the next" {
+  set_time_limit(8m)
+  (day, next) = each(
+    ("Day 6: The Great Debate", "Day 7 A Word to Stop"),
+    ("Day 8: Tit for Tat", "Day 9 The Last Word"),
+  )
+
   tab = open_tab("/")
-  _ = win(tab, "Day 5: By Heart")
+  _ = win(tab, day)
   expect not tab.is_visible(farewell)
   expect tab.texts(css(".outcome button")) == ["Next day", "Dance again"]
   tab.click("Next day")
-  expect text_of(tab, ".note h2") == "Day 6 The Great Debate"
+  expect text_of(tab, ".note h2") == next
 }

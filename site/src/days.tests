@@ -31,6 +31,9 @@ test "each day shows its own quorum, and a tally for each of its sites" {
     ("Day 4: The Long Way", 30, "Hollow Oak 1|Sooty Chimney 1|Damp Barrel 1"),
     ("Day 5: By Heart", 30, "Hollow Oak 1|Damp Barrel 1"),
     ("Day 6: The Great Debate", 30, "Hollow Oak 1|Sooty Chimney 1|Tiny Birdhouse 1|Damp Barrel 1"),
+    ("Day 7: A Word to Stop", 30, "Hollow Oak 1|Tiny Birdhouse 1"),
+    ("Day 8: Tit for Tat", 30, "Hollow Oak 1|Damp Barrel 1|Sooty Chimney 1"),
+    ("Day 9: The Last Word", 30, "Hollow Oak 1|Tiny Birdhouse 1|Damp Barrel 1|Sooty Chimney 1"),
     ("Day 1: First Steps", 20, "Hollow Oak 1"),
   ] {
     tab.click("{day}, 0 stars")
@@ -107,7 +110,7 @@ test "recruits fly home in the color of the site that they found, or in gray if 
   expect becomes_true(8s, () => way.any(it => map_color(tab, "#chart", it.x, -it.y) == color))
 }
 
-test "on the last day, the way to the oak turns as the sun moves" {
+test "on day 6, the way to the oak turns as the sun moves" {
   tab = open_tab("/")
   tab.set_frame_rate(10)
   tab.click("Day 6: The Great Debate, 0 stars")
@@ -126,11 +129,22 @@ test "saved times earn stars, and the page opens on the first day that isn't won
   expect earned == [1, 2, 0, 3, 0, 0]
 }
 
+test "with times that were saved when the season had six days, the page opens on day 7" {
+  tab = open_blank_tab()
+  saved = `{"best_seconds":[[0,35],[1,41],[2,91],[3,55],[4,56],[5,80]]}`
+  tab.store(:local, "hollow-oak-records", saved)
+  tab.visit("/")
+  expect text_of(tab, ".note h2") == "Day 7 A Word to Stop"
+  earned = List.filled_by(9, day => tab.count(css(".days button:nth-child({day + 1}) .earned")))
+  expect earned == [3, 2, 1, 3, 2, 3, 0, 0, 0]
+}
+
 test "once every day is won, the page opens on the last" {
   tab = open_blank_tab()
-  tab.store(:local, "hollow-oak-records", `{"best_seconds":[[0,9],[1,9],[2,9],[3,9],[4,9],[5,9]]}`)
+  times = List.filled_by(9, day => "[{day},9]").join(",")
+  tab.store(:local, "hollow-oak-records", `{"best_seconds":[` + times + "]}")
   tab.visit("/")
-  expect text_of(tab, ".note h2") == "Day 6 The Great Debate"
+  expect text_of(tab, ".note h2") == "Day 9 The Last Word"
 }
 
 test "records that can't be read are like having none" {

@@ -1,12 +1,12 @@
 // Whether the game fits the window. A player has no hand free to scroll with.
 import test_tabs { BoundingBox, BrowserTab, css, open_blank_tab, wait }
-import ./helpers { dance_to_the_end, waggle_toward }
+import ./helpers { dance_to_the_end, text_of, waggle_toward }
 import ./rules/level { levels }
 import ./rules/vector { Vector }
 
 with test_tabs
 
-// The last day has the longest tally, and this run takes three digits to describe.
+// No day has a longer tally than this one, and this run takes three digits to describe.
 fn fullest_page(has_touch: Bool) -> BrowserTab {
   tab = open_blank_tab()
   if has_touch { tab.add_touch_screen() }
@@ -53,7 +53,12 @@ fn faults(tab: BrowserTab, has_touch: Bool, width: Int, height: Int) -> List<Tex
     if boxes[..index].any(other => other.overlaps(box)) { found.push("{parts[index]} overlaps") }
   }
 
-  if tab.overflows_horizontally(css("html, .tally, .readout")) { found.push("some words spill") }
+  if tab.overflows_horizontally(css("html, .tally, .readout, .days, h1")) {
+    found.push("some words spill")
+  }
+
+  days = tab.bounding_box(css(".days"))
+  if boxes.any(it => it.overlaps(days)) { found.push("the days overlap") }
   if tab.bounding_box(css("#chart")).width < 100.0 { found.push("the map is too small") }
   (coach, floor) = (tab.bounding_box(css(".coach")), tab.bounding_box(css("#floor")))
   if coach.y + coach.height > floor.y + floor.height { found.push("the coach is off the swarm") }
@@ -108,6 +113,22 @@ test "on a phone, a day that's chosen from the row at the bottom starts with eve
   expect tab.bounding_box("Pause").y < 0.0
   tab.tap("Dance")
   expect faults(tab, true, width, height) == []
+}
+
+test "on the smallest phone, every day can be chosen, and starts with Stop beside the waggle button" {
+  set_time_limit(2m)
+  tab = open_on_phone(360, 600)
+  for day in 1..=9 {
+    scroll_to_the_bottom(tab)
+    box = tab.bounding_box(css(".days button:nth-child({day})"))
+    expect box.x >= 0.0 and box.x + box.width <= 360.0 and box.y + box.height <= 600.0
+    tab.tap(css(".days button:nth-child({day})"))
+    expect text_of(tab, ".note h2").starts_with("Day {day} ")
+    tab.tap("Dance")
+    expect faults(tab, true, 360, 600) == []
+    (waggle, stop) = (tab.bounding_box("Hold to waggle"), tab.bounding_box("Stop"))
+    expect stop.y == waggle.y and stop.width >= 44.0 and stop.height >= 44.0
+  }
 }
 
 test "on a phone, every way of starting or carrying on brings everything back into view" {

@@ -42,12 +42,18 @@ h1 {
   font-size: clamp(1.15rem, 2.4vw, 1.9rem);
 }
 
-.days { display: flex; gap: 6px }
+/* The days squeeze together to stay in one row. */
+.days {
+  display: grid;
+  grid-auto-columns: minmax(34px, 46px);
+  grid-auto-flow: column;
+  gap: clamp(2px, 0.4vw, 6px);
+}
 
 .days button {
   display: grid;
   justify-items: center;
-  width: 46px;
+  min-width: 0;
   padding: 3px 0 6px;
   border: 1px solid var(--line);
   border-radius: 10px;

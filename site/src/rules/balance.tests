@@ -18,16 +18,27 @@ fn failing_seeds(level: Level, play: fn(edit Game) -> Bool) -> List<Int> {
   failing
 }
 
-// On a hundred seeds, she won the last day 91 times, and each of the others every time.
-test "balance: a neat dancer wins the last day more often than not, and nearly always the others" {
+// On a hundred seeds, she won day 6 91 times, and each earlier one every time. keys.tests has a
+// player who signals, for the days that call for it.
+test "balance: a neat dancer wins day 6 more often than not, and nearly always those before it" {
   set_time_limit(2m)
-  day = each(0..levels.size)
+  day = each(0..6)
   lost = failing_seeds(levels[day], (edit game) => {
     dance_for(edit game, levels[day].oak, 200.0, _ => {})
     game.swarm.choice == some(:oak)
   })
 
-  expect lost.size <= if day == levels.size - 1 { 4 } else { 1 }
+  expect lost.size <= if day == 5 { 4 } else { 1 }
+}
+
+test "balance: a neat dancer who never signals seldom wins day 9" {
+  set_time_limit(2m)
+  lost = failing_seeds(levels[8], (edit game) => {
+    dance_for(edit game, levels[8].oak, 200.0, _ => {})
+    game.swarm.choice == some(:oak)
+  })
+
+  expect lost.size >= 8
 }
 
 test "balance: a player who stands still loses to the rival within 200 seconds" {

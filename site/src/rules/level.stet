@@ -40,8 +40,8 @@ pub fn Level.hollows(self) -> List<Hollow> {
 
 fn place(degrees: Int, meters: Int) -> Place { Place.at(F64(degrees).to_radians(), F64(meters)) }
 
-fn rival(site: Site, degrees: Int, meters: Int, pause: F64) -> Rival {
-  Rival { hollow: Hollow { site, place: place(degrees, meters) }, pause }
+fn rival(site: Site, degrees: Int, meters: Int, pause: F64, hunts_from: F64? = none) -> Rival {
+  Rival { hollow: Hollow { site, place: place(degrees, meters) }, pause, hunts_from }
 }
 
 pub const levels: List<Level> = [
@@ -116,5 +116,48 @@ pub const levels: List<Level> = [
     swell: 7.0,
     has_guide: false,
     par: 80,
+  },
+  Level {
+    title: "A Word to Stop",
+    briefing: "This rival is as quick as you are. Walk up until she's marked, and give her the "
+      + "stop signal: the right button, ↓, S or Stop.",
+    oak: place(120, 1000),
+    rivals: [rival(:birdhouse, 10, 650, 0.0)],
+    quorum: 30,
+    sun: 60.0,
+    drones: 1,
+    par: 55,
+  },
+  Level {
+    title: "Tit for Tat",
+    briefing: "Today your rivals signal too. When a red circle fills around one, "
+      + "step out of it, or signal her first.",
+    oak: place(15, 750),
+    rivals: [
+      rival(:barrel, 150, 650, 2.0, hunts_from: 5.0),
+      rival(:chimney, 265, 800, 2.0, hunts_from: 12.0),
+    ],
+    quorum: 30,
+    sun: 300.0,
+    drones: 2,
+    swell: 5.0,
+    par: 65,
+  },
+  Level {
+    title: "The Last Word",
+    briefing: "Three quick rivals, and all of them signal. Dancing alone won't be enough, "
+      + "so choose when to leave your audience.",
+    oak: place(260, 850),
+    rivals: [
+      rival(:birdhouse, 35, 600, 1.2, hunts_from: 6.0),
+      rival(:barrel, 110, 750, 1.2, hunts_from: 9.0),
+      rival(:chimney, 185, 550, 1.2, hunts_from: 12.0),
+    ],
+    quorum: 30,
+    sun: 200.0,
+    sun_speed: 0.5,
+    drones: 3,
+    swell: 6.0,
+    par: 90,
   },
 ]

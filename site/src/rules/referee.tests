@@ -1,26 +1,36 @@
 // A referee follows whole days, with rivals, recruits and drones, and works out from README.md's
 // rules what every bee should think after every frame. It doesn't matter to her who wins, so a
 // change of seed or of balance can't upset her. Don't have her call the swarm's own functions.
+import random
 import ./flight
-import ./game { Game }
-import ./helpers { dance_for, finished_run, frame }
+import ./game { Game, player }
+import ./helpers { finished_run, frame }
+import ./hunt
 import ./level { Level, levels }
 import ./place { Place }
+import ./routine { Manner, Routine }
 import ./run { Run }
 import ./site { Site }
 import ./swarm { Mind, Sighting }
+import ./vector { Vector }
 
 // A bee strolls less than this in a frame.
 const longest_stroll = 0.5
 
 data Note { mind: Mind, seconds: F64 = 0.0 }
 
+// When a scout last signaled, was last stopped, and began the warning that she's showing.
+data ScoutNote { signaled_at: F64 = -100.0, stopped_at: F64 = -100.0, warned_at: F64? = none }
+
 data Referee {
   notes: List<Note>,
+  scouts: List<ScoutNote>,
   choice: Site? = none,
   // How many of these she has seen, which shows that the day tried the rules.
   recruits_runs_watched: Int = 0,
   lapses: Int = 0,
+  // The sender and the receiver of each signal.
+  signals: List<(Size, Size)> = [],
 }
 
 fn Referee.new(game: Game) -> Referee {
@@ -29,17 +39,28 @@ fn Referee.new(game: Game) -> Referee {
     notes: List.filled_by(game.bees.size, number => {
       Note { mind: scouts.get(number).map(it => Mind.supporting(it)) else :undecided([]) }
     }),
+    scouts: List.filled(scouts.size, ScoutNote {}),
   }
 }
 
 fn is_scout(game: Game, number: Int) -> Bool { number <= game.level.rivals.size }
 
-// The bees take turns by their numbers.
+// The bees take turns by their numbers, and then the rivals signal.
 fn Referee.follow(edit self, before: Game, now: Game) {
   for number in 0..@notes.size {
     if @choice is not none { break }
     @think(now, number)
-    if finished_run(before, now, number) is some(run) { @watch(before, now, number, run) }
+    if run_of(before, now, number) is some(run) { @watch(before, now, number, run) }
+  }
+
+  for scout in player + 1..@scouts.size { @follow_warning(now, scout) }
+  @compare(now)
+}
+
+fn Referee.compare(self, now: Game) {
+  expect now.signals.map(it => (it.sender, it.receiver)) == @signals
+  for scout in 0..@scouts.size {
+    expect not (@is_silenced(now, scout) and is_waggling(now, scout))
   }
 
   for number, note in @notes {
@@ -48,6 +69,88 @@ fn Referee.follow(edit self, before: Game, now: Game) {
 
   expect now.swarm.choice == @choice
   for site in Site.all { expect now.swarm.support(site) == @tally(site) }
+}
+
+fn is_waggling(game: Game, number: Size) -> Bool {
+  game.bees[number].dancer?.dance.is_waggling() else false
+}
+
+// The run that a bee finished in this frame. One who was stopped in it may have finished just
+// before, so the referee looks at whether she was about to.
+fn run_of(before: Game, now: Game, number: Size) -> Run? {
+  if number == player { return now.performances.get(before.performances.size)?.run }
+  if not now.signals[before.signals.size..].any(it => it.receiver == number) {
+    return finished_run(before, now, number)
+  }
+
+  var dancer = try before.bees[number].dancer, body = before.bees[number].body, rng = random.new(0)
+  steering = dancer.routine.steer(body, now.sun(), frame, edit rng)
+  dancer.dance.advance(edit body, steering, now.sun(), frame)
+}
+
+fn Referee.is_silenced(self, game: Game, number: Size) -> Bool {
+  seconds = if number == player { 3.0 } else { 10.0 }
+  @scouts.get(number) is some(scout) and game.time - scout.stopped_at < seconds
+}
+
+// Those who are within two bee lengths of the sender and dancing, nearest first. One who has been
+// stopped in this frame has no dance left to see, so the game is asked whether she was.
+fn Referee.dancers_near(self, game: Game, sender: Size) -> List<Size> {
+  var found = List<(F64, Size)>()
+  for number, bee in game.bees {
+    gap = (bee.body.position - game.bees[sender].body.position).length()
+    was_dancing =
+      bee.dancer is not none or game.signals[@signals.size..].any(it => it.receiver == number)
+    if gap <= 72.0
+        and was_dancing
+        and @notes[number].mind is :supporting(_)
+        and not @is_silenced(game, number) {
+      found.push((gap, number))
+    }
+  }
+
+  found.sorted_by(it => it.0).map(it => it.1)
+}
+
+fn Referee.follow_press(edit self, before: Game, now: Game) {
+  if not is_waggling(before, player)
+      and not @is_silenced(before, player)
+      and before.time - @scouts[player].signaled_at >= 2.0 {
+    near = @dancers_near(before, player)
+    if near.first_where(it => @notes[it].mind != :supporting(:oak)) is some(receiver) {
+      @stop(before, player, receiver)
+    }
+  }
+
+  @compare(now)
+}
+
+fn Referee.follow_warning(edit self, now: Game, scout: Size) {
+  if hunt.stage_of(now, scout) is :warning(_) {
+    expect now.level.rivals[scout - 1].hunts_from is not none and not @is_silenced(now, scout)
+    if @scouts[scout].warned_at is none { @scouts[scout].warned_at = now.time }
+    return
+  }
+
+  warned_at = @scouts[scout].warned_at.take() else return
+  if @is_silenced(now, scout) or @choice is not none { return }
+  expect 1.0 <= now.time - warned_at < 1.0 + 2.0 * frame
+  expect now.time - @scouts[scout].signaled_at >= 8.0
+  is_spared = now.time - @scouts[player].stopped_at < 8.0
+  near = @dancers_near(now, scout)
+    .filter(it => @notes[it].mind == :supporting(:oak) and not (it == player and is_spared))
+  receiver = if near.has(player) { player } else { near.first() else return }
+  @stop(now, scout, receiver)
+}
+
+fn Referee.stop(edit self, game: Game, sender: Size, receiver: Size) {
+  @signals.push((sender, receiver))
+  @scouts[sender].signaled_at = game.time
+  if is_scout(game, receiver) {
+    @scouts[receiver].stopped_at = game.time
+  } else {
+    @notes[receiver] = Note { mind: :undecided([]) }
+  }
 }
 
 fn Referee.tally(self, site: Site) -> Int { @notes.count(it => it.mind == :supporting(site)) }
@@ -112,13 +215,22 @@ fn Referee.watch(edit self, before: Game, now: Game, dancer: Size, run: Run) {
   }
 }
 
-fn refereed(level: Level, seed: Int, seconds: F64) -> Referee {
-  var game = Game(level, seed), before = copy game
-  var referee = Referee(game)
-  dance_for(edit game, level.oak, seconds, now => {
-    referee.follow(before, now)
-    before = copy now
-  })
+// The player dances neatly, and presses Stop at this share of the frames, whatever she's doing.
+fn refereed(level: Level, seed: Int, seconds: F64, pressing: F64 = 0.0) -> Referee {
+  var game = Game(level, seed), referee = Referee(game), rng = random.new(7), whim = random.new(8)
+  var routine = Routine(Vector {}, level.oak, Manner { sloppiness: 25.0, pause: 0.3 }, edit rng)
+  while game.time < seconds and game.swarm.choice is none {
+    if whim.chance(pressing) {
+      unpressed = copy game
+      game.give_signal()
+      referee.follow_press(unpressed, game)
+    }
+
+    before = copy game
+    steering = routine.steer(game.player_body(), game.sun(), frame, edit rng)
+    game.advance(frame, (_, _) => steering)
+    referee.follow(before, game)
+  }
 
   referee
 }
@@ -128,6 +240,14 @@ test "on every day, each bee watches, flies and supports as the rules say, until
   day = each(0..levels.size)
   referee = refereed(levels[day], day, 600.0)
   expect referee.choice is not none and referee.recruits_runs_watched > 0
+}
+
+test "on every day, each signal goes where the rules say, and does no more than they say" {
+  set_time_limit(2m)
+  day = each(0..levels.size)
+  signals = refereed(levels[day], day, 120.0, pressing: 0.03).signals
+  expect signals.any(it => it.0 == player) == (day > 0)
+  expect signals.any(it => it.0 != player) == (day >= 7)
 }
 
 test "the rules still hold in a debate that's long enough for supporters to lose interest" {

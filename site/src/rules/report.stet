@@ -36,8 +36,8 @@ pub type Sequel = another_try | next_day(Int) | end_of_season
 pub fn sequel_to(day: Int, choice: Site) -> Sequel {
   require 0 <= day < levels.size
 
-  // Winning the sixth day ends the season, and winning any other leads to the one after it.
-  claim (result == :end_of_season) == (choice == :oak and day == 5)
+  // Winning the ninth day ends the season, and winning any other leads to the one after it.
+  claim (result == :end_of_season) == (choice == :oak and day == 8)
   claim (result == :another_try) == (choice != :oak)
   claim if result is :next_day(next) { next == day + 1 and next < levels.size }
 
