@@ -68,6 +68,9 @@ view Outcome(report: Report) {
       <div><dt>"Time"</dt><dd>{wording.clock(F64(report.seconds))}</dd></div>
       <div><dt>"For three stars"</dt><dd>{wording.clock(F64(@level.par))}</dd></div>
       <div><dt>"Runs on the oak"</dt><dd>"{report.true_runs} of {report.runs}"</dd></div>
+      if not @level.rivals.is_empty() {
+        <div><dt>"Dancers stopped"</dt><dd>"{report.dancers_stopped}"</dd></div>
+      }
     </dl>
     <div class="choices">
       if @sequel is :next_day(next) {

@@ -91,12 +91,22 @@ test "dancing the way to the chimney loses the day, and sets no record" {
   tab = open_tab("/")
   tab.click("Day 2: A Rival, 0 stars")
   tab.click("Dance")
+
+  // The scout waits about here for her first run.
+  tab.set_frame_rate(10)
+  for spot in [Vector { x: 117.0, y: 138.0 }, Vector {}] {
+    point(tab, spot)
+    wait(1500ms)
+    tab.press("s")
+  }
+
   runs = dance_to_the_end(tab, 130.0, 1500ms).size
   expect text_of(tab, ".tally li") == "Hollow Oak 1|Sooty Chimney 30"
 
   wait(3500ms)
   expect tab.is_visible("The swarm chose the Sooty Chimney")
-  expect tab.texts(css(".outcome dd"))[2] == "0 of {runs}"
+  expect tab.texts(css(".outcome dd"))[2..] == ["0 of {runs}", "1"]
+  expect tab.texts(css(".outcome dt"))[3] == "Dancers stopped"
   expect tab.texts(css(".outcome button")) == ["Dance again"] and not tab.is_visible(farewell)
   expect tab.is_visible("Day 2: A Rival, 0 stars")
 
@@ -175,6 +185,14 @@ test "winning the last day ends the season" {
   time = win(tab, "Day 9: The Last Word")
   expect tab.is_visible(farewell)
   expect tab.texts(css(".outcome button")) == ["Dance again"] and tab.is_focused("Dance again")
+
+  // No card has more on it than this one.
+  for (width, height) in [(640, 340), (360, 600), (1280, 800)] {
+    tab.resize(width, height)
+    card = tab.bounding_box(css(".outcome"))
+    expect card.y >= 0.0 and card.y + card.height <= F64(height)
+    expect not tab.overflows_horizontally(css(".outcome, .outcome dl"))
+  }
 
   tab.click("Dance again")
   expect tab.count(css(".note")) == 0 and tab.texts(role(:timer)) == ["0:00"]

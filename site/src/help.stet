@@ -1,7 +1,10 @@
 // How to play, in brief and in full.
 import widgets/dialog
 import ./rules/bee
+import ./rules/body { floor_radius }
+import ./rules/game { player }
 import ./rules/run { meters_per_second }
+import ./rules/signal
 import ./rules/site { search_radius }
 
 pub view Steps() {
@@ -26,7 +29,8 @@ pub view Steps() {
 pub view Keys() {
   <p class="keys for-mouse">
     "Keys: " <kbd>"←"</kbd> <kbd>"→"</kbd> " turn, " <kbd>"↑"</kbd> " walk, "
-    <kbd>"Space"</kbd> " waggle, " <kbd>"P"</kbd> " pause"
+    <kbd>"Space"</kbd> " waggle, " <kbd>"↓"</kbd> " or " <kbd>"S"</kbd> " stop signal, "
+    <kbd>"P"</kbd> " pause"
   </p>
 }
 
@@ -59,6 +63,26 @@ pub view Help(on.close) {
       <dd>
         "A recruit who finds a home comes back wearing its color, and dances for it too. "
         "She supports that home alone, until she loses interest a few minutes later."
+      </dd>
+      <dt>"The stop signal answers a rival"</dt>
+      <dd>
+        <span class="for-mouse">"Press the right mouse button, ↓ or S"</span>
+        <span class="for-touch">"Press Stop"</span>
+        " to signal the nearest bee who is dancing for another home. It reaches two bee lengths "
+        "({signal.reach.to_fixed(0)} units, on a swarm {(2.0 * floor_radius).to_fixed(0)} across) "
+        "from your middle to hers, and a red stop sign marks her. You can't signal as you waggle, "
+        "or more than once in {signal.recharge(player).to_fixed(0)} seconds."
+      </dd>
+      <dt>"A stopped dancer loses her run"</dt>
+      <dd>
+        "A recruit also gives up her home, and its tally falls by one. A scout keeps hers, but is "
+        "silenced for {signal.silence(player + 1).to_fixed(0)} seconds."
+      </dd>
+      <dt>"On days 8 and 9, rivals signal too"</dt>
+      <dd>
+        "A red circle shows her reach, and takes a second to fill. Step out of it or signal first, "
+        "or you'll lose your run and your flair, and be silenced for "
+        "{signal.silence(player).to_fixed(0)} seconds."
       </dd>
     </dl>
     <footer><button class="primary" on.click={on.close()}>"Close"</button></footer>

@@ -8,12 +8,14 @@ with test_tabs
 // The second day's scout waits about here for her first run, which begins after four seconds.
 const scouts_spot = Vector { x: 72.0, y: 118.0 }
 
-fn start_second_day() -> BrowserTab {
+fn start_second_day() -> BrowserTab { start_day("Day 2: A Rival") }
+
+fn start_day(day: Str) -> BrowserTab {
   tab = open_blank_tab()
   tab.add_touch_screen()
   tab.visit("/")
   tab.set_frame_rate(10)
-  tab.click("Day 2: A Rival, 0 stars")
+  tab.click("{day}, 0 stars")
   tab.click("Dance")
   tab
 }
@@ -108,12 +110,12 @@ test "nobody is signaled during a pause, or afterward for a press that came in i
 const stop_red = TestColor { r: 217, g: 32, b: 60, a: 255 }
 const hush_gray = TestColor { r: 223, g: 232, b: 240, a: 255 }
 
-// How many spots have this color, of those near the scout.
-fn amount_of(tab: BrowserTab, color: TestColor) -> Int {
+// How many spots have this color, of those nearby.
+fn amount_of(tab: BrowserTab, color: TestColor, around: Vector = scouts_spot) -> Int {
   var count = 0
   for y in -54..=54 by 6 {
     for x in -54..=54 by 6 {
-      if floor_color(tab, scouts_spot + Vector { x: F64(x), y: F64(y) }) == color { count += 1 }
+      if floor_color(tab, around + Vector { x: F64(x), y: F64(y) }) == color { count += 1 }
     }
   }
 
@@ -170,4 +172,68 @@ test "starting over leaves nobody silenced, and the signal ready" {
   walk_to_the_scout(tab)
   tab.press("s")
   expect readiness(tab) == "2.0 s"
+}
+
+const about_to = "She's about to stop you! Step away, or signal first."
+
+// The player stands in the middle on day 8, until the first rival has come up to her.
+fn await_a_warning() -> BrowserTab {
+  tab = start_day("Day 8: Tit for Tat")
+  point(tab, Vector {})
+  while text_of(tab, ".coach") != about_to {
+    expect text_of(tab, "[role=timer]") < "0:12"
+    wait(100ms)
+  }
+
+  tab
+}
+
+// The arrow takes over from the pointer, which she would otherwise turn to face first.
+fn waggle_by_keys(tab: BrowserTab, time: Duration) {
+  tab.press("up")
+  tab.key_down("space")
+  wait(time)
+  tab.key_up("space")
+  wait(100ms)
+}
+
+test "on day 8, a rival warns for a second, and then drops the player's run and silences her" {
+  set_time_limit(3m)
+  tab = await_a_warning()
+  wait(500ms)
+  expect amount_of(tab, stop_red, around: Vector {}) > 0
+  tab.click("Pause")
+  wait(5s)
+  tab.click("Carry on")
+  tab.key_down("space")
+  wait(300ms)
+  expect text_of(tab, ".coach") == "She's about to stop you! Let go, and step away or signal."
+  wait(300ms)
+  expect text_of(tab, ".coach").starts_with("A rival has stopped you.")
+  expect tab.count(css(".ready")) == 0
+
+  // She walks off with the key still down, and is still silenced when she gets there.
+  point(tab, Vector { y: 200.0 })
+  wait(2s)
+  expect amount_of(tab, hush_gray, around: Vector { y: 200.0 }) > 0
+  wait(1200ms)
+  tab.key_repeat("space")
+  wait(500ms)
+  expect text_of(tab, ".coach") == "Your silence is over. Let go, and press again to waggle."
+  tab.key_up("space")
+  wait(100ms)
+  expect text_of(tab, "#danced") == "None yet" and readiness(tab) == "Ready"
+  expect text_of(tab, ".tally li").starts_with("Hollow Oak 1|")
+
+  waggle_by_keys(tab, 500ms)
+  expect last_run(tab).1 == 0.5
+}
+
+test "on day 8, signaling first leaves the player free to dance" {
+  set_time_limit(3m)
+  tab = await_a_warning()
+  wait(500ms)
+  tab.press("s")
+  waggle_by_keys(tab, 1s)
+  expect last_run(tab).1 == 1.0
 }

@@ -33,8 +33,9 @@
 }
 
 .outcome dl { display: flex; gap: 8px; justify-content: space-evenly; width: 100%; margin: 4px 0 }
+.outcome dl > div { display: grid; align-content: end }
 .outcome dt { color: var(--faint); font-size: 0.8rem; font-weight: 400 }
-.outcome dd { margin: 0; font-size: 1.25rem; font-weight: 700 }
+.outcome dd { margin: 0; font-size: 1.25rem; font-weight: 700; white-space: nowrap }
 
 .stars { display: flex; gap: 0.1em }
 .stars svg { width: 1em; height: 1em; color: #56684f; fill: currentColor }

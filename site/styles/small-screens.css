@@ -24,7 +24,10 @@
   .note > div:first-child { flex-basis: 10rem }
   .note h2 { font-size: 1.2rem }
   .note button { padding-inline: 14px }
-  .note.outcome { padding: 14px 10px }
+  .note.outcome { gap: 4px; padding: 10px }
+  .outcome .stars { font-size: 2rem }
+  .outcome dt { line-height: 1.15 }
+  .outcome dd { font-size: 1.05rem }
   .steps { gap: 8px; padding-top: 6px }
 }
 

@@ -22,9 +22,10 @@ pub fn paint(canvas: HTMLCanvasElement, game: Game, is_playing: Bool, seconds_si
   crowd.paint_standing(pen, game)
   crowd.paint_beads(pen, game)
   guide.paint_marks(pen, game)
+  stops.paint_warnings(pen, game)
   crowd.paint_player(pen, game)
   crowd.paint_flying(pen, game)
-  stops.paint(pen, game)
+  stops.paint_effects(pen, game)
   if is_playing { stops.paint_target(pen, game) }
   guide.paint_dot(pen, game)
 }

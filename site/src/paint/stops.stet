@@ -14,12 +14,14 @@ const hush_gray = "#dfe8f0"
 // A signal can be seen for this many seconds after it lands.
 const seconds_in_sight = 0.8
 
-pub fn paint(pen: Pen, game: Game) {
+pub fn paint_warnings(pen: Pen, game: Game) {
   for number, bee in game.bees {
     :warning(since) = hunt.stage_of(game, number) else continue
     paint_warning(pen, bee.body.position, (game.time - since) / hunt.warning_seconds)
   }
+}
 
+pub fn paint_effects(pen: Pen, game: Game) {
   for number, bee in game.bees {
     left = signal.silence_left(game, number) else continue
     paint_silence(pen, bee.body.position, left, signal.silence(number))

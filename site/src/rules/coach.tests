@@ -22,3 +22,11 @@ test "a day without the ring never mentions it" {
   game.advance(0.5, (_, _) => Steering { is_waggling: true })
   expect advice(game) == "Keep your line, and let go at 1.5 seconds."
 }
+
+test "the coach says why a waggle that's still held has ended" {
+  var game = Game(levels[0], 1)
+  game.advance(2.5, (_, _) => Steering { is_waggling: true })
+  expect advice(game).ends_with(" The map ends there, so let go.")
+  game.advance(0.1, (_, _) => Steering {})
+  expect advice(game).ends_with(" Loop back to the start.")
+}

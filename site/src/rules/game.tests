@@ -1,3 +1,4 @@
+import ./coach { advice }
 import ./controls { Controls }
 import ./helpers { dance_for, finished_run, frame }
 import ./level { Rival, levels }
@@ -116,7 +117,8 @@ test "the report counts the player's runs that point within 110 meters of the oa
   for north in [650, 871, 760] { game.tell(Place { north }) }
   expect report_on(game) is none
   game.stand_still(7.0)
-  expect report_on(game) == Report { choice: :oak, seconds: 6, runs: 3, true_runs: 2, stars: 3 }
+  expect report_on(game)
+    == Report { choice: :oak, seconds: 6, runs: 3, true_runs: 2, dancers_stopped: 0, stars: 3 }
 }
 
 test "a recruit is counted as she lands, and the day stops at the quorum" {
@@ -576,4 +578,50 @@ test "a waggle that's held through a silence has to be pressed again, and she wa
 fn Game.play_by(edit self, edit controls: Controls) {
   is_hushed = @is_player_hushed()
   @advance(frame, (body, step) => controls.steer(body, step, is_hushed: is_hushed))
+}
+
+test "the report counts the signals that the player landed, and not her misses or her rivals'" {
+  var game = at_a_warning()
+  game.enlist(recruit, :barrel)
+  game.put(recruit, 20.0)
+  for _ in 0..2 { game.give_signal() }
+  game.end_warning(chimney_scout)
+  game.stand_still(3.1)
+  game.put(chimney_scout, 20.0)
+  game.give_signal()
+  for number in 60..89 { game.enlist(number, :oak) }
+  expect game.stopped() == [recruit, player, chimney_scout]
+  expect report_on(game)?.dancers_stopped == 2
+}
+
+test "the coach suggests the signal while it's ready and a rival dances near the player's watchers" {
+  (loop_back, suggestion) = ("Loop back to the start.", "Signal the rival near your watchers!")
+  var game = Game(still_day, 1)
+  game.put(100, 150.0)
+  game.put(recruit, 40.0)
+  game.tell(still_day.oak)
+  game.enlist(100, :oak)
+  game.put(100, 60.0)
+  game.put(chimney_scout, 91.0)
+  expect advice(game) == "Right on the oak! {loop_back}"
+  game.put(chimney_scout, 89.0)
+  expect advice(game) == "Right on the oak! {suggestion}"
+
+  game.enlist(101, :chimney)
+  game.put(101, -30.0)
+  game.give_signal()
+  expect game.stopped() == [101] and advice(game) == "Right on the oak! {loop_back}"
+}
+
+test "the coach warns of a rival's signal, and says why the player then can't waggle" {
+  var game = at_a_warning()
+  expect advice(game) == "She's about to stop you! Step away, or signal first."
+  game.advance(frame, (_, _) => Steering { is_waggling: true })
+  expect advice(game) == "She's about to stop you! Let go, and step away or signal."
+  game.end_warning(chimney_scout)
+  expect advice(game) == "A rival has stopped you. You can walk, but can't waggle or signal yet."
+  game.advance(3.1, (_, _) => Steering { is_waggling: true })
+  expect advice(game) == "Your silence is over. Let go, and press again to waggle."
+  game.stand_still(frame)
+  expect advice(game).starts_with("Missed")
 }

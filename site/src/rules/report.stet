@@ -1,5 +1,5 @@
 // How a finished day went.
-import ./game { Game }
+import ./game { Game, player }
 import ./level { levels }
 import ./site { Site, search_radius }
 
@@ -9,6 +9,8 @@ pub data Report {
   // The player's runs, and how many of them pointed to the oak.
   runs: Int,
   true_runs: Int,
+  // How many of the player's signals landed.
+  dancers_stopped: Int,
   stars: Int,
 }
 
@@ -26,6 +28,7 @@ pub fn report_on(game: Game) -> Report? {
     true_runs: game.performances.count(
       it => it.run.points_to().is_within(search_radius, game.level.oak)
     ),
+    dancers_stopped: game.signals.count(it => it.sender == player),
     stars: if choice == :oak { stars_for(seconds, game.level.par) } else { 0 },
   }
 }
