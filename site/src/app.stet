@@ -16,10 +16,13 @@ claim never uses Swarm.new except [Game.new]
 claim never uses Game.advance except [play.advance]
 claim never uses Swarm.show except [Game.present]
 claim never uses Game.present except [Game.dance]
+claim never uses Game.dance except [Game.move]
 claim never uses Dance.advance except [Game.dance]
 claim never uses Swarm.send_out except [Game.think]
 claim never uses Swarm.come_home except [Game.think]
 claim never uses Swarm.lose_interest except [Game.think, Game.stop]
+claim never uses Game.stop except [Game.give_signal, Game.hunt]
+claim never uses Game.give_signal except [play.give_signal]
 
 view Page() {
   var shows_help = false

@@ -89,7 +89,14 @@ pub fn let_go(source: Source) {
 }
 
 pub fn give_signal() {
-  claim if old @phase != :dancing { identical(@game, old @game) }
+  // A press is one try at a signal, or nothing at all if the player isn't dancing.
+  claim Game.give_signal.calls.size == if old @phase == :dancing { 1 } else { 0 }
+  claim before Game.give_signal(game) { identical(game, old @game) }
+  claim if old @phase == :dancing {
+    last Game.give_signal(left) returned _ and identical(@game, left)
+  } else {
+    identical(@game, old @game)
+  }
 
   if @phase == :dancing { @game.give_signal() }
 }

@@ -72,6 +72,14 @@ pub type Game {
   claim every method {
     every number, was in old @bees { @bees[number].runs_wanted == was.runs_wanted }
   }
+  // Only `stop` adds to the signals, and no silence or wait is ended by dropping one.
+  claim every method except [advance, step, give_signal, hunt, stop] {
+    identical(@signals, old @signals)
+  }
+  claim every method {
+    @signals.size >= old @signals.size
+      and every index, was in old @signals { identical(@signals[index], was) }
+  }
   // Minds and clocks change only in `think`, `present`, `stop` and `take_turn`, whose claims say
   // just how. The others here lead to or from those, and add no change of their own.
   claim every method except [
@@ -112,6 +120,15 @@ spec fn is_as_run_left(game: Game, at_first: Game) -> Bool {
     has_same_minds(game, at_first)
   } else {
     last Game.present(left) returned _ and has_same_minds(game, left)
+  }
+}
+
+// Minds and clocks are as the signal that was given left them, or untouched if there was none.
+spec fn is_as_signal_left(game: Game, at_first: Game) -> Bool {
+  if Game.stop never called {
+    has_same_minds(game, at_first)
+  } else {
+    last Game.stop(left) returned _ and has_same_minds(game, left)
   }
 }
 
@@ -211,6 +228,18 @@ pub fn Game.is_scout(self, number: Size) -> Bool { number < @scout_count }
 
 // The player presses Stop. If that reaches nobody, nothing at all comes of it.
 pub fn Game.give_signal(edit self) {
+  spec aim = signal.target(old self, player)
+  claim Game.stop.calls.size == if aim is none { 0 } else { 1 }
+  claim before Game.stop(game, sender, receiver) {
+    identical(game, old self) and sender == player and aim == some(receiver)
+  }
+
+  claim if aim is none { identical(self, old self) }
+  claim is_as_signal_left(self, old self)
+
+  // It costs her no flair, or anything else of her dance.
+  claim identical(@bees[player], old @bees[player])
+
   receiver = signal.target(self, player) else return
   @stop(player, receiver)
 }
@@ -222,6 +251,19 @@ pub fn Game.is_player_hushed(self) -> Bool {
 
 // Takes a rival's scout to the next stage of her hunt. She signals as her warning ends.
 fn Game.hunt(edit self, scout: Size) {
+  require player < scout < @scout_count
+  claim Game.stop.calls.size <= 1
+  claim before Game.stop(game, sender, receiver) {
+    identical(game, old self)
+      and sender == scout
+      and signal.target(game, scout) == some(receiver)
+      and game.bees[scout].dancer is some(dancer)
+      and dancer.hunt is :warning(since)
+      and game.time - since >= 1.0
+  }
+
+  claim is_as_signal_left(self, old self)
+
   stage = hunt.next_stage(self, scout)
   if stage == hunt.stage_of(self, scout) { return }
   if hunt.has_warned(self, scout) and signal.target(self, scout) is some(receiver) {
@@ -233,6 +275,35 @@ fn Game.hunt(edit self, scout: Size) {
 
 // A scout is silenced by the signal's being on the list. A recruit gives up her site.
 fn Game.stop(edit self, sender: Size, receiver: Size) {
+  proved require signal.may_stop(self, sender, receiver)
+  claim @signals.size == old @signals.size + 1
+    and identical(@signals[old @signals.size], Signal { sender, receiver, time: @time })
+  claim if receiver < @scout_count {
+    @swarm.minds[receiver] == old @swarm.minds[receiver]
+      and @bees[receiver].dancer is some(dancer)
+      and not dancer.dance.is_waggling()
+      and dancer.dance.flair() == 0
+  } else {
+    @swarm.minds[receiver] == :undecided([]) and @bees[receiver].dancer is none
+  }
+
+  claim restarts_clocks(self, old self)
+
+  // It affects just one bee, and her run isn't shown to anyone.
+  claim every other, was in old @bees {
+    other == receiver
+      or (identical(@bees[other], was) and @swarm.minds[other] == old @swarm.minds[other])
+  }
+
+  claim identical(@performances, old @performances) and identical(@time, old @time)
+
+  // It never adds a supporter, decides the day, or changes a watcher's beads or a flight.
+  claim @swarm.choice is none
+  claim every number, was in old @swarm.minds {
+    @swarm.minds[number] == was
+      or (was is :supporting(_) and @swarm.minds[number] == :undecided([]))
+  }
+
   if @is_scout(receiver) {
     stage = hunt.after_stop(self, receiver)
     if edit @bees[receiver].dancer is some(dancer) {
@@ -278,12 +349,13 @@ fn Game.step(edit self, seconds: F64, steering: Steering?) {
   claim before Game.think(_, number) { number == Game.think.calls.size }
   claim Game.think.calls.size == @bees.size
 
-  // Each turn finds the bees' minds as the last one left them, and so does the caller.
+  // Each turn or hunt finds the bees' minds as the last one left them, and so does the caller.
   claim before Game.take_turn(game, _, _, step) {
-    is_as_last_turn_left(game, old self) and identical(step, seconds)
+    is_as_last_turn_left(game, old self) and identical(step, seconds) and Game.hunt never called
   }
 
-  claim is_as_last_turn_left(self, old self)
+  claim before Game.hunt(game, _) { is_as_last_hunt_left(game, old self) }
+  claim is_as_last_hunt_left(self, old self)
 
   @time += seconds
   for number in 0..@bees.size {
@@ -300,7 +372,19 @@ fn Game.step(edit self, seconds: F64, steering: Steering?) {
   @extend_trail(@player_body().position)
 
   // This comes last, so that a rival's reach is measured where everyone is seen to stand.
-  for scout in player + 1..@scout_count { @hunt(scout) }
+  for scout in player + 1..@scout_count {
+    invariant is_as_last_hunt_left(self, old self)
+
+    @hunt(scout)
+  }
+}
+
+spec fn is_as_last_hunt_left(game: Game, at_first: Game) -> Bool {
+  if Game.hunt never called {
+    is_as_last_turn_left(game, at_first)
+  } else {
+    last Game.hunt(left) returned _ and has_same_minds(game, left)
+  }
 }
 
 spec fn is_as_last_turn_left(game: Game, at_first: Game) -> Bool {
@@ -380,6 +464,11 @@ fn Game.land(edit self, number: Size) {
 }
 
 fn Game.move(edit self, number: Size, steering: Steering?, seconds: F64) {
+  // A silenced scout doesn't dance, and every other dancer does.
+  claim Game.dance.calls.size
+    == if old @bees[number].dancer is none or signal.is_silent(old self, number) { 0 } else { 1 }
+  claim before Game.dance(_, dancer, _, _) { dancer == number }
+
   claim before Game.present(game, _, _) { is_as_run_left(game, old self) }
   claim is_as_run_left(self, old self)
 

@@ -23,6 +23,13 @@ pub fn stage_of(game: Game, number: Size) -> Hunt { game.bees[number].dancer?.hu
 
 // Her next stage, which is most often the same one.
 pub fn next_stage(game: Game, scout: Size) -> Hunt {
+  // A warning is timed from when it begins, and a scout who doesn't hunt never starts to.
+  claim if result is :warning(since) {
+    identical(since, game.time) or identical(result, stage_of(game, scout))
+  }
+
+  claim (result == :peaceful) == (stage_of(game, scout) == :peaceful)
+
   stage = stage_of(game, scout)
   is_waggling = game.bees[scout].dancer?.dance.is_waggling() else false
   match stage {

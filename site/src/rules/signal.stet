@@ -53,8 +53,47 @@ pub fn wait_left(game: Game) -> F64? {
   recharge(player) - (game.time - latest.time)
 }
 
+// The rules again, for claims. They share only the geometry and `is_waggling` with the code.
+pub spec fn may_stop(game: Game, sender: Size, receiver: Size) -> Bool {
+  game.swarm.choice is none
+    and sender <= game.level.rivals.size
+    and receiver < game.bees.size
+    and game.bees[sender].dancer is some(dancer)
+    and not dancer.dance.is_waggling()
+    and game.bees[receiver].dancer is not none
+    and game.swarm.minds[sender] is :supporting(own)
+    and game.swarm.minds[receiver] is :supporting(other)
+    and own != other
+    and (own == :oak or other == :oak)
+    and gap(game, sender, receiver) <= 72.0
+    and not is_silent(game, sender)
+    and not is_silent(game, receiver)
+    and every earlier in game.signals {
+      seconds = game.time - earlier.time
+      (earlier.sender != sender or seconds >= if sender == player { 2.0 } else { 8.0 })
+        and (earlier.receiver != player or receiver != player or seconds >= 8.0)
+    }
+}
+
+pub spec fn is_silent(game: Game, number: Size) -> Bool {
+  number <= game.level.rivals.size and any it in game.signals {
+    it.receiver == number and game.time - it.time < if number == player { 3.0 } else { 10.0 }
+  }
+}
+
 // The bee whom a scout's signal would stop, if she gave it now.
 pub fn target(game: Game, scout: Size) -> Size? {
+  require scout <= game.level.rivals.size
+  claim if result is some(receiver) { may_stop(game, scout, receiver) }
+
+  // It's the player if it can be. Otherwise nobody is nearer, or as near with a lower number.
+  claim every other in 0..game.bees.size {
+    if may_stop(game, scout, other) {
+      result is some(receiver)
+        and (receiver == player or (other != player and comes_first(game, scout, receiver, other)))
+    }
+  }
+
   is_waggling = game.bees[scout].dancer?.dance.is_waggling() else false
   if game.swarm.choice is not none or is_waggling { return none }
   if is_silenced(game, scout) or not is_recharged(game, scout) { return none }
@@ -67,16 +106,38 @@ pub fn target(game: Game, scout: Size) -> Size? {
 // The player stops any rival's dancers, and the rivals stop only the oak's.
 fn is_open_to(game: Game, scout: Size, number: Size) -> Bool {
   site = dancing_for(game, number) else return false
-  if scout == player { return site != :oak }
-  site == :oak
-    and (number != player
-      or game.signals.all(it => it.receiver != player or game.time - it.time >= respite))
+  own = game.bees[scout].dancer?.dance.site else return false
+  if site == own or (site != :oak and own != :oak) { return false }
+  number != player
+    or game.signals.all(it => it.receiver != player or game.time - it.time >= respite)
+}
+
+spec fn comes_first(game: Game, scout: Size, one: Size, other: Size) -> Bool {
+  gap(game, scout, one) < gap(game, scout, other)
+    or (gap(game, scout, one) == gap(game, scout, other) and one <= other)
+}
+
+// `found` is the nearest to the scout, of the first `count` bees, that's open to her and near
+// enough.
+spec fn is_nearest(game: Game, scout: Size, within: F64, count: Size, found: Size?) -> Bool {
+  (if found is some(best) {
+    best < count and is_open_to(game, scout, best) and gap(game, scout, best) <= within
+  })
+    and every other in 0..count {
+      if is_open_to(game, scout, other) and gap(game, scout, other) <= within {
+        found is some(best) and comes_first(game, scout, best, other)
+      }
+    }
 }
 
 // A tie goes to the lowest number.
 pub fn nearest_open_to(game: Game, scout: Size, within: F64 = F64.infinity()) -> Size? {
+  claim is_nearest(game, scout, within, game.bees.size, result)
+
   var found: Size? = none
   for number in 0..game.bees.size {
+    invariant is_nearest(game, scout, within, number, found)
+
     if not (is_open_to(game, scout, number) and gap(game, scout, number) <= within) { continue }
     if found is some(best) and gap(game, scout, best) <= gap(game, scout, number) { continue }
     found = number
