@@ -1,6 +1,7 @@
 #!/usr/bin/env node
-// Holds both of the mouse's buttons in Chromium, which a page test can't do. The page's frames come
-// only when this asks for them, and its random numbers are seeded, so every run is the same.
+// Holds both of the mouse's buttons in Chromium, and counts the beeps, which a page test can't do.
+// The page's frames come only when this asks for them, and its random numbers are seeded, so every
+// run is the same.
 import assert from "node:assert/strict";
 import { spawn } from "node:child_process";
 import { once } from "node:events";
@@ -67,6 +68,9 @@ const setup = `
       await new Promise((resolve) => setTimeout(resolve));
     }
   }
+  var beeps = 0;
+  OscillatorNode.prototype.start = function () { beeps += this.frequency.value === 380; };
+  OscillatorNode.prototype.stop = () => {};
   var menus = [];
   addEventListener("contextmenu", (event) => menus.push(event.defaultPrevented));
 `;
@@ -159,6 +163,16 @@ try {
   await play(1);
   assert.match(await text("#danced"), /, 1\.[2-6] s$/);
   assert.equal(await inPage("menus.join()"), "true,true,true,true");
+
+  // Only the signal that landed was heard, and one isn't once the sound is off.
+  assert.equal(await inPage("beeps"), 1);
+  await inPage(`${element("[aria-label=Sound]")}.click()`);
+  await startSecondDay();
+  await walkToTheScout();
+  await press("right");
+  await play(1);
+  assert.match(await text(".signal"), /^\d\.\d s$/);
+  assert.equal(await inPage("beeps"), 1);
 } finally {
   chromium.kill();
   await once(chromium, "exit");

@@ -119,7 +119,7 @@ task run_frames {
 }
 
 fn advance(seconds: F64) {
-  claim if old @phase is :paused | :over(_) { has_same_minds(@game, old @game) }
+  claim if old @phase is :paused | :over(_) { identical(@game, old @game) }
 
   match @phase {
     :briefing if Window.matches_media("(prefers-reduced-motion: reduce)") => {}
