@@ -27,8 +27,11 @@ const sandbox = process.env.STET_NO_BROWSER_SANDBOX === "1" ? ["--no-sandbox"] :
 const chromium = spawn(
   process.env.CHROME_PATH ?? "chromium",
   ["--headless", "--remote-debugging-pipe", `--user-data-dir=${profile}`, ...sandbox],
-  { stdio: ["ignore", "ignore", "ignore", "pipe", "pipe"], timeout: 120_000 },
+  { stdio: ["ignore", "ignore", "pipe", "pipe", "pipe"], timeout: 120_000 },
 );
+
+// Its helpers share this pipe, so "close" comes only once none is left to write in the profile.
+chromium.stderr.resume();
 
 // Chromium's protocol is JSON, with a zero byte after each message.
 const awaited = [];
@@ -175,6 +178,6 @@ try {
   assert.equal(await inPage("beeps"), 1);
 } finally {
   chromium.kill();
-  await once(chromium, "exit");
-  rmSync(profile, { recursive: true, force: true, maxRetries: 10 });
+  await once(chromium, "close");
+  rmSync(profile, { recursive: true, force: true });
 }
