@@ -42,6 +42,9 @@ test "the same seed and the same movements of the mouse end each day as they alw
     (3, "66.27", [30, 16, 0, 11]),
     (4, "30.98", [30, 0, 0, 6]),
     (5, "91.05", [30, 16, 11, 25]),
+    (6, "33.87", [30, 0, 21, 0]),
+    (7, "200.00", [19, 16, 0, 21]),
+    (8, "99.48", [1, 30, 20, 22]),
   )
 
   game = mouse_day(levels[day], 1)
