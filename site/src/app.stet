@@ -21,6 +21,7 @@ claim never uses Dance.advance except [Game.dance]
 claim never uses Swarm.send_out except [Game.think]
 claim never uses Swarm.come_home except [Game.think]
 claim never uses Swarm.lose_interest except [Game.think, Game.stop]
+claim never uses Swarm.set_quorum except [Game.set_short]
 claim never uses Game.stop except [Game.give_signal, Game.hunt]
 claim never uses Game.give_signal except [play.give_signal]
 

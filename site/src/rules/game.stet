@@ -39,6 +39,8 @@ pub type Game {
   pub readonly bees: List<Bee>,
   pub readonly drones: List<Drone>,
   pub readonly time: F64 = 0.0,
+  // A short day is for practice.
+  pub readonly is_short: Bool = false,
   pub readonly performances: List<Performance> = [],
   // Every stop signal that has landed today, oldest first.
   pub readonly signals: List<Signal> = [],
@@ -47,7 +49,10 @@ pub type Game {
   scout_count: Size,
   rng: Rng,
 }
-  claim @bees.size == @swarm.minds.size and @swarm.quorum == @level.quorum
+  claim @bees.size == @swarm.minds.size
+  // A home needs half as many supporters just when the day is short, which only the switch changes.
+  claim @swarm.quorum == if @is_short { @level.quorum / 2 } else { @level.quorum }
+  claim every method except [set_short] { @is_short == old @is_short }
   // Each scout supports her own site all day.
   claim @scout_count == 1 + @level.rivals.size and @scout_count <= @bees.size
   claim @swarm.minds[player] == :supporting(:oak)
@@ -81,7 +86,8 @@ pub type Game {
       and every index, was in old @signals { identical(@signals[index], was) }
   }
   // Minds and clocks change only in `think`, `present`, `stop` and `take_turn`, whose claims say
-  // just how. The others here lead to or from those, and add no change of their own.
+  // just how. `set_short` changes only the swarm's quorum. The others here lead to or from those,
+  // and add no change of their own.
   claim every method except [
     advance,
     step,
@@ -94,6 +100,7 @@ pub type Game {
     give_signal,
     hunt,
     stop,
+    set_short,
   ] { has_same_minds(self, old self) }
 
 // Every bee knows and supports the same in both, and has done so for just as long.
@@ -170,7 +177,7 @@ spec fn is_home_from(level: Level, destination: Place, now: Mind) -> Bool {
 
 pub fn Game.new(level: Level, seed: Int) -> Game {
   // Nobody but the scouts knows anything yet.
-  claim identical(result.level, level)
+  claim identical(result.level, level) and not result.is_short
   claim every mind in result.swarm.minds[result.scout_count..] { mind == :undecided([]) }
 
   var rng = random.new(seed)
@@ -225,6 +232,28 @@ pub fn Game.abandon_run(edit self) {
 pub fn Game.is_home(self, number: Size) -> Bool { @swarm.minds[number] is not :away(_) }
 
 pub fn Game.is_scout(self, number: Size) -> Bool { number < @scout_count }
+
+pub fn Game.may_set_short(self, is_short: Bool) -> Bool {
+  // Until the swarm chooses, a day can always be made full, and can be made short unless a home
+  // has had enough supporters for that.
+  claim result == (@swarm.choice is none and (not is_short or @swarm.peak < @level.quorum / 2))
+
+  @swarm.may_set_quorum(@level.quorum_for(is_short))
+}
+
+// Makes the day short or full from now on, unless it's too late for that.
+pub fn Game.set_short(edit self, is_short: Bool) {
+  claim @is_short == if old @may_set_short(is_short) { is_short } else { old @is_short }
+
+  // The day carries on from where it was, and the switch never decides it.
+  claim identical(self, Game { ..old self, is_short: @is_short, swarm: @swarm })
+  claim identical(@swarm.minds, old @swarm.minds) and @swarm.choice == old @swarm.choice
+  claim @swarm.peak == old @swarm.peak
+
+  if not @may_set_short(is_short) { return }
+  @swarm.set_quorum(@level.quorum_for(is_short))
+  @is_short = is_short
+}
 
 // The player presses Stop. If that reaches nobody, nothing at all comes of it.
 pub fn Game.give_signal(edit self) {

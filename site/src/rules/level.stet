@@ -30,6 +30,10 @@ pub spec fn Level.has(self, site: Site, place: Place) -> Bool {
     or any rival in @rivals { rival.hollow.site == site and rival.hollow.place == place }
 }
 
+pub fn Level.quorum_for(self, is_short: Bool) -> Int {
+  if is_short { @quorum / 2 } else { @quorum }
+}
+
 pub fn Level.hollows(self) -> List<Hollow> {
   claim result.size == 1 + @rivals.size and result[0] == Hollow { site: :oak, place: @oak }
   claim every index, rival in @rivals { result[1 + index] == rival.hollow }

@@ -26,9 +26,14 @@ data Referee {
   notes: List<Note>,
   scouts: List<ScoutNote>,
   choice: Site? = none,
+  quorum: Int,
+  // Each tally that a site has reached today.
+  reached: Set<Int> = Set(),
   // How many of these she has seen, which shows that the day tried the rules.
   recruits_runs_watched: Int = 0,
   lapses: Int = 0,
+  flips: Int = 0,
+  refusals: Int = 0,
   // The sender and the receiver of each signal.
   signals: List<(Size, Size)> = [],
 }
@@ -40,6 +45,7 @@ fn Referee.new(game: Game) -> Referee {
       Note { mind: scouts.get(number).map(it => Mind.supporting(it)) else :undecided([]) }
     }),
     scouts: List.filled(scouts.size, ScoutNote {}),
+    quorum: game.level.quorum,
   }
 }
 
@@ -67,7 +73,7 @@ fn Referee.compare(self, now: Game) {
     expect (now.time, number, now.swarm.minds[number]) == (now.time, number, note.mind)
   }
 
-  expect now.swarm.choice == @choice
+  expect now.swarm.choice == @choice and now.swarm.quorum == @quorum
   for site in Site.all { expect now.swarm.support(site) == @tally(site) }
 }
 
@@ -125,6 +131,18 @@ fn Referee.follow_press(edit self, before: Game, now: Game) {
   @compare(now)
 }
 
+fn Referee.follow_switch(edit self, now: Game, is_short: Bool) {
+  half = if now.level.quorum == 20 { 10 } else { 15 }
+  if is_short and @reached.has(half) {
+    @refusals += 1
+  } else {
+    @quorum = if is_short { half } else { 2 * half }
+    @flips += 1
+  }
+
+  @compare(now)
+}
+
 fn Referee.follow_warning(edit self, now: Game, scout: Size) {
   if hunt.stage_of(now, scout) is :warning(_) {
     expect now.level.rivals[scout - 1].hunts_from is not none and not @is_silenced(now, scout)
@@ -172,7 +190,9 @@ fn Referee.think(edit self, game: Game, number: Size) {
   }
 
   @notes[number] = Note { mind }
-  if mind is :supporting(site) and @tally(site) == game.level.quorum { @choice = site }
+  :supporting(site) = mind else return
+  @reached.add(@tally(site))
+  if @tally(site) == @quorum { @choice = site }
 }
 
 fn middle_of(seen: [Sighting]) -> Place {
@@ -215,15 +235,29 @@ fn Referee.watch(edit self, before: Game, now: Game, dancer: Size, run: Run) {
   }
 }
 
-// The player dances neatly, and presses Stop at this share of the frames, whatever she's doing.
-fn refereed(level: Level, seed: Int, seconds: F64, pressing: F64 = 0.0) -> Referee {
+// The player dances neatly, and presses Stop at this share of the frames, whatever she's doing. At
+// the share that's `flipping`, she tries the Short day switch.
+fn refereed(
+  level: Level,
+  seed: Int,
+  seconds: F64,
+  pressing: F64 = 0.0,
+  flipping: F64 = 0.0,
+) -> Referee {
   var game = Game(level, seed), referee = Referee(game), rng = random.new(7), whim = random.new(8)
+  var fancy = random.new(seed)
   var routine = Routine(Vector {}, level.oak, Manner { sloppiness: 25.0, pause: 0.3 }, edit rng)
   while game.time < seconds and game.swarm.choice is none {
     if whim.chance(pressing) {
       unpressed = copy game
       game.give_signal()
       referee.follow_press(unpressed, game)
+    }
+
+    if fancy.chance(flipping) {
+      is_short = not game.is_short
+      game.set_short(is_short)
+      referee.follow_switch(game, is_short)
     }
 
     before = copy game
@@ -248,6 +282,18 @@ test "on every day, each signal goes where the rules say, and does no more than 
   signals = refereed(levels[day], day, 120.0, pressing: 0.03).signals
   expect signals.any(it => it.0 == player) == (day > 0)
   expect signals.any(it => it.0 != player) == (day >= 7)
+}
+
+test "on every day, the rules hold however the Short day switch is flipped" {
+  set_time_limit(2m)
+  referees = List.filled_by(levels.size, day => {
+    refereed(levels[day], day, 120.0, pressing: 0.03, flipping: 0.01)
+  })
+
+  expect referees.all(it => it.flips > 0) and referees.any(it => it.refusals > 0)
+  for quorum in [15, 30] {
+    expect referees.any(it => it.choice is not none and it.quorum == quorum)
+  }
 }
 
 test "the rules still hold in a debate that's long enough for supporters to lose interest" {

@@ -18,15 +18,25 @@ pub type Swarm {
   pub readonly minds: List<Mind>,
   pub readonly quorum: Int,
   pub readonly choice: Site?,
+  // The most supporters that any one site has had.
+  pub readonly peak: Int,
 }
   // A site is chosen exactly when it has a quorum, so no two sites ever have one.
   claim every site in Site.all {
     (@choice == some(site)) == (supporters(@minds, site) == @quorum)
   }
   claim every site in Site.all { supporters(@minds, site) <= @quorum }
+  // Whatever the quorum was earlier, no site has had this one before the site that's chosen.
+  claim @peak <= @quorum and (@choice is none) == (@peak < @quorum)
+  claim every site in Site.all { supporters(@minds, site) <= @peak }
+  claim every method {
+    @peak == old @peak
+      or (@peak > old @peak and any site in Site.all { supporters(@minds, site) == @peak })
+  }
   // Once the swarm has chosen, nothing changes.
   claim every method { old @choice is none or identical(self, old self) }
-  claim every method { @quorum == old @quorum and @minds.size == old @minds.size }
+  claim every method { @minds.size == old @minds.size }
+  claim every method except [set_quorum] { @quorum == old @quorum }
   // Only watching a run adds to what a bee has seen.
   claim every method except [show] {
     every bee, was in old @minds { learns_nothing(was, @minds[bee]) }
@@ -85,13 +95,26 @@ pub fn Swarm.new(scouts: [Site], others: Size, quorum: Int) -> Swarm {
   require scouts.size < quorum
   claim result.choice is none and result.quorum == quorum
   claim result.minds.size == scouts.size + others
+  claim any site in Site.all { supporters(result.minds, site) == result.peak }
   claim every bee, mind in result.minds {
     mind == if bee < scouts.size { :supporting(scouts[bee]) } else { :undecided([]) }
   }
 
   var minds = scouts.map(site => Mind.supporting(site))
   minds.grow_by(others, :undecided([]))
-  Swarm { minds, quorum, choice: none }
+  peak = Site.all.map(site => supporters(minds, site)).max() else panic("there are no sites")
+  Swarm { minds, quorum, choice: none, peak }
+}
+
+// A site that has already had this many supporters was the first to reach that number, so the
+// debate couldn't go on under it.
+pub fn Swarm.may_set_quorum(self, quorum: Int) -> Bool { @choice is none and @peak < quorum }
+
+pub fn Swarm.set_quorum(edit self, quorum: Int) {
+  proved require @may_set_quorum(quorum)
+  claim identical(self, Swarm { ..old self, quorum })
+
+  @quorum = quorum
 }
 
 pub fn Swarm.support(self, site: Site) -> Int {
@@ -158,7 +181,9 @@ pub fn Swarm.come_home(edit self, bee: Size, hollows: [Hollow]) {
   :away(destination) = @minds[bee] else return
   if site_found_at(destination, hollows) is some(site) {
     @minds[bee] = :supporting(site)
-    if supporters(@minds, site) == @quorum { @choice = site }
+    tally = supporters(@minds, site)
+    @peak = max(@peak, tally)
+    if tally == @quorum { @choice = site }
   } else {
     @minds[bee] = :undecided([])
   }
