@@ -24,6 +24,7 @@ test "opening the help pauses the game, and Escape closes only the help" {
   tab.click("How to play")
   expect tab.has_text(role(:dialog), "Each second of waggling means 500 meters.")
   expect tab.has_text(role(:dialog), "It reaches two bee lengths (72 units, on a swarm 600 across)")
+  expect tab.has_text(role(:dialog), "With Short day on, a home needs half as many supporters.")
   expect tab.has_text(css(".help .keys"), "↓ or S stop signal")
   tab.press("escape")
   expect tab.count(role(:dialog)) == 0 and tab.is_visible("Paused")

@@ -38,35 +38,67 @@ view Briefing() {
         <p class="best">"Your best time is {wording.clock(F64(best))}."</p>
       }
     </div>
-    <button class="primary" autofocus key={play.day} on.click={begin()}>"Dance"</button>
+    <div class="start">
+      <button class="primary" autofocus key={play.day} on.click={begin()}>"Dance"</button>
+      <ShortDay/>
+    </div>
     if play.day == 0 { <Steps/> }
   </section>
 }
 
 view Paused() {
-  <section class="note">
+  live is_too_late = not play.game.may_set_short(true)
+
+  <section class="note paused">
     <h2>"Paused"</h2>
     <div class="choices">
       <button class="primary" autofocus on.click={play.resume()}>"Carry on"</button>
       <button on.click={play.start()}>"Start over"</button>
     </div>
+    <ShortDay is_too_late={@is_too_late}/>
+    if @is_too_late {
+      <p id="too-late">
+        "It's too late to shorten this day: a home has already had "
+        "{play.game.level.quorum_for(true)} supporters. Start over first."
+      </p>
+    }
   </section>
+}
+
+view ShortDay(is_too_late: Bool = false) {
+  <label class="short-day">
+    <input
+      type="checkbox"
+      role="switch"
+      checked={play.game.is_short}
+      disabled={is_too_late}
+      aria-describedby={if is_too_late { "too-late" } else { none }}
+      on.change={play.set_short(checked)}
+    />
+    "Short day"
+  </label>
 }
 
 view Outcome(report: Report) {
   live level = levels[play.day]
   live has_won = report.choice == :oak
-  live sequel = sequel_to(play.day, report.choice)
+  live sequel = sequel_to(play.day, report.choice, report.is_short)
   live has_next = @sequel is :next_day(_)
 
   <section class="note outcome">
-    if @has_won { <Stars count={report.stars}/> }
+    if report.is_short {
+      <p class="practice">"A short day, for practice."</p>
+    } else if @has_won {
+      <Stars count={report.stars}/>
+    }
     <h2>"The swarm chose the {report.choice.title}"</h2>
     <p>{epilogue(report.choice)}</p>
     if @sequel == :end_of_season { <p>"That was the last swarm of the season. Well danced!"</p> }
     <dl>
       <div><dt>"Time"</dt><dd>{wording.clock(F64(report.seconds))}</dd></div>
-      <div><dt>"For three stars"</dt><dd>{wording.clock(F64(@level.par))}</dd></div>
+      if not report.is_short {
+        <div><dt>"For three stars"</dt><dd>{wording.clock(F64(@level.par))}</dd></div>
+      }
       <div><dt>"Runs on the oak"</dt><dd>"{report.true_runs} of {report.runs}"</dd></div>
       if not @level.rivals.is_empty() {
         <div><dt>"Dancers stopped"</dt><dd>"{report.dancers_stopped}"</dd></div>

@@ -1,13 +1,11 @@
 import test_tabs { BrowserTab, TestColor, css, open_tab, role, wait }
 import ./helpers {
-  barrel_purple, chimney_red, dance_to_the_end, directions_in, floor_color, map_color, point,
-  start_dancing, text_of,
+  barrel_purple, chimney_red, dance_to_the_end, farewell, floor_color, map_color, point,
+  start_dancing, text_of, win,
 }
 import ./rules/vector { Vector, turn_between }
 
 with test_tabs
-
-const farewell = "That was the last swarm of the season. Well danced!"
 
 // The colors on a circle around a home, which is where the swarm flies once it has arrived.
 fn colors_around(tab: BrowserTab, degrees: F64, meters: F64) -> List<TestColor> {
@@ -134,49 +132,6 @@ test "a swarm that chooses the barrel takes off the way that was danced, and fli
   wait(1500ms)
   expect colors_around(tab, 100.0, 800.0).has(barrel_purple)
   expect colors_around(tab, 330.0, 750.0).all(it => it.a == 0)
-}
-
-// Dances figure eights around the middle, the way that the readout says, until the swarm chooses.
-// She can't see the rivals, so she presses Stop all the way round each loop.
-fn follow_the_readout(tab: BrowserTab) {
-  tab.set_frame_rate(10)
-  for run in 0..80 {
-    (degrees, seconds) = directions_in(tab, "#needed")
-
-    // The sun may have moved on by the end of the run.
-    angle = (degrees - 2.0).to_radians()
-    side = if run % 2 == 0 { -1.4 } else { 1.4 }
-    for spot in [Vector.at_angle(angle + side, 70.0), Vector.at_angle(angle, -85.0)] {
-      if tab.is_disabled("Pause") { return }
-      point(tab, spot)
-      for _ in 0..4 {
-        wait(200ms)
-        tab.press("s")
-      }
-    }
-
-    if tab.is_disabled("Pause") { return }
-    point(tab, Vector.at_angle(angle, 290.0))
-    tab.pointer_down()
-    wait(300ms + 100ms * (10.0 * seconds).round().to_int_clamped(0, 24))
-    tab.pointer_up()
-  }
-
-  panic("the swarm never chose")
-}
-
-// The rivals may win, so she has three tries. Returns her time.
-fn win(tab: BrowserTab, day: Str) -> Text {
-  tab.click("{day}, 0 stars")
-  tab.click("Dance")
-  for _ in 0..3 {
-    follow_the_readout(tab)
-    wait(3500ms)
-    if tab.is_visible("The swarm chose the Hollow Oak") { return tab.texts(role(:timer))[0] }
-    tab.click("Dance again")
-  }
-
-  panic("she never won")
 }
 
 test "winning the last day ends the season" {

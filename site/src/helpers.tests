@@ -1,6 +1,6 @@
 // Steps that the page tests share. Spots on the swarm are measured from its middle, as in the
 // rules.
-import test_tabs { BrowserTab, TestColor, css, open_tab, wait }
+import test_tabs { BrowserTab, TestColor, css, open_tab, role, wait }
 import ./rules/vector { Vector }
 
 pub const white = TestColor { r: 255, g: 255, b: 255, a: 255 }
@@ -9,6 +9,8 @@ pub const empty_bead = TestColor { r: 93, g: 74, b: 48, a: 255 }
 pub const chimney_red = TestColor { r: 255, g: 122, b: 107, a: 255 }
 pub const birdhouse_blue = TestColor { r: 108, g: 196, b: 255, a: 255 }
 pub const barrel_purple = TestColor { r: 201, g: 160, b: 255, a: 255 }
+
+pub const farewell = "That was the last swarm of the season. Well danced!"
 
 pub fn floor() -> Text { css("#floor") }
 
@@ -89,4 +91,48 @@ pub fn dance_to_the_end(tab: BrowserTab, degrees: F64, time: Duration) -> List<T
   }
 
   panic("the swarm never chose")
+}
+
+// Dances figure eights around the middle, the way that the readout says, until the swarm chooses.
+// She can't see the rivals, so she presses Stop all the way round each loop, each half of which
+// takes `beats` fifths of a second.
+fn follow_the_readout(tab: BrowserTab, beats: Int) {
+  tab.set_frame_rate(10)
+  for run in 0..80 {
+    (degrees, seconds) = directions_in(tab, "#needed")
+
+    // The sun may have moved on by the end of the run.
+    angle = (degrees - 2.0).to_radians()
+    side = if run % 2 == 0 { -1.4 } else { 1.4 }
+    for spot in [Vector.at_angle(angle + side, 70.0), Vector.at_angle(angle, -85.0)] {
+      if tab.is_disabled("Pause") { return }
+      point(tab, spot)
+      for _ in 0..beats {
+        wait(200ms)
+        tab.press("s")
+      }
+    }
+
+    if tab.is_disabled("Pause") { return }
+    point(tab, Vector.at_angle(angle, 290.0))
+    tab.pointer_down()
+    wait(300ms + 100ms * (10.0 * seconds).round().to_int_clamped(0, 24))
+    tab.pointer_up()
+  }
+
+  panic("the swarm never chose")
+}
+
+// The rivals may win, so she has three tries. Returns her time.
+pub fn win(tab: BrowserTab, day: Str, beats: Int = 4) -> Text {
+  tab.click("{day}, 0 stars")
+  tab.click("Dance")
+  for _ in 0..3 {
+    follow_the_readout(tab, beats)
+    wait(3500ms)
+    if tab.is_visible("The swarm chose the Hollow Oak") { return tab.texts(role(:timer))[0] }
+    tab.click("Dance again")
+  }
+
+  panic("she never won")
 }

@@ -1,7 +1,7 @@
 // The game that's on the screen, and the loop that moves it.
 import storage
 import ./rules/controls { Controls, Input, Source }
-import ./rules/game { Game, has_same_minds }
+import ./rules/game { Game, has_same_minds, is_same_but_for_length }
 import ./rules/level { levels }
 import ./rules/records { Records }
 import ./rules/report { Report, report_on }
@@ -17,11 +17,17 @@ live records = storage.slot("hollow-oak-records", Records {})
 
 pub var phase = Phase.briefing
 pub var day = @records.value.next_day(levels.size)
-pub var game = new_game(@day)
+
+// The game holds the Short day switch, and hands it on to the next.
+pub var game = new_game(@day, false)
 pub var seconds_since_choice = 0.0
 var controls = Controls()
 
-fn new_game(day: Int) -> Game { Game(levels[day], Random.below(1_000_000)) }
+fn new_game(day: Int, is_short: Bool) -> Game {
+  var fresh = Game(levels[day], Random.below(1_000_000))
+  fresh.set_short(is_short)
+  fresh
+}
 
 pub fn best_seconds(day: Int) -> Int? { @records.value.best_seconds.get(day) }
 
@@ -29,12 +35,12 @@ pub fn choose_day(chosen: Int) {
   proved require 0 <= chosen < levels.size
 
   @day = chosen
-  @game = new_game(chosen)
+  @game = new_game(chosen, @game.is_short)
   @phase = :briefing
 }
 
 pub fn start() {
-  @game = new_game(@day)
+  @game = new_game(@day, @game.is_short)
   resume()
 }
 
@@ -53,6 +59,18 @@ pub fn pause() {
   if @phase != :dancing { return }
   interrupt()
   @phase = :paused
+}
+
+pub fn set_short(is_short: Bool) {
+  // On the pause card, the day carries on from where it was.
+  claim if old @phase != :briefing { is_same_but_for_length(@game, old @game) }
+
+  // The demonstration starts again, if it has gone too far to be made short.
+  if @phase == :briefing and not @game.may_set_short(is_short) {
+    @game = new_game(@day, is_short)
+  } else {
+    @game.set_short(is_short)
+  }
 }
 
 // The player didn't choose to end her run here, so it mustn't send anyone anywhere.
@@ -125,7 +143,7 @@ fn advance(seconds: F64) {
     :briefing if Window.matches_media("(prefers-reduced-motion: reduce)") => {}
     :briefing => {
       @game.advance(seconds, (_, _) => none)
-      if @game.swarm.choice is not none { @game = new_game(@day) }
+      if @game.swarm.choice is not none { @game = new_game(@day, @game.is_short) }
     }
     :dancing => {
       play_for(seconds)
@@ -155,5 +173,7 @@ fn finish(report: Report) {
   @seconds_since_choice = 0.0
   @phase = :over(report)
   won_day = @day
-  if report.choice == :oak { @records.change(it => it.add_win(won_day, report.seconds)) }
+  if report.choice == :oak and not report.is_short {
+    @records.change(it => it.add_win(won_day, report.seconds))
+  }
 }

@@ -22,6 +22,25 @@
 .choices { display: flex; flex-wrap: wrap; gap: 8px }
 .note .best { color: var(--faint); font-size: 0.9rem }
 
+/* The switch goes under Dance, and takes no more of the briefing's width. */
+.start { display: grid; margin-bottom: -8px }
+.start .short-day { flex-direction: column; justify-content: center; line-height: 1.1 }
+
+.note .short-day {
+  display: flex;
+  align-items: center;
+  gap: 2px 8px;
+  min-height: 44px;
+  font-size: 0.9rem;
+  white-space: nowrap;
+  cursor: pointer;
+}
+
+.note .short-day:has(:disabled) { color: var(--faint); cursor: default }
+.paused h2 { margin-right: auto }
+.paused p { flex-basis: 100%; margin: 0; color: var(--faint) }
+.note .practice { color: var(--faint); font-weight: 600 }
+
 .note.outcome {
   inset: 50% auto auto 50%;
   flex-direction: column;

@@ -24,6 +24,9 @@
   .note > div:first-child { flex-basis: 10rem }
   .note h2 { font-size: 1.2rem }
   .note button { padding-inline: 14px }
+  .note .short-day { font-size: 0.8rem }
+  .paused .short-day { margin-block: -10px -8px }
+  .paused .choices, .paused p { order: 1; flex-basis: 100% }
   .note.outcome { gap: 4px; padding: 10px }
   .outcome .stars { font-size: 2rem }
   .outcome dt { line-height: 1.15 }

@@ -246,13 +246,19 @@ pub fn Game.set_short(edit self, is_short: Bool) {
   claim @is_short == if old @may_set_short(is_short) { is_short } else { old @is_short }
 
   // The day carries on from where it was, and the switch never decides it.
-  claim identical(self, Game { ..old self, is_short: @is_short, swarm: @swarm })
-  claim identical(@swarm.minds, old @swarm.minds) and @swarm.choice == old @swarm.choice
-  claim @swarm.peak == old @swarm.peak
+  claim is_same_but_for_length(self, old self)
 
   if not @may_set_short(is_short) { return }
   @swarm.set_quorum(@level.quorum_for(is_short))
   @is_short = is_short
+}
+
+// They differ in nothing but whether they're short, and so in their quorums.
+pub spec fn is_same_but_for_length(game: Game, other: Game) -> Bool {
+  identical(game, Game { ..other, is_short: game.is_short, swarm: game.swarm })
+    and identical(game.swarm.minds, other.swarm.minds)
+    and game.swarm.choice == other.swarm.choice
+    and game.swarm.peak == other.swarm.peak
 }
 
 // The player presses Stop. If that reaches nobody, nothing at all comes of it.

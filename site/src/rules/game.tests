@@ -706,3 +706,25 @@ test "a short day can't be made full once the swarm has chosen" {
   game.set_short(false)
   expect game.is_short and game.swarm.quorum == 15 and game.swarm.choice == some(:oak)
 }
+
+test "a day that's made full again goes on past 15, and earns its stars" {
+  var game = Game(levels[2], 1)
+  game.set_short(true)
+  game.raise(:oak, 12)
+  game.raise(:birdhouse, 5)
+  game.set_short(false)
+  game.raise(:oak, 29)
+  expect report_on(game) is none
+  game.time = 44.0
+  game.raise(:oak, 30)
+  expect report_on(game)
+    is some(Report { choice: :oak, seconds: 44, stars: 3, is_short: false, .. })
+}
+
+test "a short day earns no stars, however quickly it's won" {
+  var game = Game(levels[1], 1)
+  game.time = 25.0
+  game.set_short(true)
+  game.raise(:oak, 15)
+  expect report_on(game) is some(Report { choice: :oak, seconds: 25, stars: 0, is_short: true, .. })
+}

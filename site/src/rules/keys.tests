@@ -88,8 +88,9 @@ fn scout_to_chase(game: Game) -> Size? {
     .min_by(it => signal.gap(game, player, it))
 }
 
-fn keys_day(level: Level, seed: Int, tactic: Tactic) -> Report? {
+fn keys_day(level: Level, seed: Int, tactic: Tactic, is_short: Bool = false) -> Report? {
   var game = Game(level, seed), typist = Typist { tactic }
+  game.set_short(is_short)
   while game.swarm.choice is none and game.time < 200.0 {
     if tactic == :chases_scouts and signal.target(game, player) is not none { game.give_signal() }
     typist.choose_keys(game)
@@ -102,8 +103,8 @@ fn keys_day(level: Level, seed: Int, tactic: Tactic) -> Report? {
   report_on(game)
 }
 
-fn wins_of_30(level: Level, tactic: Tactic) -> Int {
-  reports = List.filled_by(30, seed => keys_day(level, seed, tactic))
+fn wins_of_30(level: Level, tactic: Tactic, is_short: Bool = false) -> Int {
+  reports = List.filled_by(30, seed => keys_day(level, seed, tactic, is_short: is_short))
   reports.count(it => it?.choice == some(:oak))
 }
 
@@ -117,6 +118,11 @@ test "balance: with no signals, the keys alone win day 6 on at least half of 30 
 test "balance: a player who dances and signals wins each of days 6 to 9 on at least 20 of 30" {
   set_time_limit(5m)
   expect wins_of_30(levels[each(5..9)], :chases_scouts) >= 20
+}
+
+test "balance: the same player wins a short day 9 on at least 20 of 30" {
+  set_time_limit(5m)
+  expect wins_of_30(levels[8], :chases_scouts, is_short: true) >= 20
 }
 
 // She won none when this was written.
