@@ -6,6 +6,7 @@ import ./rules/vector { Vector }
 pub const white = TestColor { r: 255, g: 255, b: 255, a: 255 }
 pub const gold = TestColor { r: 255, g: 201, b: 60, a: 255 }
 pub const empty_bead = TestColor { r: 93, g: 74, b: 48, a: 255 }
+pub const stop_red = TestColor { r: 217, g: 32, b: 60, a: 255 }
 pub const chimney_red = TestColor { r: 255, g: 122, b: 107, a: 255 }
 pub const birdhouse_blue = TestColor { r: 108, g: 196, b: 255, a: 255 }
 pub const barrel_purple = TestColor { r: 201, g: 160, b: 255, a: 255 }

@@ -1,6 +1,8 @@
 // Whether the game fits the window. A player has no hand free to scroll with.
-import test_tabs { BoundingBox, BrowserTab, css, open_blank_tab, wait }
-import ./helpers { dance_to_the_end, text_of, waggle_toward }
+import test_tabs { BoundingBox, BrowserTab, becomes_true, css, open_blank_tab, wait }
+import ./helpers {
+  dance_to_the_end, floor_color, gold, on_screen, stop_red, text_of, waggle_toward,
+}
 import ./rules/level { levels }
 import ./rules/vector { Vector }
 
@@ -36,20 +38,25 @@ test "on a small phone that's on its side, the last run isn't cut off" {
   expect box.x + box.width <= 667.0
 }
 
+fn is_in_view(box: BoundingBox, width: Int, height: Int) -> Bool {
+  box.x >= 0.0
+    and box.x + box.width <= F64(width)
+    and box.y >= 0.0
+    and box.y + box.height <= F64(height)
+}
+
 // Says what's out of the window, on top of something else, or spilling out of its panel.
 fn faults(tab: BrowserTab, has_touch: Bool, width: Int, height: Int) -> List<Text> {
   var parts: List<Str> = [".tools", "#floor", "#chart", ".tally", ".readout"]
   if has_touch { parts.extend([".waggle", ".stop"]) }
+
+  // Only a swarm in a large window has the coach over its foot.
+  is_large = width > height and width > 760 and height > 540
+  if not is_large { parts.push(".coach") }
   var found = List<Text>()
   boxes = parts.map(part => tab.bounding_box(css(part)))
   for index, box in boxes {
-    if box.x < 0.0
-        or box.x + box.width > F64(width)
-        or box.y < 0.0
-        or box.y + box.height > F64(height) {
-      found.push("{parts[index]} is cut off")
-    }
-
+    if not is_in_view(box, width, height) { found.push("{parts[index]} is cut off") }
     if boxes[..index].any(other => other.overlaps(box)) { found.push("{parts[index]} overlaps") }
   }
 
@@ -61,7 +68,10 @@ fn faults(tab: BrowserTab, has_touch: Bool, width: Int, height: Int) -> List<Tex
   if boxes.any(it => it.overlaps(days)) { found.push("the days overlap") }
   if tab.bounding_box(css("#chart")).width < 100.0 { found.push("the map is too small") }
   (coach, floor) = (tab.bounding_box(css(".coach")), tab.bounding_box(css("#floor")))
-  if coach.y + coach.height > floor.y + floor.height { found.push("the coach is off the swarm") }
+  if is_large and coach.y + coach.height > floor.y + floor.height {
+    found.push("the coach is off the swarm")
+  }
+
   found
 }
 
@@ -92,7 +102,9 @@ test "the whole game fits any window from 360 by 600, or 640 by 340, even after 
   }
 
   expect found == []
-  expect scrolls > 0
+
+  // Only the touch buttons make the page taller than the smallest of these.
+  expect (scrolls > 0) == has_touch
 }
 
 fn open_on_phone(width: Int, height: Int) -> BrowserTab {
@@ -153,6 +165,37 @@ test "on a phone, every way of starting or carrying on brings everything back in
   }
 
   expect found == []
+}
+
+test "on the smallest phone, the coach hides nothing of a warning at the very foot of the swarm" {
+  set_time_limit(2m)
+  about_to = "She's about to stop you! Step away, or signal first."
+  tab = open_on_phone(360, 600)
+  tab.tap("Day 8: Tit for Tat, 0 stars")
+  tab.tap("Dance")
+  finger = on_screen(tab, Vector { y: 340.0 })
+  tab.finger_down(css("#floor"), finger.x, finger.y)
+  expect becomes_true(20s, () => text_of(tab, ".coach") == about_to)
+
+  // Her gold and the rival's red are painted down there, and nothing on the page lies over them.
+  colors = List.filled_by(24 * 24, step => {
+    floor_color(tab, Vector { x: F64(step % 24 * 4 - 46), y: F64(step / 24 * 4 + 250) })
+  })
+
+  expect colors.has(gold) and colors.has(stop_red)
+  expect faults(tab, true, 360, 600) == []
+}
+
+test "on the smallest phones, the coach's longest advice fits below the swarm" {
+  set_time_limit(2m)
+  (width, height) = each((360, 600), (640, 340))
+  tab = open_on_phone(width, height)
+  tab.tap("Day 2: A Rival, 0 stars")
+  tab.tap("Dance")
+  waggle_toward(tab, Vector.at_angle(110.0.to_radians(), 280.0), 2300ms)
+  longest = "Missed: aim counterclockwise and let go sooner. Signal the rival near your watchers!"
+  expect becomes_true(6s, () => text_of(tab, ".coach") == longest)
+  expect faults(tab, true, width, height) == []
 }
 
 test "on a phone, the map's seconds can be read, lie on their rings, and cover no home" {

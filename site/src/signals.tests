@@ -1,6 +1,6 @@
 // The stop signal, as it's given and seen on the page. game.tests stages its rules exactly.
 import test_tabs { BrowserTab, TestColor, css, open_blank_tab, wait }
-import ./helpers { floor, floor_color, last_run, point, text_of }
+import ./helpers { floor, floor_color, last_run, point, stop_red, text_of }
 import ./rules/vector { Vector }
 
 with test_tabs
@@ -107,7 +107,6 @@ test "nobody is signaled during a pause, or afterward for a press that came in i
   expect readiness(tab) == "2.0 s"
 }
 
-const stop_red = TestColor { r: 217, g: 32, b: 60, a: 255 }
 const hush_gray = TestColor { r: 223, g: 232, b: 240, a: 255 }
 
 // How many spots have this color, of those nearby.

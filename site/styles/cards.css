@@ -14,7 +14,7 @@
   box-shadow: 0 8px 30px #0008;
 }
 
-.note > div:first-child { flex: 1 1 16rem }
+.note > div:first-child { flex: 1 1 14rem }
 .note h2 { margin: 0; color: var(--honey); font: 700 1.5rem var(--font-heading) }
 .note h2 small { margin-right: 4px; color: var(--faint); font: 600 0.85rem var(--font-sans) }
 .note p { margin: 4px 0 0; font-size: 1rem }

@@ -9,6 +9,7 @@
   .tally { grid-area: tally }
   .readout { grid-area: readout }
   .touch-buttons { grid-area: buttons }
+  .touch-buttons button { min-height: 56px }
   aside > .keys { display: none }
   .tally, .readout { padding: 6px 10px; border-radius: 12px; font-size: 0.8rem }
   .tally h2 { margin-bottom: 2px; font-size: 0.85rem }
@@ -17,27 +18,52 @@
   .readout dd { font-size: 0.75rem }
 }
 
-/* What lies over a small swarm is small too. */
+/* What lies over a small swarm is small too. The coach would still hide its foot, so she has two
+   lines' room below it, which the cards use while she has nothing to say. */
 @media (max-aspect-ratio: 1/1), (max-height: 540px), (max-width: 760px) {
   .chip, .coach, .note p, .steps { font-size: 0.8rem }
-  .note { inset: auto 6px 6px; gap: 8px 10px; padding: 10px 12px }
+  .stage { margin-bottom: 28px }
+
+  .coach {
+    inset: 100% auto auto 50%;
+    display: grid;
+    align-items: center;
+    width: var(--room, 100%);
+    max-width: none;
+    min-height: 34px;
+    padding: 0;
+    background: none;
+    line-height: 1.2;
+  }
+
+  .note {
+    inset: auto calc((100% - var(--room, 100%)) / 2) -28px;
+    gap: 8px 10px;
+    padding: 10px 12px;
+    border-radius: 10px;
+    background: #16241b;
+  }
+
   .note > div:first-child { flex-basis: 10rem }
   .note h2 { font-size: 1.2rem }
   .note button { padding-inline: 14px }
   .note .short-day { font-size: 0.8rem }
   .paused .short-day { margin-block: -10px -8px }
   .paused .choices, .paused p { order: 1; flex-basis: 100% }
-  .note.outcome { gap: 4px; padding: 10px }
+  .note.outcome { width: min(30rem, var(--room, 100%) - 24px); gap: 4px; padding: 10px }
   .outcome .stars { font-size: 2rem }
   .outcome dt { line-height: 1.15 }
   .outcome dd { font-size: 1.05rem }
   .steps { gap: 8px; padding-top: 6px }
 }
 
-/* Upright, the map goes above the swarm and the touch buttons below it. */
+/* Upright, the map goes above the swarm and the touch buttons below it. The swarm gives up to 20px
+   of its room to the coach, unless the whole page fits without that. */
 @media (max-aspect-ratio: 1/1) {
   main {
-    --stage: max(min(100vw - 16px, (100dvh - 140px) / 1.42, 100dvh - 300px), 280px);
+    --room: max(min(100vw - 16px, (100dvh - 140px) / 1.42, 100dvh - 300px), 280px);
+    --all-the-rest: calc(max(var(--room) * 0.42, 168px) + 218px);
+    --stage: clamp(var(--room) - 20px, 100dvh - var(--all-the-rest), var(--room));
     grid-template:
       "title title tools" 44px
       "map tally tally" auto
@@ -45,24 +71,23 @@
       "stage stage stage" auto
       "buttons buttons buttons" auto
       "days days days" auto
-      / minmax(0, calc(var(--stage) * 0.42)) max(var(--stage) * 0.58 - 132px, 76px) 120px;
+      / minmax(0, calc(var(--room) * 0.42)) max(var(--room) * 0.58 - 132px, 76px) 120px;
     gap: 6px;
     padding-inline: 8px;
   }
 
-  .touch-buttons { justify-self: center; width: var(--stage) }
-  .days { margin-top: 14px }
+  .touch-buttons { justify-self: center; width: var(--room); margin-bottom: 14px }
 }
 
 /* The buttons have nothing to do yet, so the briefing covers them and leaves the dance in view. */
 @media (max-aspect-ratio: 1/1) and (any-pointer: coarse) {
-  .note.briefing { inset: auto 0 -70px; z-index: 1; border-radius: 10px; background: #16241b }
+  .note.briefing { bottom: -90px; z-index: 1 }
 }
 
 /* On its side, a phone has the swarm under one thumb and the buttons under the other. */
 @media (min-aspect-ratio: 1001/1000) and (max-height: 540px) {
   main {
-    --stage: min(100dvh - 12px, 46vw);
+    --stage: min(100dvh - 46px, 46vw);
     grid-template:
       "stage title tools" 44px
       "stage days days" auto
@@ -74,7 +99,6 @@
     padding: 0 4px;
   }
 
-  .touch-buttons button { min-height: 56px }
   h1 { font-size: 1rem; white-space: nowrap }
   .stage { align-self: center }
   .readout { align-self: start }
