@@ -167,6 +167,85 @@ test "on a phone, every way of starting or carrying on brings everything back in
   expect found == []
 }
 
+// Says what's wrong with the briefing or the pause card.
+fn card_faults(tab: BrowserTab, width: Int, height: Int) -> List<Text> {
+  var found = List<Text>()
+  card = tab.bounding_box(css(".note"))
+  if not is_in_view(card, width, height) { found.push("the card is cut off") }
+  if tab.overflows_horizontally(css("html, .note")) { found.push("some words spill") }
+  if tab.bounding_boxes(css("h1, .days, .tools, .chip, #chart, .tally, .readout"))
+      .any(it => it.overlaps(card)) {
+    found.push("the card covers something")
+  }
+
+  switch = tab.bounding_box(css(".short-day"))
+  if not is_in_view(switch, width, height) { found.push("the switch is cut off") }
+  if switch.width < 44.0 or switch.height < 44.0 { found.push("the switch is too small") }
+  if tab.bounding_boxes(css(".note button")).any(it => it.overlaps(switch)) {
+    found.push("the switch overlaps a button")
+  }
+
+  found
+}
+
+// A best time adds a line to a briefing.
+fn save_a_time_for_every_day(tab: BrowserTab) {
+  times = List.filled_by(9, day => "[{day},99]").join(",")
+  tab.store(:local, "hollow-oak-records", `{"best_seconds":[` + times + "]}")
+}
+
+test "on the smallest phones, each briefing and pause card is in view, and a tap flips its switch" {
+  set_time_limit(3m)
+  (width, height) = each((360, 600), (640, 340))
+  tab = open_on_phone(width, height)
+  save_a_time_for_every_day(tab)
+  for day in 1..=9 {
+    scroll_to_the_bottom(tab)
+    tab.tap(css(".days button:nth-child({day})"))
+    expect tab.is_visible("Your best time is 1:39.")
+    expect (day, card_faults(tab, width, height)) == (day, [])
+    tab.tap("Short day")
+    expect tab.is_visible(
+      if day == 1 { "First to 10 supporters" } else { "First to 15 supporters" }
+    )
+
+    tab.tap("Dance")
+    tab.tap("Pause")
+    expect (day, card_faults(tab, width, height)) == (day, [])
+    tab.tap("Short day")
+    expect tab.is_visible(
+      if day == 1 { "First to 20 supporters" } else { "First to 30 supporters" }
+    )
+  }
+}
+
+test "the tallest cards fit any window that the game fits, with their switches" {
+  set_time_limit(8m)
+  (has_touch, card) = (each(false, true), each("day 1", "day 6", "too late"))
+  tab = open_blank_tab()
+  if has_touch { tab.add_touch_screen() }
+  save_a_time_for_every_day(tab)
+  tab.visit("/")
+  tab.set_frame_rate(10)
+  tab.click(css(".days button:nth-child({if card == "day 1" { 1 } else { 6 }})"))
+  if card == "too late" {
+    tab.click("Dance")
+    while not tab.texts(css(".tally b")).any(it => it.to_int() is some(15..=29)) { wait(1s) }
+    tab.click("Pause")
+    expect tab.is_disabled("Short day")
+  }
+
+  var found = List<Text>()
+  for width in widths {
+    for height in heights.filter(it => width >= 640 or it >= 600) {
+      tab.resize(width, height)
+      found.extend(card_faults(tab, width, height).map(it => "{width}x{height}: {it}"))
+    }
+  }
+
+  expect found == []
+}
+
 test "on the smallest phone, the coach hides nothing of a warning at the very foot of the swarm" {
   set_time_limit(2m)
   about_to = "She's about to stop you! Step away, or signal first."
