@@ -6,6 +6,8 @@ import ./input
 import ./play
 import ./rules/dance { Dance }
 import ./rules/game { Game }
+import ./rules/records { Records }
+import ./rules/report { report_on }
 import ./rules/swarm { Swarm }
 import ./sound
 import ./stage { Stage, TouchButtons }
@@ -24,6 +26,16 @@ claim never uses Swarm.lose_interest except [Game.think, Game.stop]
 claim never uses Swarm.set_quorum except [Game.set_short]
 claim never uses Game.stop except [Game.give_signal, Game.hunt]
 claim never uses Game.give_signal except [play.give_signal]
+claim never uses Game.set_short except [play.set_short, play.new_game]
+
+// A short day never adds a time. One is added only if the oak had the day's full number.
+claim before Records.add_win(_, _, seconds) {
+  any report_on(game) returned some(report) {
+    not game.is_short
+      and game.swarm.support(:oak) == game.level.quorum
+      and seconds == report.seconds
+  }
+}
 
 view Page() {
   var shows_help = false
