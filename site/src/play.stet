@@ -64,6 +64,9 @@ pub fn pause() {
 pub fn set_short(is_short: Bool) {
   // On the pause card, the day carries on from where it was.
   claim if old @phase != :briefing { is_same_but_for_length(@game, old @game) }
+  claim if old @phase != :briefing {
+    @game.is_short == if old @game.may_set_short(is_short) { is_short } else { old @game.is_short }
+  }
 
   // The demonstration starts again, if it has gone too far to be made short.
   if @phase == :briefing and not @game.may_set_short(is_short) {
