@@ -57,10 +57,7 @@ view Paused() {
     </div>
     <ShortDay is_too_late={@is_too_late}/>
     if @is_too_late {
-      <p id="too-late">
-        "It's too late to shorten this day: a home has already had "
-        "{play.game.level.quorum_for(true)} supporters. Start over first."
-      </p>
+      <p id="too-late">"Too late to shorten: a home has had {play.game.level.quorum_for(true)}."</p>
     }
   </section>
 }

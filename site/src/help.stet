@@ -87,8 +87,9 @@ pub view Help(on.close) {
       <dt>"A short day is for practice"</dt>
       <dd>
         "With Short day on, a home needs half as many supporters. The switch is on the briefing "
-        "and the pause card, and you can turn it on until some home has had that many. If the "
-        "swarm chooses while it's on, you earn no stars, and no time is saved."
+        "and the pause card, and you can turn it on until some home has had that many. After "
+        "that, start over first. If the swarm chooses while it's on, you earn no stars, and no "
+        "time is saved."
       </dd>
     </dl>
     <footer><button class="primary" on.click={on.close()}>"Close"</button></footer>

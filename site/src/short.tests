@@ -172,8 +172,7 @@ test "the keys alone flip the switch on either card, and it stays so through Sta
 
 test "once a home has had half the supporters, the pause card says why the day can't be short" {
   set_time_limit(3m)
-  too_late = "It's too late to shorten this day: a home has already had 10 supporters. "
-    + "Start over first."
+  too_late = "Too late to shorten: a home has had 10."
   tab = open_day(1)
   tab.click("Dance")
   dance_up_to(tab, 10, 40.0, 1600ms)

@@ -37,8 +37,9 @@
 }
 
 .note .short-day:has(:disabled) { color: var(--faint); cursor: default }
+.paused { row-gap: 0 }
 .paused h2 { margin-right: auto }
-.paused p { flex-basis: 100%; margin: 0; color: var(--faint) }
+.paused p { flex-grow: 1; margin: 0; color: var(--faint); font-size: 0.85rem; text-align: right }
 .note .practice { color: var(--faint); font-weight: 600 }
 
 .note.outcome {

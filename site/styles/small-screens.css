@@ -50,7 +50,14 @@
   .note .short-day { font-size: 0.8rem }
   .paused .short-day { margin-block: -10px -8px }
   .paused .choices, .paused p { order: 1; flex-basis: 100% }
-  .note.outcome { width: min(30rem, var(--room, 100%) - 24px); gap: 4px; padding: 10px }
+
+  .note.outcome {
+    top: calc(50% + 14px);
+    width: min(30rem, var(--room, 100%) - 24px);
+    gap: 4px;
+    padding: 10px;
+  }
+
   .outcome .stars { font-size: 2rem }
   .outcome dt { line-height: 1.15 }
   .outcome dd { font-size: 1.05rem }
