@@ -1,6 +1,6 @@
 // Steps that the page tests share. Spots on the swarm are measured from its middle, as in the
 // rules.
-import test_tabs { BrowserTab, TestColor, css, open_tab, role, wait }
+import test_tabs { BrowserTab, TestColor, css, open_blank_tab, open_tab, role, wait }
 import ./rules/vector { Vector }
 
 pub const white = TestColor { r: 255, g: 255, b: 255, a: 255 }
@@ -20,6 +20,15 @@ pub fn start_dancing() -> BrowserTab {
   tab = open_tab("/")
   tab.set_frame_rate(20)
   tab.click("Dance")
+  tab
+}
+
+pub fn open_on_phone(width: Int, height: Int) -> BrowserTab {
+  tab = open_blank_tab()
+  tab.add_touch_screen()
+  tab.resize(width, height)
+  tab.visit("/")
+  tab.set_frame_rate(10)
   tab
 }
 

@@ -1,7 +1,7 @@
 // Whether the game fits the window. A player has no hand free to scroll with.
 import test_tabs { BoundingBox, BrowserTab, becomes_true, css, open_blank_tab, wait }
 import ./helpers {
-  dance_to_the_end, floor_color, gold, on_screen, stop_red, text_of, waggle_toward,
+  dance_to_the_end, floor_color, gold, on_screen, open_on_phone, stop_red, text_of, waggle_toward,
 }
 import ./rules/level { levels }
 import ./rules/vector { Vector }
@@ -105,15 +105,6 @@ test "the whole game fits any window from 360 by 600, or 640 by 340, even after 
 
   // Only the touch buttons make the page taller than the smallest of these.
   expect (scrolls > 0) == has_touch
-}
-
-fn open_on_phone(width: Int, height: Int) -> BrowserTab {
-  tab = open_blank_tab()
-  tab.add_touch_screen()
-  tab.resize(width, height)
-  tab.visit("/")
-  tab.set_frame_rate(10)
-  tab
 }
 
 test "on a phone, a day that's chosen from the row at the bottom starts with everything in view" {
