@@ -20,7 +20,7 @@ fn steer_toward(tab: BrowserTab, spot: Vector) {
 const tapping_finger = 5
 
 fn touch(tab: BrowserTab, target: Str) {
-  tab.finger_down(target, 20.0, 20.0, finger: tapping_finger)
+  tab.finger_down(target, 10.0, 10.0, finger: tapping_finger)
 }
 
 fn tap_with_spare_finger(tab: BrowserTab, target: Str) {
@@ -79,4 +79,84 @@ test "Sound and How to play take a second finger, and she still follows the firs
   expect not is_sound_on(tab)
   tab.press_in("Sound", "enter")
   expect is_sound_on(tab)
+}
+
+type Grip = nothing | swarm | waggle | both | map | dragged_map
+
+fn hold(tab: BrowserTab, grip: Grip) {
+  if grip is :swarm | :both { steer_toward(tab, Vector { y: -200.0 }) }
+  if grip is :waggle | :both { tab.finger_down("Hold to waggle", 20.0, 20.0, finger: 2) }
+  if grip is :map | :dragged_map { tab.finger_down(css("#chart"), 60.0, 20.0) }
+  if grip == :dragged_map { tab.finger_move(css("#chart"), 60.0, 80.0) }
+}
+
+// Which card is up, the quorum, whether the sound is on and whether the help is open.
+fn state_of(tab: BrowserTab) -> (Text, Text, Bool, Bool) {
+  quorum = text_of(tab, ".tally h2").replace("First to ", "").replace(" supporters", "")
+  (text_of(tab, ".note h2"), quorum, is_sound_on(tab), tab.count(role(:dialog)) == 1)
+}
+
+test "every button and switch acts once for a tap, whatever the other fingers are holding" {
+  set_time_limit(3m)
+  tab = start_eighth_day()
+  hold(tab, each(Grip.nothing, :swarm, :waggle, :both, :map, :dragged_map))
+  for (control, state) in [
+    ("Sound", ("", "30", false, false)),
+    ("Pause", ("Paused", "30", false, false)),
+    ("Short day", ("Paused", "15", false, false)),
+    ("Carry on", ("", "15", false, false)),
+    ("How to play", ("Paused", "15", false, true)),
+    ("Close", ("Paused", "15", false, false)),
+    ("Start over", ("", "15", false, false)),
+    ("Pause", ("Paused", "15", false, false)),
+    ("Sound", ("Paused", "15", true, false)),
+    ("Day 2: A Rival, 0 stars", ("Day 2 A Rival", "15", true, false)),
+    ("Short day", ("Day 2 A Rival", "30", true, false)),
+    ("Dance", ("", "30", true, false)),
+  ] {
+    tap_with_spare_finger(tab, control)
+    wait(100ms)
+    expect (control, state_of(tab)) == (control, state)
+  }
+}
+
+test "a tap counts once, in whatever order it and another finger land and lift" {
+  set_time_limit(2m)
+  tab = start_eighth_day()
+  for lands_first in [true, false] {
+    for lifts_first in [true, false] {
+      was_on = is_sound_on(tab)
+      if lands_first { touch(tab, "Sound") }
+      steer_toward(tab, Vector {})
+      if not lands_first { touch(tab, "Sound") }
+      for finger in if lifts_first { [tapping_finger, 1] } else { [1, tapping_finger] } {
+        tab.finger_up(finger: finger)
+      }
+
+      expect (lands_first, lifts_first, is_sound_on(tab)) == (lands_first, lifts_first, not was_on)
+    }
+  }
+}
+
+test "a finger that slides off a button, or is interrupted, doesn't press it" {
+  set_time_limit(2m)
+  tab = start_eighth_day()
+  hold(tab, each(Grip.nothing, :swarm))
+  touch(tab, "Pause")
+  tab.finger_move("Pause", -120.0, 10.0, finger: tapping_finger)
+  tab.finger_up(finger: tapping_finger)
+  touch(tab, "Sound")
+  tab.cancel_touch()
+  expect state_of(tab) == ("", "30", true, false)
+}
+
+test "a thumb that misses the waggle button doesn't give up the day for another" {
+  set_time_limit(2m)
+  tab = start_eighth_day()
+  hold(tab, :swarm)
+  tap_with_spare_finger(tab, "Day 2: A Rival, 0 stars")
+  expect state_of(tab) == ("", "30", true, false)
+  tab.finger_up()
+  tap_with_spare_finger(tab, "Day 2: A Rival, 0 stars")
+  expect tab.is_visible("Day 2 A Rival")
 }
