@@ -12,6 +12,7 @@ import ./rules/swarm { Swarm }
 import ./sound
 import ./stage { Stage, TouchButtons }
 import ./survey { Chart, Readout, Tally }
+import ./taps
 
 // Nothing on the page can go around the functions whose claims say how a bee's mind changes.
 claim never uses Swarm.new except [Game.new]
@@ -50,6 +51,8 @@ view Page() {
     class="dark"
     on.keydown={input.press_key(event)}
     on.keyup={input.release_key(event)}
+    on.touchstart={taps.note_landing(event.handle)}
+    on.touchend={taps.click_what_was_tapped(event.handle)}
     on.contextmenu={if play.phase == :dancing { event.prevent_default() }}
   >
     <header>
