@@ -1,7 +1,8 @@
 // Whether the game fits the window. A player has no hand free to scroll with.
-import test_tabs { BoundingBox, BrowserTab, becomes_true, css, open_blank_tab, wait }
+import test_tabs { BoundingBox, BrowserTab, becomes_true, css, open_blank_tab, open_tab, wait }
 import ./helpers {
-  dance_to_the_end, floor_color, gold, on_screen, open_on_phone, stop_red, text_of, waggle_toward,
+  dance_to_the_end, floor_color, gold, on_screen, open_on_phone, point, stop_red, text_of,
+  waggle_toward,
 }
 import ./rules/level { levels }
 import ./rules/vector { Vector }
@@ -237,9 +238,10 @@ test "the tallest cards fit any window that the game fits, with their switches" 
   expect found == []
 }
 
+const about_to = "She's about to stop you! Step away, or signal first."
+
 test "on the smallest phone, the coach hides nothing of a warning at the very foot of the swarm" {
   set_time_limit(2m)
-  about_to = "She's about to stop you! Step away, or signal first."
   tab = open_on_phone(360, 600)
   tab.tap("Day 8: Tit for Tat, 0 stars")
   tab.tap("Dance")
@@ -254,6 +256,55 @@ test "on the smallest phone, the coach hides nothing of a warning at the very fo
 
   expect colors.has(gold) and colors.has(stop_red)
   expect faults(tab, true, 360, 600) == []
+}
+
+const words_by_the_swarm = ".chip, .coach"
+
+// Whether any of those words are nearer than `radius` to a spot, over the swarm's picture. Both are
+// in the swarm's units.
+fn covers(tab: BrowserTab, spot: Vector, radius: F64) -> Bool {
+  floor = tab.bounding_box(css("#floor"))
+  middle = Vector { x: floor.x, y: floor.y } + on_screen(tab, spot)
+  tab.bounding_boxes(css(words_by_the_swarm)).any(box => {
+    nearest = Vector {
+      x: middle.x.clamp(box.x, box.x + box.width),
+      y: middle.y.clamp(box.y, box.y + box.height),
+    }
+
+    box.overlaps(floor) and nearest.distance_to(middle) < radius * floor.width / 740.0
+  })
+}
+
+// Her ring and a stop sign both lie within this many units of a bee's middle.
+const marked_bee = 35.0
+
+test "on the smallest phones, the gauges hide nothing of a bee who walks round the swarm's edge" {
+  set_time_limit(2m)
+  (width, height) = each((360, 600), (640, 340))
+  tab = open_on_phone(width, height)
+  tab.tap("Day 8: Tit for Tat, 0 stars")
+  tab.tap("Dance")
+  for degrees in 0..360 by 15 {
+    spot = Vector.at_angle(F64(degrees).to_radians(), 300.0)
+    point(tab, spot)
+    wait(400ms)
+    expect (degrees, covers(tab, spot, marked_bee)) == (degrees, false)
+    expect faults(tab, true, width, height) == []
+  }
+}
+
+test "in a larger window too, the coach hides nothing of a warning at the very foot of the swarm" {
+  set_time_limit(2m)
+  (width, height) = each((800, 560), (1024, 768), (1366, 625))
+  tab = open_tab("/")
+  tab.resize(width, height)
+  tab.set_frame_rate(10)
+  tab.click("Day 8: Tit for Tat, 0 stars")
+  tab.click("Dance")
+  point(tab, Vector { y: 340.0 })
+  expect becomes_true(20s, () => text_of(tab, ".coach") == about_to)
+  expect not covers(tab, Vector { y: 300.0 }, marked_bee)
+  expect is_in_view(tab.bounding_box(css(".coach")), width, height)
 }
 
 test "on the smallest phones, the coach's longest advice fits below the swarm" {
