@@ -4,7 +4,9 @@ import ./helpers {
   dance_to_the_end, floor_color, gold, on_screen, open_on_phone, point, stop_red, text_of,
   waggle_toward,
 }
+import ./rules/body { floor_radius }
 import ./rules/level { levels }
+import ./rules/signal
 import ./rules/vector { Vector }
 
 with test_tabs
@@ -46,14 +48,28 @@ fn is_in_view(box: BoundingBox, width: Int, height: Int) -> Bool {
     and box.y + box.height <= F64(height)
 }
 
+// Whether the coach or a gauge lies over the swarm's picture, nearer than `radius` to a spot. Both
+// are in the swarm's units.
+fn covers(tab: BrowserTab, spot: Vector, radius: F64) -> Bool {
+  floor = tab.bounding_box(css("#floor"))
+  middle = Vector { x: floor.x, y: floor.y } + on_screen(tab, spot)
+  tab.bounding_boxes(css(".chip, .coach")).any(box => {
+    nearest = Vector {
+      x: middle.x.clamp(box.x, box.x + box.width),
+      y: middle.y.clamp(box.y, box.y + box.height),
+    }
+
+    box.overlaps(floor) and nearest.distance_to(middle) < radius * floor.width / 740.0
+  })
+}
+
+// A bee's widest mark is the rim of a rival's warning, and she may stand at the very edge.
+const farthest_mark = floor_radius + signal.reach + 4.0
+
 // Says what's out of the window, on top of something else, or spilling out of its panel.
 fn faults(tab: BrowserTab, has_touch: Bool, width: Int, height: Int) -> List<Text> {
-  var parts: List<Str> = [".tools", "#floor", "#chart", ".tally", ".readout"]
+  var parts: List<Str> = [".tools", "#floor", "#chart", ".tally", ".readout", ".coach"]
   if has_touch { parts.extend([".waggle", ".stop"]) }
-
-  // Only a swarm in a large window has the coach over its foot.
-  is_large = width > height and width > 760 and height > 540
-  if not is_large { parts.push(".coach") }
   var found = List<Text>()
   boxes = parts.map(part => tab.bounding_box(css(part)))
   for index, box in boxes {
@@ -68,9 +84,12 @@ fn faults(tab: BrowserTab, has_touch: Bool, width: Int, height: Int) -> List<Tex
   days = tab.bounding_box(css(".days"))
   if boxes.any(it => it.overlaps(days)) { found.push("the days overlap") }
   if tab.bounding_box(css("#chart")).width < 100.0 { found.push("the map is too small") }
-  (coach, floor) = (tab.bounding_box(css(".coach")), tab.bounding_box(css("#floor")))
-  if is_large and coach.y + coach.height > floor.y + floor.height {
-    found.push("the coach is off the swarm")
+  if covers(tab, Vector {}, farthest_mark) { found.push("words could hide a bee or her mark") }
+  gauges = tab.bounding_boxes(css(".chip"))
+  expect gauges.size == 3
+  for index, gauge in gauges {
+    if not is_in_view(gauge, width, height) { found.push("a gauge is cut off") }
+    if gauges[..index].any(it => it.overlaps(gauge)) { found.push("the gauges overlap") }
   }
 
   found
@@ -256,23 +275,6 @@ test "on the smallest phone, the coach hides nothing of a warning at the very fo
 
   expect colors.has(gold) and colors.has(stop_red)
   expect faults(tab, true, 360, 600) == []
-}
-
-const words_by_the_swarm = ".chip, .coach"
-
-// Whether any of those words are nearer than `radius` to a spot, over the swarm's picture. Both are
-// in the swarm's units.
-fn covers(tab: BrowserTab, spot: Vector, radius: F64) -> Bool {
-  floor = tab.bounding_box(css("#floor"))
-  middle = Vector { x: floor.x, y: floor.y } + on_screen(tab, spot)
-  tab.bounding_boxes(css(words_by_the_swarm)).any(box => {
-    nearest = Vector {
-      x: middle.x.clamp(box.x, box.x + box.width),
-      y: middle.y.clamp(box.y, box.y + box.height),
-    }
-
-    box.overlaps(floor) and nearest.distance_to(middle) < radius * floor.width / 740.0
-  })
 }
 
 // Her ring and a stop sign both lie within this many units of a bee's middle.
