@@ -65,7 +65,7 @@ view Gauges() {
   live flair = play.game.player_dance().flair()
   live wait = signal.wait_left(play.game)
 
-  <p class="chip left" role="timer">{wording.clock(play.game.time)}</p>
+  <p class="chip left clock" role="timer">{wording.clock(play.game.time)}</p>
   <p class="chip right flair" role="img" aria-label="Flair {@flair} of {most_flair}">
     "Flair"
     for step in 0..most_flair { <Icon name={icons.infinity} class.lit={step < @flair}/> }

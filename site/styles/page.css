@@ -14,12 +14,15 @@ body {
   color: var(--cream);
 }
 
-/* The swarm is as large as the window allows, and the map's column is sized to match. */
+/* The swarm's column is as large as the window allows, and the map's is sized to match. The swarm
+   fills its own, unless that would push the coach out of the window. */
 main {
-  --stage: min(100dvh - 88px, (100vw - 56px) * 0.61, 100vw - 336px);
-  --side: max(var(--stage) * 0.62, 280px);
+  --column: min(100dvh - 88px, (100vw - 56px) * 0.61, 100vw - 336px);
+  --side: max(var(--column) * 0.62, 280px);
+  --coach-room: 28px;
+  --stage: min(var(--column), 100dvh - 80px - var(--coach-room));
   display: grid;
-  grid-template-columns: var(--stage) var(--side);
+  grid-template-columns: var(--column) var(--side);
   grid-template-rows: 64px auto;
   column-gap: 16px;
   place-content: center;

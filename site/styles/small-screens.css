@@ -18,26 +18,13 @@
   .readout dd { font-size: 0.75rem }
 }
 
-/* What lies over a small swarm is small too. The coach would still hide its foot, so she has two
-   lines' room below it, which the cards use while she has nothing to say. */
+/* What lies over a small swarm is small too. The cards use the coach's room too, since she has
+   nothing to say while one is up. */
 @media (max-aspect-ratio: 1/1), (max-height: 540px), (max-width: 760px) {
   .chip, .coach, .note p, .steps { font-size: 0.8rem }
-  .stage { margin-bottom: 28px }
-
-  .coach {
-    inset: 100% auto auto 50%;
-    display: grid;
-    align-items: center;
-    width: var(--room, 100%);
-    max-width: none;
-    min-height: 34px;
-    padding: 0;
-    background: none;
-    line-height: 1.2;
-  }
 
   .note {
-    inset: auto calc((100% - var(--room, 100%)) / 2) -28px;
+    inset: auto calc((100% - var(--room, 100%)) / 2) calc(-1 * var(--coach-room));
     gap: 8px 10px;
     padding: 10px 12px;
     border-radius: 10px;

@@ -1,4 +1,9 @@
-.stage { position: relative; place-self: start center; width: var(--stage) }
+.stage {
+  position: relative;
+  place-self: start center;
+  width: var(--stage);
+  margin-bottom: var(--coach-room);
+}
 
 /* Canvases of the same size, one above another. */
 .layers {
@@ -35,13 +40,9 @@
 
 @media (any-pointer: coarse) { .touch-buttons { display: grid } }
 
-/* Words that float over the swarm let the pointer through. */
 .chip, .coach {
   position: absolute;
   margin: 0;
-  padding: 5px 14px;
-  border-radius: 18px;
-  background: #16241be6;
   color: var(--cream);
   font-size: 1rem;
   font-weight: 600;
@@ -49,30 +50,44 @@
   user-select: none;
 }
 
+/* The gauges keep to the picture's top corners, where no bee or mark can reach and no card lies. A
+   corner narrows downward, so the widest come first. The smallest swarm leaves them no air. */
 .chip {
-  top: 12px;
+  --air: clamp(0px, (var(--stage) - 300px) / 50, 10px);
+  top: var(--air);
   display: flex;
   align-items: center;
-  gap: 6px;
+  gap: 0.25em;
+  padding: calc(var(--air) / 2) calc(0.35em + var(--air));
+  border-radius: 1em;
+  background: #16241be6;
   font-variant-numeric: tabular-nums;
+  line-height: 1.25;
 }
 
-.chip.left { left: 12px }
-.chip.right { right: 12px }
-.flair svg { width: 22px; height: 22px; color: #56684f; stroke-width: 2.5 }
+.chip.left { left: var(--air) }
+.chip.right { right: var(--air) }
+.chip.clock { top: calc(1lh + 2.3 * var(--air) + 1px) }
+
+.chip.flair { gap: calc(var(--air) / 2) }
+.flair svg { width: min(1.25em, var(--stage) * 0.05); height: 1lh; color: #56684f; stroke-width: 2.5 }
+.flair svg:first-of-type { margin-left: 0.2em }
 .flair svg.lit { color: var(--honey) }
 
-.chip.signal { top: calc(26px + 1lh); padding-inline: 8px 10px; color: var(--faint) }
+.chip.signal { padding-left: calc(0.1em + var(--air)); color: var(--faint) }
 .signal svg { width: 1.2em; height: 1.2em; color: #56684f }
 .chip.signal.ready { color: var(--cream) }
 .signal.ready svg { color: #fff; fill: var(--stop) }
 
+/* A bee can stand at the picture's very foot, so the coach has two lines' room below it. */
 .coach {
-  bottom: 10px;
-  left: 50%;
-  width: max-content;
-  max-width: 96%;
+  inset: 100% auto auto 50%;
+  display: grid;
+  align-items: center;
+  width: var(--room, 100%);
+  min-height: calc(var(--coach-room) + 6px);
   translate: -50%;
+  line-height: 1.2;
   text-align: center;
 }
 
