@@ -31,7 +31,7 @@
     background: #16241b;
   }
 
-  .note > div:first-child { flex-basis: 10rem }
+  .note > div:first-child { flex-basis: 9rem }
   .note h2 { font-size: 1.2rem }
   .note button { padding-inline: 14px }
   .note .short-day { font-size: 0.8rem }
