@@ -24,15 +24,23 @@
   .for-mouse { display: none }
 }
 
+/* The help can scroll, so it follows the browser's font, which is what `medium` means. Its sizes are
+   in ems, since a rem is limited by the window. */
 dialog.help {
-  width: min(40rem, 100vw - 24px);
+  --text: 0.875em;
+  --small: 0.93em;
+  width: min(40em, 100vw - 24px);
   max-width: none;
   background: var(--panel);
   color: var(--cream);
+  font-size: medium;
 }
 
-.help h2 { outline: none; color: var(--honey); font: 700 1.5rem var(--font-heading) }
-.help .keys { margin-top: 10px; text-align: left }
+@media (pointer: coarse) { dialog.help { --text: 1em; --small: 0.875em } }
+
+.help :is(.steps, dl, footer) { font-size: var(--text) }
+.help h2 { outline: none; color: var(--honey); font: 700 1.5em var(--font-heading) }
+.help .keys { margin-top: 10px; font-size: 0.85em; text-align: left }
 .help dl { display: block }
 .help dt { margin-top: 10px; color: var(--cream); font-weight: 700 }
 .help dd { margin: 0; color: var(--faint) }

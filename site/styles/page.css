@@ -7,6 +7,11 @@
   --faint: #cbc5a5;
   --panel: #1f3024;
   --line: #3b5040;
+
+  /* The game can't scroll, so its words follow a font of over 16px only as far as the window has
+     room. Every other size in rems comes from this one. */
+  --room-for-words: min(100dvh / 45, 100vw / 50);
+  font-size: min(1rem, max(16px, var(--room-for-words)));
 }
 
 body {
@@ -19,7 +24,7 @@ body {
 main {
   --column: min(100dvh - 88px, (100vw - 56px) * 0.61, 100vw - 336px);
   --side: max(var(--column) * 0.62, 280px);
-  --coach-room: 28px;
+  --coach-room: max(28px, 1.75rem);
   --stage: min(var(--column), 100dvh - 80px - var(--coach-room));
   display: grid;
   grid-template-columns: var(--column) var(--side);
@@ -57,6 +62,7 @@ h1 {
   display: grid;
   justify-items: center;
   min-width: 0;
+  max-height: 60px;
   padding: 3px 0 6px;
   border: 1px solid var(--line);
   border-radius: 10px;
@@ -70,6 +76,7 @@ h1 {
 .days .stars { font-size: 10px }
 
 .tools { display: flex }
+.tools button { width: min(var(--control-height), 44px); min-height: min(var(--control-height), 44px) }
 .tools button[aria-pressed] { background: none }
 .tools button:enabled { color: var(--cream) }
 .tools svg { width: 20px; height: 20px }

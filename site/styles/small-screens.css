@@ -22,6 +22,7 @@
    nothing to say while one is up. */
 @media (max-aspect-ratio: 1/1), (max-height: 540px), (max-width: 760px) {
   .chip, .coach, .note p, .steps { font-size: 0.8rem }
+  .help .steps { font-size: 0.8em }
 
   .note {
     inset: auto calc((100% - var(--room, 100%)) / 2) calc(-1 * var(--coach-room));
@@ -51,13 +52,15 @@
   .steps { gap: 8px; padding-top: 6px }
 }
 
-/* Upright, the map goes above the swarm and the touch buttons below it. The swarm gives up to 20px
-   of its room to the coach, unless the whole page fits without that. */
+/* Upright, the map goes above the swarm and the touch buttons below it. The swarm gives up some of
+   its room to the coach, unless the whole page fits without that. */
 @media (max-aspect-ratio: 1/1) {
+  :root { --room-for-words: min(100dvh / 45, 100vw / 25) }
+
   main {
     --room: max(min(100vw - 16px, (100dvh - 140px) / 1.42, 100dvh - 300px), 280px);
-    --all-the-rest: calc(max(var(--room) * 0.42, 168px) + 218px);
-    --stage: clamp(var(--room) - 20px, 100dvh - var(--all-the-rest), var(--room));
+    --all-the-rest: calc(max(var(--room) * 0.42, 168px, 10.5rem) + 190px + var(--coach-room));
+    --stage: clamp(var(--room) + 8px - var(--coach-room), 100dvh - var(--all-the-rest), var(--room));
     grid-template:
       "title title tools" 44px
       "map tally tally" auto
@@ -75,7 +78,7 @@
 
 /* The buttons have nothing to do yet, so the briefing covers them and leaves the dance in view. */
 @media (max-aspect-ratio: 1/1) and (any-pointer: coarse) {
-  .note.briefing { bottom: -90px; z-index: 1 }
+  .note.briefing { bottom: calc(-62px - var(--coach-room)); z-index: 1 }
 }
 
 /* On its side, a phone has the swarm under one thumb and the buttons under the other. */
