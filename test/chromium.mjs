@@ -44,6 +44,7 @@ async function sendTo(sessionId, method, params = {}) {
 }
 
 export const send = (method, params) => sendTo(sessionId, method, params);
+export const sendToBrowser = (method, params) => sendTo(undefined, method, params);
 
 export async function inPage(expression) {
   const reply = await send("Runtime.evaluate", { expression, awaitPromise: true, returnByValue: true });
@@ -68,12 +69,12 @@ const setup = `
 `;
 
 // Runs `steps` with a blank tab in a new Chromium.
-export async function inChromium(steps) {
+export async function inChromium(steps, flags = []) {
   const profile = mkdtempSync(join(tmpdir(), "hollow-oak-"));
   const sandbox = process.env.STET_NO_BROWSER_SANDBOX === "1" ? ["--no-sandbox"] : [];
   chromium = spawn(
     process.env.CHROME_PATH ?? "chromium",
-    ["--headless", "--remote-debugging-pipe", `--user-data-dir=${profile}`, ...sandbox],
+    ["--headless", "--remote-debugging-pipe", `--user-data-dir=${profile}`, ...sandbox, ...flags],
     { stdio: ["ignore", "ignore", "pipe", "pipe", "pipe"], timeout: 120_000 },
   );
 
@@ -81,8 +82,8 @@ export async function inChromium(steps) {
   chromium.stderr.resume();
   listen();
   try {
-    const { targetId } = await sendTo(undefined, "Target.createTarget", { url: "about:blank" });
-    ({ sessionId } = await sendTo(undefined, "Target.attachToTarget", { targetId, flatten: true }));
+    const { targetId } = await sendToBrowser("Target.createTarget", { url: "about:blank" });
+    ({ sessionId } = await sendToBrowser("Target.attachToTarget", { targetId, flatten: true }));
     await send("Page.enable");
     await send("Page.addScriptToEvaluateOnNewDocument", { source: setup });
     await steps();
