@@ -1,15 +1,15 @@
 #!/usr/bin/env node
-// Restarts Chromium's graphics, which wipes every canvas, and sees that the pictures come back.
+// Restarts Chromium's graphics, which wipes its canvases, and sees that it makes no difference.
 import assert from "node:assert/strict";
 import { setTimeout as sleep } from "node:timers/promises";
 import {
-  chooseDay, click, inChromium, inPage, play, sendToBrowser, startDay, text, visit,
+  chooseDay, click, element, inChromium, inPage, play, send, sendToBrowser, startDay, text, visit,
 } from "./chromium.mjs";
 
-// These have Chromium keep its canvases on a GPU, which it emulates.
+// These have Chromium keep its canvases on a GPU, which it emulates, however often that crashes.
 const onGpu = [
   "--enable-gpu", "--use-angle=swiftshader", "--enable-unsafe-swiftshader", "--ignore-gpu-blocklist",
-  "--enable-gpu-rasterization",
+  "--enable-gpu-rasterization", "--disable-gpu-process-crash-limit",
 ];
 
 // This runs in the page. It reads a copy, since a canvas that's read is moved off the GPU.
@@ -34,27 +34,72 @@ async function skip(seconds) {
   })()`);
 }
 
-// Returns once the browser has restored every canvas.
-async function resetGraphics() {
+// Returns once the browser has restored every canvas that it lost. `meanwhile` runs in the page, as
+// soon as the first is lost.
+async function resetGraphics(meanwhile = "") {
   await inPage(`
-    var restored = new Set();
+    var lost = new Set(), restored = new Set();
+    addEventListener("contextlost", (event) => lost.add(event.target), true);
     addEventListener("contextrestored", (event) => restored.add(event.target), true);
+    addEventListener("contextlost", () => { ${meanwhile} }, { capture: true, once: true });
   `);
   await sendToBrowser("Browser.crashGpuProcess");
-  for (let tries = 0; !(await inPage(`${canvases}.every((it) => restored.has(it))`)); tries++) {
+  const isOver = "restored.size > 0 && [...lost].every((it) => restored.has(it) || !it.isConnected)";
+  for (let tries = 0; !(await inPage(isOver)); tries++) {
     assert.ok(tries < 300, "the browser didn't lose and restore its canvases");
     await sleep(100);
   }
 }
 
-await inChromium(async () => {
-  await visit(1280, 800);
+// Chromium loses only what's on the GPU. This does what a browser would that lost every canvas.
+const wipeEveryCanvas = (meanwhile = "") => inPage(`
+  ${meanwhile};
+  for (const canvas of ${canvases}) {
+    canvas.getContext("2d").reset();
+    for (const type of ["contextlost", "contextrestored"]) canvas.dispatchEvent(new Event(type));
+  }
+`);
+
+const space = (type) => send("Input.dispatchKeyEvent", { type, key: " ", code: "Space" });
+
+// Plays the same game each time, with `upset` at several moments. Returns every canvas and all of
+// the words, as they were a frame after each.
+async function playThrough(upset) {
+  const seen = {};
+  async function look(moment) {
+    await play(1);
+    seen[moment] = [await pictures(), await text("main")];
+  }
+
+  await visit(800, 560);
   await startDay(5);
   await skip(20);
   await click("[aria-label=Pause]");
-  const before = [await pictures(), await text("main")];
+  await upset();
+  await look("paused");
   assert.equal(await text("[role=timer]"), "0:20");
-  await resetGraphics();
-  await play(1);
-  assert.deepEqual([await pictures(), await text("main")], before);
+
+  await click(".paused button");
+  await space("keyDown");
+  await skip(1);
+  await upset();
+  await look("in a run");
+  await space("keyUp");
+  await skip(2);
+  await look("after that run");
+  assert.match(await text("#danced"), /, 1\.1 s$/);
+
+  await chooseDay(6);
+  await upset();
+  await look("on a briefing");
+
+  await upset(`${element(".days button:nth-child(7)")}.click()`);
+  await look("on a day that was chosen while the graphics were gone");
+  return seen;
+}
+
+await inChromium(async () => {
+  const undisturbed = await playThrough((meanwhile = "") => inPage(meanwhile));
+  assert.deepEqual(await playThrough(resetGraphics), undisturbed);
+  assert.deepEqual(await playThrough(wipeEveryCanvas), undisturbed);
 }, onGpu);
