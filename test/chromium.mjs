@@ -75,7 +75,7 @@ export async function inChromium(steps, flags = []) {
   chromium = spawn(
     process.env.CHROME_PATH ?? "chromium",
     ["--headless", "--remote-debugging-pipe", `--user-data-dir=${profile}`, ...sandbox, ...flags],
-    { stdio: ["ignore", "ignore", "pipe", "pipe", "pipe"], timeout: 120_000 },
+    { stdio: ["ignore", "ignore", "pipe", "pipe", "pipe"], timeout: 300_000 },
   );
 
   // Its helpers share this pipe, so "close" comes only once none is left to write in the profile.

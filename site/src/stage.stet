@@ -2,6 +2,7 @@
 import browser
 import icons { Icon }
 import ./rules/wording
+import ./backdrop { Backdrop }
 import ./cards { Card }
 import ./input
 import ./paint/bough
@@ -21,19 +22,13 @@ fn animate(canvas: HTMLCanvasElement) {
 pub view Stage() {
   <div class="stage">
     <div class="layers">
-      <canvas
+      <Backdrop width="1480" height="1480" on.paint={bough.paint_sky(value)}/>
+      <Backdrop
         width="1480"
         height="1480"
-        aria-hidden="true"
-        on.mount={bough.paint_sky(element)}
-      ></canvas>
-      <canvas
-        width="1480"
-        height="1480"
-        aria-hidden="true"
         class.gone={play.phase is :over(_)}
-        on.mount={bough.paint_cluster(element)}
-      ></canvas>
+        on.paint={bough.paint_cluster(value)}
+      />
       <Floor/>
     </div>
     if play.phase == :briefing { <p class="chip left">"Demonstration"</p> } else { <Gauges/> }

@@ -1,5 +1,6 @@
 // The column beside the swarm, with the map and the count of supporters.
 import browser
+import ./backdrop { Backdrop }
 import ./paint/chart
 import ./paint/country
 import ./play
@@ -17,14 +18,13 @@ fn animate(canvas: HTMLCanvasElement) {
 
 pub view Chart() {
   <div class="layers map">
-    <canvas
+    <Backdrop
       id="country"
       key={play.day}
       width="960"
       height="960"
-      aria-hidden="true"
-      on.mount={country.paint(element, play.game.level)}
-    ></canvas>
+      on.paint={country.paint(value, play.game.level)}
+    />
     <canvas
       id="chart"
       width="960"

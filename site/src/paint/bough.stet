@@ -1,4 +1,4 @@
-// The backdrop to the dance: a swarm hanging from a bough. It's painted once.
+// The backdrop to the dance: a swarm hanging from a bough. It's the same every time.
 import browser
 import math { pi, tau }
 import random { Rng }

@@ -1,4 +1,4 @@
-// The backdrop to the map: fields, a river, woods and the day's homes. It's painted once a day.
+// The backdrop to the map: fields, a river, woods and the day's homes. It's the same all day.
 import browser
 import math { tau }
 import random { Rng }
