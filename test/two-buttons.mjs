@@ -11,13 +11,13 @@ const listeners = `
   addEventListener("contextmenu", (event) => menus.push(event.defaultPrevented));
 `;
 
-const bits = { left: 1, right: 2 };
+const bits = { left: 1, right: 2, middle: 4 };
 let pointer, buttons = 0;
 const mouse = (type, more) => send("Input.dispatchMouseEvent", { type, ...pointer, buttons, ...more });
 
 async function pointAt(x, y) {
   pointer = await onSwarm(x, y);
-  await mouse("mouseMoved", { button: buttons & 1 ? "left" : buttons ? "right" : "none" });
+  await mouse("mouseMoved", { button: Object.keys(bits).find((it) => buttons & bits[it]) ?? "none" });
 }
 
 async function press(button) {
@@ -89,4 +89,21 @@ await inChromium(async () => {
   await play(1);
   assert.match(await text(".signal"), /^\d\.\d s$/);
   assert.equal(await inPage("beeps"), 1);
+  await release("right");
+
+  // The left button's waggle ends off the picture, though another button was first pressed there.
+  for (const other of ["right", "middle"]) {
+    await startDay(1);
+    await pointAt(-385, 0);
+    await press(other);
+    await pointAt(0, -200);
+    await press("left");
+    await release(other);
+    await play(10);
+    await pointAt(-385, 0);
+    await release("left");
+    await play(20);
+    assert.match(await text("#danced"), /, (0\.[6-9]|1\.[01]) s$/, `after the ${other} button`);
+    assert.doesNotMatch(await text(".coach"), /The map ends there/);
+  }
 });
