@@ -1,7 +1,7 @@
 #!/usr/bin/env node
-// Holds both of the mouse's buttons in Chromium, and counts the beeps, which a page test can't do.
+// Holds two of the mouse's buttons at once in Chromium, and counts the beeps, which a page test can't do.
 import assert from "node:assert/strict";
-import { element, inChromium, inPage, onSwarm, play, send, startDay, text, visit } from "./chromium.mjs";
+import { box, element, inChromium, inPage, onSwarm, play, send, startDay, text, visit } from "./chromium.mjs";
 
 const listeners = `
   var beeps = 0;
@@ -15,8 +15,10 @@ const bits = { left: 1, right: 2, middle: 4 };
 let pointer, buttons = 0;
 const mouse = (type, more) => send("Input.dispatchMouseEvent", { type, ...pointer, buttons, ...more });
 
-async function pointAt(x, y) {
-  pointer = await onSwarm(x, y);
+const pointAt = async (x, y) => moveTo(await onSwarm(x, y));
+
+async function moveTo(place) {
+  pointer = place;
   await mouse("mouseMoved", { button: Object.keys(bits).find((it) => buttons & bits[it]) ?? "none" });
 }
 
@@ -36,6 +38,27 @@ async function walkToTheScout() {
   await play(15);
   await pointAt(-128, 178);
 }
+
+// Ways to begin a waggle at `start`, with another button in play or without.
+const beginnings = (start, outside) => ({
+  "the left alone": () => press("left"),
+  ...Object.fromEntries(["right", "middle"].flatMap((other) => [
+    [`the left, then the ${other}`, async () => { await press("left"); await press(other); }],
+    [`the ${other}, then the left`, async () => { await press(other); await press("left"); }],
+    ...[false, true].map((isLetGo) => [
+      `the ${other} from outside${isLetGo ? ", let go after" : ", then"} the left`,
+      async () => {
+        await moveTo(outside);
+        await press(other);
+        await moveTo(start);
+        await press("left");
+        if (isLetGo) await release(other);
+      },
+    ]),
+  ])),
+});
+
+const space = (type) => send("Input.dispatchKeyEvent", { type, key: " ", code: "Space" });
 
 await inChromium(async () => {
   await visit(1280, 800);
@@ -106,4 +129,42 @@ await inChromium(async () => {
     assert.match(await text("#danced"), /, (0\.[6-9]|1\.[01]) s$/, `after the ${other} button`);
     assert.doesNotMatch(await text(".coach"), /The map ends there/);
   }
+
+  // However it began, and wherever it's let go, the run lasts just as long as the left button. With
+  // a touch screen, a mouse can press the waggle button too.
+  await send("Emulation.setTouchEmulationEnabled", { enabled: true });
+  await visit(800, 560);
+  const outside = await onSwarm(-385, 0), swarm = await onSwarm(0, -280), button = await box(".waggle");
+  const starts = { "the swarm": swarm, "the button": { x: button.x + 20, y: button.y + 20 } };
+  const found = [];
+  for (const [from, start] of Object.entries(starts)) {
+    const ends = { "there": start, "on the page": outside, "out of the window": { x: -40, y: 300 } };
+    for (const [to, end] of Object.entries(ends)) {
+      for (const [how, begin] of Object.entries(beginnings(start, outside))) {
+        await startDay(1);
+        await moveTo(start);
+        await begin();
+        await play(3);
+        await moveTo(end);
+        await release("left");
+        await play(1);
+        if (!(await text("#danced")).endsWith(", 0.3 s")) found.push(`${how}, on ${from}, let go ${to}`);
+        for (const other of ["right", "middle"]) if (buttons & bits[other]) await release(other);
+      }
+    }
+  }
+
+  assert.deepEqual(found, []);
+
+  // Space keeps her waggling, until it's let go too.
+  await startDay(1);
+  await beginnings(swarm, outside)["the right from outside, let go after the left"]();
+  await space("keyDown");
+  await play(3);
+  await moveTo(outside);
+  await release("left");
+  await play(4);
+  await space("keyUp");
+  await play(1);
+  assert.match(await text("#danced"), /, 0\.7 s$/);
 });
