@@ -49,6 +49,7 @@ view Page() {
   // The right button signals, and a waggle may have taken the pointer off the swarm.
   <main
     class="dark"
+    on.mount={input.hear_mouse_releases()}
     on.keydown={input.press_key(event)}
     on.keyup={input.release_key(event)}
     on.touchstart={taps.note_landing(event.handle)}

@@ -51,12 +51,12 @@ pub fn source_of(event: PointerEvent) -> Source {
 pub fn move_or_press_pointer(event: PointerEvent) {
   spot = Vector { x: event.x, y: event.y } * (bough.size / event.width) - bough.origin
   play.point_at(source_of(event), spot)
-  if event.touch { return }
-  match event.button {
-    0 => if is_down(event, 1) { play.hold(:mouse, :waggle) } else { play.let_go(:mouse) }
-    2 => if is_down(event, 2) { play.give_signal() }
-    else => {}
-  }
+  waggle_at_left_press(event)
+  if event.button == 2 and is_down(event, 2) { play.give_signal() }
+}
+
+pub fn waggle_at_left_press(event: PointerEvent) {
+  if not event.touch and event.button == 0 and is_down(event, 1) { play.hold(:mouse, :waggle) }
 }
 
 // The browser has a bit for each button that's down: 1 for the left, and 2 for the right.
@@ -64,6 +64,11 @@ fn is_down(event: PointerEvent, bit: Int) -> Bool {
   browser.event_of(event.handle)?.as<MouseEvent>() is some(mouse) and (mouse.buttons & bit) != 0
 }
 
-pub fn release_pointer(event: PointerEvent) {
-  if event.touch { play.stop_pointing(source_of(event)) } else { play.let_go(:mouse) }
+// Only the window is sure to hear that the left button is let go. An element follows the pointer
+// outside its edges only if the first of the buttons was pressed on it.
+pub fn hear_mouse_releases() {
+  window.on_pointerup(event => if event.pointer_type != "touch" { play.let_go(:mouse) })
+  window.on_pointermove(event => {
+    if event.button == 0 and (event.buttons & 1) == 0 { play.let_go(:mouse) }
+  })
 }

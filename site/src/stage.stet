@@ -50,7 +50,7 @@ view Floor() {
     on.mount={await animate(element)}
     on.pointerdown={input.move_or_press_pointer(event)}
     on.pointermove={input.move_or_press_pointer(event)}
-    on.pointerup={input.release_pointer(event)}
+    on.pointerup={if event.touch { play.stop_pointing(input.source_of(event)) }}
     on.pointerleave={play.stop_pointing(input.source_of(event))}
     on.pointercancel={play.interrupt()}
   ></canvas>
@@ -97,7 +97,7 @@ view WaggleButton() {
     class="waggle primary"
     disabled={play.phase != :dancing}
     on.pointerdown={play.hold(input.source_of(event), :waggle)}
-    on.pointermove={}
+    on.pointermove={input.waggle_at_left_press(event)}
     on.pointerup={play.let_go(input.source_of(event))}
     on.pointercancel={play.interrupt()}
     on.contextmenu={event.prevent_default()}
