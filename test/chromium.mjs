@@ -108,6 +108,8 @@ export async function visit(width, height) {
   while (!(await inPage(`${element(".briefing")} !== null`))) await sleep(50);
 }
 
+export const space = (type) => send("Input.dispatchKeyEvent", { type, key: " ", code: "Space" });
+
 export async function click(selector) {
   await inPage(`${element(selector)}.click()`);
   await play(1);

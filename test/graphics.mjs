@@ -3,7 +3,7 @@
 import assert from "node:assert/strict";
 import { setTimeout as sleep } from "node:timers/promises";
 import {
-  chooseDay, click, element, inChromium, inPage, play, send, sendToBrowser, startDay, text, visit,
+  chooseDay, click, element, inChromium, inPage, play, sendToBrowser, space, startDay, text, visit,
 } from "./chromium.mjs";
 
 // These have Chromium keep its canvases on a GPU, which it emulates, however often that crashes.
@@ -59,8 +59,6 @@ const wipeEveryCanvas = (meanwhile = "") => inPage(`
     for (const type of ["contextlost", "contextrestored"]) canvas.dispatchEvent(new Event(type));
   }
 `);
-
-const space = (type) => send("Input.dispatchKeyEvent", { type, key: " ", code: "Space" });
 
 // Plays the same game each time, with `upset` at several moments. Returns every canvas and all of
 // the words, as they were a frame after each.

@@ -1,7 +1,9 @@
 #!/usr/bin/env node
 // Holds two of the mouse's buttons at once in Chromium, and counts the beeps, which a page test can't do.
 import assert from "node:assert/strict";
-import { box, element, inChromium, inPage, onSwarm, play, send, startDay, text, visit } from "./chromium.mjs";
+import {
+  box, element, inChromium, inPage, onSwarm, play, send, space, startDay, text, visit,
+} from "./chromium.mjs";
 
 const listeners = `
   var beeps = 0;
@@ -57,8 +59,6 @@ const beginnings = (start, outside) => ({
     ]),
   ])),
 });
-
-const space = (type) => send("Input.dispatchKeyEvent", { type, key: " ", code: "Space" });
 
 await inChromium(async () => {
   await visit(1280, 800);
