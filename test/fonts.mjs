@@ -6,7 +6,12 @@ import {
 } from "./chromium.mjs";
 
 const setFont = (size) => send("Page.setFontSizes", { fontSizes: { standard: size } });
-const setTouch = (enabled) => send("Emulation.setTouchEmulationEnabled", { enabled });
+
+// A phone's scrollbar takes no room.
+async function setTouch(enabled) {
+  await send("Emulation.setTouchEmulationEnabled", { enabled });
+  await send("Emulation.setScrollbarsHidden", { hidden: enabled });
+}
 
 // This runs in the page. It says which of the parts are cut off, overlap, or spill their words.
 function faultsOf(selector) {
@@ -101,6 +106,13 @@ await inChromium(async () => {
 
   await chooseDay(1);
   assert.deepEqual(await faults(".note h2, .note button, .short-day"), []);
+
+  // Where the whole page can fit, the row of days does too.
+  for (const [width, height] of [[532, 966], [666, 1149]]) {
+    await resize(width, height);
+    await startDay(6);
+    assert.deepEqual(await faults(".days"), [], `${width}x${height}`);
+  }
 
   await setTouch(false);
   await resize(960, 545);

@@ -59,7 +59,8 @@
 
   main {
     --room: max(min(100vw - 16px, (100dvh - 140px) / 1.42, 100dvh - 300px), 280px);
-    --all-the-rest: calc(max(var(--room) * 0.42, 168px, 10.5rem) + 190px + var(--coach-room));
+    --days: clamp(52px, 3.25rem, 61px);
+    --all-the-rest: calc(max(var(--room) * 0.42, 168px, 10.5rem) + var(--coach-room) + var(--days) + 138px);
     --stage: clamp(var(--room) + 8px - var(--coach-room), 100dvh - var(--all-the-rest), var(--room));
     grid-template:
       "title title tools" 44px
