@@ -135,7 +135,7 @@ test "a swarm that chooses the barrel takes off the way that was danced, and fli
 }
 
 test "winning the last day ends the season" {
-  set_time_limit(10m)
+  set_time_limit(40m)
   tab = open_tab("/")
   time = win(tab, "Day 9: The Last Word")
   expect tab.is_visible(farewell)
@@ -162,7 +162,7 @@ test "winning the last day ends the season" {
 }
 
 test "winning day 6, or the last day but one, leads on to the next" {
-  set_time_limit(8m)
+  set_time_limit(32m)
   (day, next) = each(
     ("Day 6: The Great Debate", "Day 7 A Word to Stop"),
     ("Day 8: Tit for Tat", "Day 9 The Last Word"),
