@@ -1,17 +1,17 @@
-import test_tabs { BrowserTab, css, open_blank_tab, open_tab, role, wait }
-import ./helpers { map_color, start_dancing, text_of, white }
+import test_tabs { BrowserTab, css, role, wait }
+import ./helpers { Device, map_color, open_page, phone, start_day, text_of, white }
 
 with test_tabs
 
 test "the swarm is painted, with the player's bee on it" {
-  tab = open_tab("/")
+  tab = open_page()
   floor = tab.bounding_box(css("#floor"))
   expect tab.color_at(css("#floor"), floor.width * 0.5, floor.height * 390.0 / 740.0).a > 200
   expect tab.color_at(css("#floor"), 2.0, 2.0).a == 0
 }
 
 test "the first day starts with one supporter, and says the way to the oak" {
-  tab = start_dancing()
+  tab = start_day(1)
   expect tab.is_visible("First to 20 supporters")
   expect text_of(tab, ".tally li") == "Hollow Oak 1"
   (bar, filled) = (tab.bounding_box(css(".bar")), tab.bounding_box(css(".bar > div")))
@@ -20,7 +20,7 @@ test "the first day starts with one supporter, and says the way to the oak" {
 }
 
 test "opening the help pauses the game, and Escape closes only the help" {
-  tab = start_dancing()
+  tab = start_day(1)
   tab.click("How to play")
   expect tab.has_text(role(:dialog), "Each second of waggling means 500 meters.")
   expect tab.has_text(role(:dialog), "It reaches two bee lengths (72 units, on a swarm 600 across)")
@@ -33,8 +33,7 @@ test "opening the help pauses the game, and Escape closes only the help" {
 test "on a small screen, the help opens at its beginning" {
   set_time_limit(2m)
   (width, height) = each((375, 667), (844, 390))
-  tab = open_tab("/")
-  tab.resize(width, height)
+  tab = open_page(device: Device { width, height })
   tab.click("How to play")
   expect tab.bounding_box(css(".help h2")).y >= tab.bounding_box(role(:dialog)).y
 }
@@ -42,12 +41,7 @@ test "on a small screen, the help opens at its beginning" {
 test "on a phone, the swarm, the map, the tally and the waggle button are all in view" {
   set_time_limit(2m)
   (width, height) = each((375, 667), (844, 390))
-  tab = open_blank_tab()
-  tab.add_touch_screen()
-  tab.resize(width, height)
-  tab.visit("/")
-  tab.tap("Day 6: The Great Debate, 0 stars")
-  tab.tap("Dance")
+  tab = start_day(6, device: phone(width, height))
   expect not tab.overflows_horizontally(css("html"))
   boxes = ["#floor", "#chart", ".tally", ".waggle"].map(part => tab.bounding_box(css(part)))
   for index, box in boxes {
@@ -57,7 +51,7 @@ test "on a phone, the swarm, the map, the tally and the waggle button are all in
 }
 
 test "the sound stays off once it's turned off, and waggling doesn't turn it back on" {
-  tab = start_dancing()
+  tab = start_day(1)
   expect tab.attribute("Sound", "aria-pressed") == "true"
   tab.click("Sound")
   tab.press("space")
@@ -68,8 +62,7 @@ test "the sound stays off once it's turned off, and waggling doesn't turn it bac
 
 test "clicking and typing at random breaks nothing" {
   set_time_limit(3m)
-  tab = start_dancing()
-  tab.set_frame_rate(2)
+  tab = start_day(1, frame_rate: 2)
   tab.run_random_steps(25)
   expect tab.is_visible("Dance for the Hollow Oak")
 }
@@ -88,10 +81,8 @@ fn marks_a_run_near_the_oak(tab: BrowserTab) -> Bool {
 test "the demonstration dances by itself, unless less motion has been asked for" {
   set_time_limit(2m)
   is_reduced = each(false, true)
-  tab = open_blank_tab()
+  tab = open_page()
   tab.set_reduced_motion(is_reduced)
-  tab.visit("/")
-  tab.set_frame_rate(10)
   wait(3s)
   expect marks_a_run_near_the_oak(tab) == not is_reduced
 

@@ -1,7 +1,7 @@
-import test_tabs { BrowserTab, TestColor, css, open_tab, role, wait }
+import test_tabs { BrowserTab, TestColor, css, role, wait }
 import ./helpers {
-  barrel_purple, chimney_red, dance_to_the_end, farewell, floor_color, map_color, point,
-  start_dancing, text_of, win,
+  barrel_purple, chimney_red, dance_to_the_end, day_button, farewell, floor_color, map_color, point,
+  start_day, text_of, win,
 }
 import ./rules/vector { Vector, turn_between }
 
@@ -31,7 +31,7 @@ fn angle_of_bees(tab: BrowserTab) -> F64 {
 
 test "a good dance wins the first day, and leads on to the second" {
   set_time_limit(3m)
-  tab = start_dancing()
+  tab = start_day(1)
   verdicts = dance_to_the_end(tab, 40.0, 1600ms)
   time = tab.texts(role(:timer))[0]
   expect text_of(tab, ".tally li") == "Hollow Oak 20"
@@ -56,26 +56,25 @@ test "a good dance wins the first day, and leads on to the second" {
 
   tab.reload()
   expect text_of(tab, ".note h2") == "Day 2 A Rival"
-  tab.click("Day 1: First Steps, 3 stars")
+  expect tab.name_of(day_button(1)) == "Day 1: First Steps, 3 stars"
+  tab.click(day_button(1))
   expect tab.is_visible("Your best time is {time}.")
 }
 
 test "a win is kept under the day that was won" {
   set_time_limit(3m)
-  tab = open_tab("/")
-  tab.click("Day 2: A Rival, 0 stars")
-  tab.click("Dance")
+  tab = start_day(2)
   _ = dance_to_the_end(tab, 295.0, 1700ms)
   time = tab.texts(role(:timer))[0]
   tab.reload()
   expect text_of(tab, ".note h2") == "Day 1 First Steps" and tab.count(css(".best")) == 0
-  tab.click(css(".days button:nth-child(2)"))
+  tab.click(day_button(2))
   expect text_of(tab, ".best") == "Your best time is {time}."
 }
 
 test "the outcome isn't skipped by a player who is still holding Space when it appears" {
   set_time_limit(3m)
-  tab = start_dancing()
+  tab = start_day(1)
   _ = dance_to_the_end(tab, 40.0, 1600ms)
   tab.key_down("space")
   wait(3500ms)
@@ -86,12 +85,9 @@ test "the outcome isn't skipped by a player who is still holding Space when it a
 
 test "dancing the way to the chimney loses the day, and sets no record" {
   set_time_limit(3m)
-  tab = open_tab("/")
-  tab.click("Day 2: A Rival, 0 stars")
-  tab.click("Dance")
+  tab = start_day(2)
 
   // The scout waits about here for her first run.
-  tab.set_frame_rate(10)
   for spot in [Vector { x: 117.0, y: 138.0 }, Vector {}] {
     point(tab, spot)
     wait(1500ms)
@@ -106,7 +102,7 @@ test "dancing the way to the chimney loses the day, and sets no record" {
   expect tab.texts(css(".outcome dd"))[2..] == ["0 of {runs}", "1"]
   expect tab.texts(css(".outcome dt"))[3] == "Dancers stopped"
   expect tab.texts(css(".outcome button")) == ["Dance again"] and not tab.is_visible(farewell)
-  expect tab.is_visible("Day 2: A Rival, 0 stars")
+  expect tab.name_of(day_button(2)) == "Day 2: A Rival, 0 stars"
 
   wait(1s)
   expect colors_around(tab, 130.0, 650.0).has(chimney_red)
@@ -118,9 +114,7 @@ test "dancing the way to the chimney loses the day, and sets no record" {
 // The barrel is 800 meters away at 100°, and the sun is at 240°, so its dance is 140° to the left.
 test "a swarm that chooses the barrel takes off the way that was danced, and flies to the barrel" {
   set_time_limit(3m)
-  tab = open_tab("/")
-  tab.click("Day 5: By Heart, 0 stars")
-  tab.click("Dance")
+  tab = start_day(5)
   _ = dance_to_the_end(tab, -140.0, 1800ms)
   expect text_of(tab, ".tally li") == "Hollow Oak 1|Damp Barrel 30"
 
@@ -136,8 +130,8 @@ test "a swarm that chooses the barrel takes off the way that was danced, and fli
 
 test "winning the last day ends the season" {
   set_time_limit(40m)
-  tab = open_tab("/")
-  time = win(tab, "Day 9: The Last Word")
+  tab = start_day(9)
+  time = win(tab)
   expect tab.is_visible(farewell)
   expect tab.texts(css(".outcome button")) == ["Dance again"] and tab.is_focused("Dance again")
 
@@ -156,20 +150,16 @@ test "winning the last day ends the season" {
 
   tab.reload()
   for day in 1..=9 {
-    tab.click(css(".days button:nth-child({day})"))
+    tab.click(day_button(day))
     expect text_of(tab, ".best") == if day == 9 { "Your best time is {time}." } else { "" }
   }
 }
 
 test "winning day 6, or the last day but one, leads on to the next" {
   set_time_limit(32m)
-  (day, next) = each(
-    ("Day 6: The Great Debate", "Day 7 A Word to Stop"),
-    ("Day 8: Tit for Tat", "Day 9 The Last Word"),
-  )
-
-  tab = open_tab("/")
-  _ = win(tab, day)
+  (day, next) = each((6, "Day 7 A Word to Stop"), (8, "Day 9 The Last Word"))
+  tab = start_day(day)
+  _ = win(tab)
   expect not tab.is_visible(farewell)
   expect tab.texts(css(".outcome button")) == ["Next day", "Dance again"]
   tab.click("Next day")

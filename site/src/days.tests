@@ -1,5 +1,8 @@
-import test_tabs { TestColor, becomes_true, css, open_blank_tab, open_tab, wait }
-import ./helpers { chimney_red, map_color, point, start_dancing, text_of, waggle_toward }
+import test_tabs { TestColor, becomes_true, css, wait }
+import ./helpers {
+  chimney_red, day_button, every_day_won_in, map_color, open_page, point, start_day, text_of,
+  waggle_toward,
+}
 import ./rules/vector { Vector }
 
 with test_tabs
@@ -7,13 +10,13 @@ with test_tabs
 fn is_gold(color: TestColor) -> Bool { color.r > 230 and 190 < color.g < 230 and color.b < 110 }
 
 test "choosing a day in the middle of a game shows that day's briefing, sun and oak" {
-  tab = start_dancing()
+  tab = start_day(1)
   tab.key_down("space")
   wait(500ms)
 
   // This is the south half of the third day's oak, which is 850 meters away at 160°.
   expect not is_gold(map_color(tab, "#country", 291.0, -870.0))
-  tab.click("Day 3: Morning Sun, 0 stars")
+  tab.click(day_button(3))
   wait(100ms)
   expect is_gold(map_color(tab, "#country", 291.0, -870.0))
   expect is_gold(map_color(tab, "#chart", 1200.0, 0.0))
@@ -22,21 +25,21 @@ test "choosing a day in the middle of a game shows that day's briefing, sun and 
   expect text_of(tab, "#needed") == "70° right, 1.7 s"
 }
 
-test "each day shows its own quorum, and a tally for each of its sites" {
-  tab = open_tab("/")
-  tab.set_frame_rate(2)
-  for (day, quorum, tallies) in [
-    ("Day 2: A Rival", 30, "Hollow Oak 1|Sooty Chimney 1"),
-    ("Day 3: Morning Sun", 30, "Hollow Oak 1|Tiny Birdhouse 1"),
-    ("Day 4: The Long Way", 30, "Hollow Oak 1|Sooty Chimney 1|Damp Barrel 1"),
-    ("Day 5: By Heart", 30, "Hollow Oak 1|Damp Barrel 1"),
-    ("Day 6: The Great Debate", 30, "Hollow Oak 1|Sooty Chimney 1|Tiny Birdhouse 1|Damp Barrel 1"),
-    ("Day 7: A Word to Stop", 30, "Hollow Oak 1|Tiny Birdhouse 1"),
-    ("Day 8: Tit for Tat", 30, "Hollow Oak 1|Damp Barrel 1|Sooty Chimney 1"),
-    ("Day 9: The Last Word", 30, "Hollow Oak 1|Tiny Birdhouse 1|Damp Barrel 1|Sooty Chimney 1"),
-    ("Day 1: First Steps", 20, "Hollow Oak 1"),
+test "each day shows its own title and quorum, and a tally for each of its sites" {
+  tab = open_page(frame_rate: 2)
+  for (day, title, quorum, tallies) in [
+    (2, "A Rival", 30, "Hollow Oak 1|Sooty Chimney 1"),
+    (3, "Morning Sun", 30, "Hollow Oak 1|Tiny Birdhouse 1"),
+    (4, "The Long Way", 30, "Hollow Oak 1|Sooty Chimney 1|Damp Barrel 1"),
+    (5, "By Heart", 30, "Hollow Oak 1|Damp Barrel 1"),
+    (6, "The Great Debate", 30, "Hollow Oak 1|Sooty Chimney 1|Tiny Birdhouse 1|Damp Barrel 1"),
+    (7, "A Word to Stop", 30, "Hollow Oak 1|Tiny Birdhouse 1"),
+    (8, "Tit for Tat", 30, "Hollow Oak 1|Damp Barrel 1|Sooty Chimney 1"),
+    (9, "The Last Word", 30, "Hollow Oak 1|Tiny Birdhouse 1|Damp Barrel 1|Sooty Chimney 1"),
+    (1, "First Steps", 20, "Hollow Oak 1"),
   ] {
-    tab.click("{day}, 0 stars")
+    expect tab.name_of(day_button(day)) == "Day {day}: {title}, 0 stars"
+    tab.click(day_button(day))
     expect text_of(tab, ".tally h2") == "First to {quorum} supporters"
     expect text_of(tab, ".tally li") == tallies
     bar = tab.bounding_boxes(css(".bar"))[0]
@@ -48,16 +51,13 @@ test "each day shows its own quorum, and a tally for each of its sites" {
 
 // The first day's oak is 450 meters east and 536 north.
 test "the gold around the oak covers the 110 meters from which it's found" {
-  tab = open_tab("/")
+  tab = open_page()
   expect is_gold(map_color(tab, "#country", 450.0, 536.0 - 95.0))
   expect not is_gold(map_color(tab, "#country", 450.0, 536.0 - 125.0))
 }
 
 test "a run is marked on the map by its angle from the sun" {
-  tab = open_tab("/")
-  tab.set_frame_rate(20)
-  tab.click("Day 3: Morning Sun, 0 stars")
-  tab.click("Dance")
+  tab = start_day(3)
   tab.key_down("space")
   wait(600ms)
   tab.key_up("space")
@@ -70,8 +70,7 @@ test "a run is marked on the map by its angle from the sun" {
 
 test "recruits cross the map the way that was danced, and not toward the oak" {
   set_time_limit(2m)
-  tab = start_dancing()
-  tab.set_frame_rate(10)
+  tab = start_day(1)
   for _ in 0..3 {
     point(tab, Vector {})
     wait(1s)
@@ -96,10 +95,7 @@ test "recruits fly home in the color of the site that they found, or in gray if 
   gray = TestColor { r: 124, g: 128, b: 120, a: 255 }
   (degrees, color) = each((130.0, chimney_red), (220.0, gray))
   angle = degrees.to_radians()
-  tab = open_tab("/")
-  tab.set_frame_rate(10)
-  tab.click("Day 2: A Rival, 0 stars")
-  tab.click("Dance")
+  tab = start_day(2)
   for _ in 0..4 {
     point(tab, Vector {})
     wait(1s)
@@ -111,45 +107,32 @@ test "recruits fly home in the color of the site that they found, or in gray if 
 }
 
 test "on day 6, the way to the oak turns as the sun moves" {
-  tab = open_tab("/")
-  tab.set_frame_rate(10)
-  tab.click("Day 6: The Great Debate, 0 stars")
-  tab.click("Dance")
+  tab = start_day(6)
   expect text_of(tab, "#needed") == "75° right, 1.6 s"
   wait(3s)
   expect text_of(tab, "#needed") == "72° right, 1.6 s"
 }
 
 test "saved times earn stars, and the page opens on the first day that isn't won" {
-  tab = open_blank_tab()
-  tab.store(:local, "hollow-oak-records", `{"best_seconds":[[0,71],[1,41],[3,55]]}`)
-  tab.visit("/")
+  tab = open_page(saved: `{"best_seconds":[[0,71],[1,41],[3,55]]}`)
   expect text_of(tab, ".note h2") == "Day 3 Morning Sun"
   earned = List.filled_by(6, day => tab.count(css(".days button:nth-child({day + 1}) .earned")))
   expect earned == [1, 2, 0, 3, 0, 0]
 }
 
 test "with times that were saved when the season had six days, the page opens on day 7" {
-  tab = open_blank_tab()
-  saved = `{"best_seconds":[[0,35],[1,41],[2,91],[3,55],[4,56],[5,80]]}`
-  tab.store(:local, "hollow-oak-records", saved)
-  tab.visit("/")
+  tab = open_page(saved: `{"best_seconds":[[0,35],[1,41],[2,91],[3,55],[4,56],[5,80]]}`)
   expect text_of(tab, ".note h2") == "Day 7 A Word to Stop"
   earned = List.filled_by(9, day => tab.count(css(".days button:nth-child({day + 1}) .earned")))
   expect earned == [3, 2, 1, 3, 2, 3, 0, 0, 0]
 }
 
 test "once every day is won, the page opens on the last" {
-  tab = open_blank_tab()
-  times = List.filled_by(9, day => "[{day},9]").join(",")
-  tab.store(:local, "hollow-oak-records", `{"best_seconds":[` + times + "]}")
-  tab.visit("/")
+  tab = open_page(saved: every_day_won_in(9))
   expect text_of(tab, ".note h2") == "Day 9 The Last Word"
 }
 
 test "records that can't be read are like having none" {
-  tab = open_blank_tab()
-  tab.store(:local, "hollow-oak-records", "buzz")
-  tab.visit("/")
+  tab = open_page(saved: "buzz")
   expect text_of(tab, ".note h2") == "Day 1 First Steps"
 }

@@ -1,6 +1,6 @@
 // Steps that the page tests share. Spots on the swarm are measured from its middle, as in the
 // rules.
-import test_tabs { BrowserTab, TestColor, css, open_blank_tab, open_tab, role, wait }
+import test_tabs { BrowserTab, TestColor, css, open_blank_tab, role, wait }
 import ./rules/vector { Vector }
 
 pub const white = TestColor { r: 255, g: 255, b: 255, a: 255 }
@@ -15,20 +15,48 @@ pub const farewell = "That was the last swarm of the season. Well danced!"
 
 pub fn floor() -> Text { css("#floor") }
 
-// Opens the page and starts the first day.
-pub fn start_dancing() -> BrowserTab {
-  tab = open_tab("/")
-  tab.set_frame_rate(20)
-  tab.click("Dance")
+pub data Device { width: Int = 1280, height: Int = 800, has_touch: Bool = false }
+
+pub const desktop = Device {}
+
+// It has a mouse and keys too, so one test can try every control.
+pub const touch_laptop = Device { has_touch: true }
+
+pub fn phone(width: Int, height: Int) -> Device { Device { width, height, has_touch: true } }
+
+pub const records_key = "hollow-oak-records"
+
+pub fn every_day_won_in(seconds: Int) -> Text {
+  `{"best_seconds":[` + List.filled_by(9, day => "[{day},{seconds}]").join(",") + "]}"
+}
+
+// `saved` is the best times, as the browser keeps them. The game takes the same steps at 10 frames
+// a second as at 60, so a test needs more only if it waits for less than a tenth.
+pub fn open_page(device: Device = desktop, frame_rate: Int = 10, saved: Str? = none) -> BrowserTab {
+  tab = open_blank_tab()
+  if device.has_touch { tab.add_touch_screen() }
+
+  // Even resizing to the same size would deal the test another crowd.
+  if (device.width, device.height) != (desktop.width, desktop.height) {
+    tab.resize(device.width, device.height)
+  }
+
+  if saved is some(times) { tab.store(:local, records_key, times) }
+  tab.visit("/")
+  tab.set_frame_rate(frame_rate)
   tab
 }
 
-pub fn open_on_phone(width: Int, height: Int) -> BrowserTab {
-  tab = open_blank_tab()
-  tab.add_touch_screen()
-  tab.resize(width, height)
-  tab.visit("/")
-  tab.set_frame_rate(10)
+// Days are counted from 1, as on the page.
+pub fn day_button(day: Int) -> Text { css(".days button:nth-child({day})") }
+
+// Opens the page, chooses the day and presses Dance, by a finger if the device takes one.
+pub fn start_day(day: Int, device: Device = desktop, frame_rate: Int = 10) -> BrowserTab {
+  tab = open_page(device: device, frame_rate: frame_rate)
+  for button in [day_button(day), "Dance"] {
+    if device.has_touch { tab.tap(button) } else { tab.click(button) }
+  }
+
   tab
 }
 
@@ -78,7 +106,6 @@ pub fn directions_in(tab: BrowserTab, selector: Str) -> (F64, F64) {
 // Dances figure eights as a person with a mouse would, until the swarm chooses. Returns what the
 // coach said of each run that was finished by then.
 pub fn dance_to_the_end(tab: BrowserTab, degrees: F64, time: Duration) -> List<Text> {
-  tab.set_frame_rate(10)
   angle = degrees.to_radians()
   var verdicts = List<Text>()
   for run in 0..20 {
@@ -107,7 +134,6 @@ pub fn dance_to_the_end(tab: BrowserTab, degrees: F64, time: Duration) -> List<T
 // She can't see the rivals, so she presses Stop all the way round each loop, each half of which
 // takes `beats` fifths of a second.
 fn follow_the_readout(tab: BrowserTab, beats: Int) {
-  tab.set_frame_rate(10)
   for run in 0..80 {
     (degrees, seconds) = directions_in(tab, "#needed")
 
@@ -133,10 +159,8 @@ fn follow_the_readout(tab: BrowserTab, beats: Int) {
   panic("the swarm never chose")
 }
 
-// The rivals may win, so she has three tries. Returns her time.
-pub fn win(tab: BrowserTab, day: Str, beats: Int = 4) -> Text {
-  tab.click("{day}, 0 stars")
-  tab.click("Dance")
+// Wins the day that has just started. The rivals may win, so she has three tries. Returns her time.
+pub fn win(tab: BrowserTab, beats: Int = 4) -> Text {
   for _ in 0..3 {
     follow_the_readout(tab, beats)
     wait(3500ms)

@@ -1,19 +1,12 @@
-import test_tabs { BrowserTab, css, open_blank_tab, wait }
-import ./helpers { floor, last_run, on_screen, point, start_dancing, text_of, waggle_toward }
+import test_tabs { BrowserTab, css, wait }
+import ./helpers {
+  day_button, floor, last_run, on_screen, point, start_day, text_of, touch_laptop, waggle_toward,
+}
 
 with test_tabs
 
-fn start_by_touch() -> BrowserTab {
-  tab = open_blank_tab()
-  tab.add_touch_screen()
-  tab.visit("/")
-  tab.set_frame_rate(20)
-  tab.tap("Dance")
-  tab
-}
-
 test "holding the mouse button waggles toward the pointer" {
-  tab = start_dancing()
+  tab = start_day(1)
   expect text_of(tab, "#danced") == "None yet"
   waggle_toward(tab, Vector { x: -200.0, y: -200.0 }, 1600ms)
   (degrees, seconds) = last_run(tab)
@@ -23,7 +16,7 @@ test "holding the mouse button waggles toward the pointer" {
 test "the arrow keys turn her, slowly at a tap and quickly if they're held, and Space waggles" {
   set_time_limit(2m)
   (time, turn) = each((100ms, 11.0), (500ms, 144.0), (1s, 350.0 - 360.0))
-  tab = start_dancing()
+  tab = start_day(1)
   tab.key_down("right")
   wait(time)
   tab.key_up("right")
@@ -38,7 +31,7 @@ test "the arrow keys turn her, slowly at a tap and quickly if they're held, and 
 }
 
 test "letting go of D doesn't stop her turning while the right arrow is held" {
-  tab = start_dancing()
+  tab = start_day(1)
   tab.key_down("right")
   tab.key_down("d")
   tab.key_up("d")
@@ -52,14 +45,14 @@ test "letting go of D doesn't stop her turning while the right arrow is held" {
 }
 
 test "a click is too short to be a run" {
-  tab = start_dancing()
+  tab = start_day(1)
   waggle_toward(tab, Vector { y: -200.0 }, 100ms)
   expect text_of(tab, "#danced") == "None yet"
 }
 
 test "pausing or leaving in the middle of a run drops it, and lets go of the keys" {
   set_time_limit(2m)
-  tab = start_dancing()
+  tab = start_day(1)
   tab.key_down("space")
   wait(1s)
   if each(true, false) {
@@ -76,7 +69,7 @@ test "pausing or leaving in the middle of a run drops it, and lets go of the key
 }
 
 test "letting go of Space after clicking Pause leaves the game paused" {
-  tab = start_dancing()
+  tab = start_day(1)
   tab.key_down("space")
   wait(500ms)
   tab.click("Pause")
@@ -93,8 +86,8 @@ fn keep_holding_and_let_go(tab: BrowserTab, key: Str) {
 test "however a card comes up, its button ignores a key that's already held, and obeys a new one" {
   set_time_limit(2m)
   key = each("space", "enter")
-  tab = start_dancing()
-  for way in ["Pause", "escape", "leave", "Day 2: A Rival, 0 stars"] {
+  tab = start_day(1)
+  for way in ["Pause", "escape", "leave", day_button(2)] {
     tab.key_down(key)
     match way {
       "escape" => tab.press("escape")
@@ -115,7 +108,7 @@ test "however a card comes up, its button ignores a key that's already held, and
 
 test "on a touch screen, one finger steers and another waggles, unless they're interrupted" {
   set_time_limit(2m)
-  tab = start_by_touch()
+  tab = start_day(1, device: touch_laptop)
   pixel = on_screen(tab, Vector { x: 280.0 })
   tab.finger_down(floor(), pixel.x, pixel.y)
   wait(300ms)
@@ -135,7 +128,7 @@ test "on a touch screen, one finger steers and another waggles, unless they're i
 
 test "a second finger that brushes the waggle button doesn't end the run" {
   set_time_limit(2m)
-  tab = start_by_touch()
+  tab = start_day(1, device: touch_laptop)
   tab.finger_down("Hold to waggle", 20.0, 20.0)
   wait(500ms)
   tab.finger_down("Hold to waggle", 120.0, 20.0, finger: 2)
@@ -148,7 +141,7 @@ test "a second finger that brushes the waggle button doesn't end the run" {
 
 test "a second finger that brushes the swarm doesn't stop her following the first" {
   set_time_limit(2m)
-  tab = start_by_touch()
+  tab = start_day(1, device: touch_laptop)
   (steering, stray) = (on_screen(tab, Vector { x: 280.0 }), on_screen(tab, Vector { x: -280.0 }))
   tab.finger_down(floor(), steering.x, steering.y)
   tab.finger_down(floor(), stray.x, stray.y, finger: 2)
@@ -199,8 +192,7 @@ fn start_over(tab: BrowserTab) {
 
 test "any way of waggling goes on when any other is let go" {
   set_time_limit(3m)
-  tab = start_by_touch()
-  tab.set_frame_rate(10)
+  tab = start_day(1, device: touch_laptop)
   ways = [Control.key("space"), :mouse, :thumb(1), :thumb(2)]
   is_kept_first = each(true, false)
   for kept in ways {
@@ -216,8 +208,7 @@ test "any way of waggling goes on when any other is let go" {
 // In 0.3 seconds she turns 62° on the spot, and 85° if she's walking too.
 test "either key for a move goes on working when the other is let go" {
   set_time_limit(3m)
-  tab = start_dancing()
-  tab.set_frame_rate(10)
+  tab = start_day(1)
   is_kept_first = each(true, false)
   for (arrow, letter, degrees) in [("left", "a", -62.0), ("right", "d", 62.0), ("up", "w", 85.0)] {
     for (kept, dropped) in [(arrow, letter), (letter, arrow)] {

@@ -1,8 +1,8 @@
 // Whether the game fits the window. A player has no hand free to scroll with.
-import test_tabs { BoundingBox, BrowserTab, becomes_true, css, open_blank_tab, open_tab, wait }
+import test_tabs { BoundingBox, BrowserTab, becomes_true, css, wait }
 import ./helpers {
-  dance_to_the_end, floor_color, gold, on_screen, open_on_phone, point, stop_red, text_of,
-  waggle_toward,
+  Device, dance_to_the_end, day_button, every_day_won_in, floor_color, gold, on_screen, open_page,
+  phone, point, start_day, stop_red, text_of, waggle_toward,
 }
 import ./rules/body { floor_radius }
 import ./rules/level { levels }
@@ -13,12 +13,7 @@ with test_tabs
 
 // No day has a longer tally than this one, and this run takes three digits to describe.
 fn fullest_page(has_touch: Bool) -> BrowserTab {
-  tab = open_blank_tab()
-  if has_touch { tab.add_touch_screen() }
-  tab.visit("/")
-  tab.set_frame_rate(10)
-  tab.click("Day 6: The Great Debate, 0 stars")
-  tab.click("Dance")
+  tab = start_day(6, device: Device { has_touch })
   waggle_toward(tab, Vector { x: -200.0, y: 200.0 }, 1s)
   tab
 }
@@ -130,9 +125,9 @@ test "the whole game fits any window from 360 by 600, or 640 by 340, even after 
 test "on a phone, a day that's chosen from the row at the bottom starts with everything in view" {
   set_time_limit(2m)
   (width, height) = each((390, 664), (360, 600))
-  tab = open_on_phone(width, height)
+  tab = open_page(device: phone(width, height))
   scroll_to_the_bottom(tab)
-  tab.tap("Day 6: The Great Debate, 0 stars")
+  tab.tap(day_button(6))
   expect tab.bounding_box("Pause").y < 0.0
   tab.tap("Dance")
   expect faults(tab, true, width, height) == []
@@ -140,12 +135,12 @@ test "on a phone, a day that's chosen from the row at the bottom starts with eve
 
 test "on the smallest phone, every day can be chosen, and starts with Stop beside the waggle button" {
   set_time_limit(2m)
-  tab = open_on_phone(360, 600)
+  tab = open_page(device: phone(360, 600))
   for day in 1..=9 {
     scroll_to_the_bottom(tab)
-    box = tab.bounding_box(css(".days button:nth-child({day})"))
+    box = tab.bounding_box(day_button(day))
     expect box.x >= 0.0 and box.x + box.width <= 360.0 and box.y + box.height <= 600.0
-    tab.tap(css(".days button:nth-child({day})"))
+    tab.tap(day_button(day))
     expect text_of(tab, ".note h2").starts_with("Day {day} ")
     tab.tap("Dance")
     expect faults(tab, true, 360, 600) == []
@@ -157,11 +152,11 @@ test "on the smallest phone, every day can be chosen, and starts with Stop besid
 test "on a phone, every way of starting or carrying on brings everything back into view" {
   set_time_limit(3m)
   (width, height) = each((390, 664), (360, 600))
-  tab = open_on_phone(width, height)
+  tab = open_page(device: phone(width, height))
   var found = List<Text>()
   for way in ["Dance", "Carry on", "Start over", "p", "escape", "Dance again"] {
     match way {
-      "Dance" => tab.tap("Day 2: A Rival, 0 stars")
+      "Dance" => tab.tap(day_button(2))
       "Dance again" => {
         _ = dance_to_the_end(tab, 130.0, 1500ms)
         wait(3500ms)
@@ -200,19 +195,15 @@ fn card_faults(tab: BrowserTab, width: Int, height: Int) -> List<Text> {
 }
 
 // A best time adds a line to a briefing.
-fn save_a_time_for_every_day(tab: BrowserTab) {
-  times = List.filled_by(9, day => "[{day},99]").join(",")
-  tab.store(:local, "hollow-oak-records", `{"best_seconds":[` + times + "]}")
-}
+const best_times = every_day_won_in(99)
 
 test "on the smallest phones, each briefing and pause card is in view, and a tap flips its switch" {
   set_time_limit(3m)
   (width, height) = each((360, 600), (640, 340))
-  tab = open_on_phone(width, height)
-  save_a_time_for_every_day(tab)
+  tab = open_page(device: phone(width, height), saved: best_times)
   for day in 1..=9 {
     scroll_to_the_bottom(tab)
-    tab.tap(css(".days button:nth-child({day})"))
+    tab.tap(day_button(day))
     expect tab.is_visible("Your best time is 1:39.")
     expect (day, card_faults(tab, width, height)) == (day, [])
     tab.tap("Short day")
@@ -233,12 +224,8 @@ test "on the smallest phones, each briefing and pause card is in view, and a tap
 test "the tallest cards fit any window that the game fits, with their switches" {
   set_time_limit(8m)
   (has_touch, card) = (each(false, true), each("day 1", "day 6", "too late"))
-  tab = open_blank_tab()
-  if has_touch { tab.add_touch_screen() }
-  save_a_time_for_every_day(tab)
-  tab.visit("/")
-  tab.set_frame_rate(10)
-  tab.click(css(".days button:nth-child({if card == "day 1" { 1 } else { 6 }})"))
+  tab = open_page(device: Device { has_touch }, saved: best_times)
+  tab.click(day_button(if card == "day 1" { 1 } else { 6 }))
   if card == "too late" {
     tab.click("Dance")
     while not tab.texts(css(".tally b")).any(it => it.to_int() is some(15..=29)) { wait(1s) }
@@ -261,9 +248,7 @@ const about_to = "She's about to stop you! Step away, or signal first."
 
 test "on the smallest phone, the coach hides nothing of a warning at the very foot of the swarm" {
   set_time_limit(2m)
-  tab = open_on_phone(360, 600)
-  tab.tap("Day 8: Tit for Tat, 0 stars")
-  tab.tap("Dance")
+  tab = start_day(8, device: phone(360, 600))
   finger = on_screen(tab, Vector { y: 340.0 })
   tab.finger_down(css("#floor"), finger.x, finger.y)
   expect becomes_true(20s, () => text_of(tab, ".coach") == about_to)
@@ -283,9 +268,7 @@ const marked_bee = 35.0
 test "on the smallest phones, the gauges hide nothing of a bee who walks round the swarm's edge" {
   set_time_limit(2m)
   (width, height) = each((360, 600), (640, 340))
-  tab = open_on_phone(width, height)
-  tab.tap("Day 8: Tit for Tat, 0 stars")
-  tab.tap("Dance")
+  tab = start_day(8, device: phone(width, height))
   for degrees in 0..360 by 15 {
     spot = Vector.at_angle(F64(degrees).to_radians(), 300.0)
     point(tab, spot)
@@ -298,11 +281,7 @@ test "on the smallest phones, the gauges hide nothing of a bee who walks round t
 test "in a larger window too, the coach hides nothing of a warning at the very foot of the swarm" {
   set_time_limit(2m)
   (width, height) = each((800, 560), (1024, 768), (1366, 625))
-  tab = open_tab("/")
-  tab.resize(width, height)
-  tab.set_frame_rate(10)
-  tab.click("Day 8: Tit for Tat, 0 stars")
-  tab.click("Dance")
+  tab = start_day(8, device: Device { width, height })
   point(tab, Vector { y: 340.0 })
   expect becomes_true(20s, () => text_of(tab, ".coach") == about_to)
   expect not covers(tab, Vector { y: 300.0 }, marked_bee)
@@ -312,9 +291,7 @@ test "in a larger window too, the coach hides nothing of a warning at the very f
 test "on the smallest phones, the coach's longest advice fits below the swarm" {
   set_time_limit(2m)
   (width, height) = each((360, 600), (640, 340))
-  tab = open_on_phone(width, height)
-  tab.tap("Day 2: A Rival, 0 stars")
-  tab.tap("Dance")
+  tab = start_day(2, device: phone(width, height))
   waggle_toward(tab, Vector.at_angle(110.0.to_radians(), 280.0), 2300ms)
   longest = "Missed: aim counterclockwise and let go sooner. Signal the rival near your watchers!"
   expect becomes_true(6s, () => text_of(tab, ".coach") == longest)
@@ -324,9 +301,9 @@ test "on the smallest phones, the coach's longest advice fits below the swarm" {
 test "on a phone, the map's seconds can be read, lie on their rings, and cover no home" {
   set_time_limit(2m)
   (width, height) = each((360, 600), (640, 340))
-  tab = open_on_phone(width, height)
+  tab = open_page(device: phone(width, height))
   for day, level in levels {
-    tab.tap(css(".days button:nth-child({day + 1})"))
+    tab.tap(day_button(day + 1))
     expect tab.texts(css(".map span")) == ["1 s", "2 s"]
     (map, labels) = (tab.bounding_box(css("#chart")), tab.bounding_boxes(css(".map span")))
     expect not labels[0].overlaps(labels[1])

@@ -1,9 +1,9 @@
 // What an interruption does to the bees, as far as the pictures show it. The page's clock moves
 // only while a test waits, so a picture can be compared with one from before, pixel for pixel.
-import test_tabs { BrowserTab, TestColor, open_blank_tab, wait }
+import test_tabs { BrowserTab, TestColor, wait }
 import ./helpers {
-  chimney_red, empty_bead, floor, floor_color, gold, map_color, point, start_dancing, text_of,
-  waggle_toward,
+  chimney_red, empty_bead, floor_color, gold, last_run, map_color, point, start_day, text_of,
+  touch_laptop, waggle_toward,
 }
 import ./rules/vector { Vector }
 
@@ -35,8 +35,7 @@ fn carry_on_and_look(tab: BrowserTab) {
 test "watchers keep their beads through a pause, and forget after eight seconds of play" {
   set_time_limit(3m)
   around_the_run = Vector { x: -60.0, y: -150.0 }
-  tab = start_dancing()
-  tab.set_frame_rate(10)
+  tab = start_day(1)
   waggle_toward(tab, Vector { y: -280.0 }, 2s)
   wait(3s)
   beads = beads_from(tab, around_the_run)
@@ -66,12 +65,7 @@ fn flight_path(tab: BrowserTab) -> List<TestColor> {
 const around_the_rival = Vector { x: 70.0, y: 70.0 }
 
 fn second_day_in_full_swing() -> BrowserTab {
-  tab = open_blank_tab()
-  tab.add_touch_screen()
-  tab.visit("/")
-  tab.set_frame_rate(10)
-  tab.click("Day 2: A Rival, 0 stars")
-  tab.click("Dance")
+  tab = start_day(2, device: touch_laptop)
   for _ in 0..5 {
     waggle_toward(tab, Vector.at_angle(295.0.to_radians(), 280.0), 1700ms)
     point(tab, Vector {})

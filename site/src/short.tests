@@ -1,18 +1,14 @@
 // The Short day switch, as it's used and seen on the page. game.tests stages its rules exactly.
-import test_tabs { BrowserTab, css, open_blank_tab, open_tab, role, wait }
-import ./helpers { dance_to_the_end, farewell, point, text_of, waggle_toward, win }
+import test_tabs { BrowserTab, css, role, wait }
+import ./helpers {
+  dance_to_the_end, day_button, farewell, open_page, point, records_key, start_day, text_of,
+  waggle_toward, win,
+}
 import ./rules/vector { Vector }
 
 with test_tabs
 
 const practice = "A short day, for practice."
-
-fn open_day(day: Int) -> BrowserTab {
-  tab = open_tab("/")
-  tab.set_frame_rate(10)
-  tab.click(css(".days button:nth-child({day})"))
-  tab
-}
 
 fn heading(tab: BrowserTab) -> Text { text_of(tab, ".tally h2") }
 
@@ -21,7 +17,7 @@ fn tallies(tab: BrowserTab) -> List<Int> {
   tab.texts(css(".tally b")).map(it => it.to_int() else panic("a tally isn't a number"))
 }
 
-fn saved_times(tab: BrowserTab) -> Text? { tab.stored(:local, "hollow-oak-records") }
+fn saved_times(tab: BrowserTab) -> Text? { tab.stored(:local, records_key) }
 
 // Dances figure eights until the oak has this many supporters or more, and pauses.
 fn dance_up_to(tab: BrowserTab, tally: Int, degrees: F64, time: Duration) {
@@ -42,7 +38,7 @@ fn dance_up_to(tab: BrowserTab, tally: Int, degrees: F64, time: Duration) {
 
 test "a short first day ends at ten supporters, earns nothing, and leads to a short second day" {
   set_time_limit(3m)
-  tab = open_day(1)
+  tab = open_page()
   expect not tab.is_checked("Short day") and heading(tab) == "First to 20 supporters"
   tab.click("Short day")
   expect heading(tab) == "First to 10 supporters"
@@ -66,8 +62,7 @@ test "a short first day ends at ten supporters, earns nothing, and leads to a sh
 
 test "on the pause card, the switch changes the heading and the bars, and the day carries on" {
   set_time_limit(3m)
-  tab = open_day(2)
-  tab.click("Dance")
+  tab = start_day(2)
   dance_up_to(tab, 4, 295.0, 1700ms)
   (counts, time) = (tallies(tab), tab.texts(role(:timer)))
   for quorum in [15, 30, 15] {
@@ -89,7 +84,8 @@ test "on the pause card, the switch changes the heading and the bars, and the da
 
 test "a day that began short and ends full counts as usual" {
   set_time_limit(3m)
-  tab = open_day(3)
+  tab = open_page()
+  tab.click(day_button(3))
   tab.click("Short day")
   tab.click("Dance")
   dance_up_to(tab, 4, 70.0, 1900ms)
@@ -103,29 +99,31 @@ test "a day that began short and ends full counts as usual" {
   expect time <= "0:45" and tab.count(css(".outcome .earned")) == 3
 
   tab.reload()
-  tab.click("Day 3: Morning Sun, 3 stars")
+  expect tab.name_of(day_button(3)) == "Day 3: Morning Sun, 3 stars"
+  tab.click(day_button(3))
   expect tab.is_visible("Your best time is {time}.")
 }
 
 test "a quicker win on a short day leaves the best time as it was" {
   set_time_limit(3m)
   saved = `{"best_seconds":[[1,50]]}`
-  tab = open_blank_tab()
-  tab.store(:local, "hollow-oak-records", saved)
-  tab.visit("/")
-  tab.click("Day 2: A Rival, 2 stars")
+  tab = open_page(saved: saved)
+  expect tab.name_of(day_button(2)) == "Day 2: A Rival, 2 stars"
+  tab.click(day_button(2))
   tab.click("Short day")
   tab.click("Dance")
   _ = dance_to_the_end(tab, 295.0, 1700ms)
   expect tallies(tab)[0] == 15 and tab.texts(role(:timer))[0] <= "0:40"
   wait(3500ms)
-  tab.click("Day 2: A Rival, 2 stars")
+  expect tab.name_of(day_button(2)) == "Day 2: A Rival, 2 stars"
+  tab.click(day_button(2))
   expect tab.is_visible("Your best time is 0:50.") and saved_times(tab) == saved
 }
 
 test "a short day is lost to the first rival with 15, and Dance again starts another" {
   set_time_limit(5m)
-  tab = open_day(4)
+  tab = open_page()
+  tab.click(day_button(4))
   tab.click("Short day")
   tab.click("Dance")
   while tab.count(css(".outcome")) == 0 { wait(1s) }
@@ -141,11 +139,13 @@ test "a short day is lost to the first rival with 15, and Dance again starts ano
 
 test "winning a short day 9 doesn't end the season, or lead to another day" {
   set_time_limit(10m)
-  tab = open_day(1)
+  tab = open_page()
   tab.click("Short day")
+  tab.click(day_button(9))
+  tab.click("Dance")
 
   // A short day leaves her less time to wear the rivals down, so she loops more briskly.
-  _ = win(tab, "Day 9: The Last Word", beats: 3)
+  _ = win(tab, beats: 3)
   expect tallies(tab)[0] == 15 and tab.is_visible(practice) and not tab.is_visible(farewell)
   expect tab.texts(css(".outcome button")) == ["Dance again"] and tab.is_focused("Dance again")
   expect saved_times(tab) is none
@@ -153,8 +153,7 @@ test "winning a short day 9 doesn't end the season, or lead to another day" {
 
 test "the keys alone flip the switch on either card, and it stays so through Start over" {
   set_time_limit(2m)
-  tab = open_tab("/")
-  tab.set_frame_rate(10)
+  tab = open_page()
   for key in ["tab", "space"] { tab.press(key) }
   expect heading(tab) == "First to 10 supporters"
   for key in ["space", "shift+tab", "enter"] { tab.press(key) }
@@ -173,8 +172,7 @@ test "the keys alone flip the switch on either card, and it stays so through Sta
 test "once a home has had half the supporters, the pause card says why the day can't be short" {
   set_time_limit(3m)
   too_late = "Too late to shorten: a home has had 10."
-  tab = open_day(1)
-  tab.click("Dance")
+  tab = start_day(1)
   dance_up_to(tab, 10, 40.0, 1600ms)
   expect tab.is_disabled("Short day") and not tab.is_checked("Short day")
   expect tab.is_visible(too_late) and heading(tab) == "First to 20 supporters"
@@ -187,7 +185,7 @@ test "once a home has had half the supporters, the pause card says why the day c
 
 test "on the briefing, the switch works however far the demonstration has gone, and stays on" {
   set_time_limit(3m)
-  tab = open_day(1)
+  tab = open_page()
   while tallies(tab)[0] < 10 { wait(200ms) }
   tab.click("Short day")
   expect tab.is_checked("Short day") and heading(tab) == "First to 10 supporters"

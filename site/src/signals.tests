@@ -1,24 +1,12 @@
 // The stop signal, as it's given and seen on the page. game.tests stages its rules exactly.
-import test_tabs { BrowserTab, TestColor, css, open_blank_tab, wait }
-import ./helpers { floor, floor_color, last_run, point, stop_red, text_of }
+import test_tabs { BrowserTab, TestColor, css, wait }
+import ./helpers { floor, floor_color, last_run, point, start_day, stop_red, text_of, touch_laptop }
 import ./rules/vector { Vector }
 
 with test_tabs
 
 // The second day's scout waits about here for her first run, which begins after four seconds.
 const scouts_spot = Vector { x: 72.0, y: 118.0 }
-
-fn start_second_day() -> BrowserTab { start_day("Day 2: A Rival") }
-
-fn start_day(day: Str) -> BrowserTab {
-  tab = open_blank_tab()
-  tab.add_touch_screen()
-  tab.visit("/")
-  tab.set_frame_rate(10)
-  tab.click("{day}, 0 stars")
-  tab.click("Dance")
-  tab
-}
 
 fn walk_to_the_scout(tab: BrowserTab) {
   point(tab, scouts_spot + Vector { x: 45.0, y: 20.0 })
@@ -41,7 +29,7 @@ fn readiness(tab: BrowserTab) -> Text { text_of(tab, ".signal") }
 test "each control signals a rival in reach, and the page shows the two seconds that follow" {
   set_time_limit(2m)
   way = each("mouse", "down", "s", "touch")
-  tab = start_second_day()
+  tab = start_day(2, device: touch_laptop)
   point(tab, Vector {})
   signal_by(tab, way)
   walk_to_the_scout(tab)
@@ -60,7 +48,7 @@ test "each control signals a rival in reach, and the page shows the two seconds 
 test "a key that's kept down gives no signal when one could be given, but a new press does" {
   set_time_limit(2m)
   key = each("down", "s")
-  tab = start_second_day()
+  tab = start_day(2)
   tab.key_down(key)
   walk_to_the_scout(tab)
   tab.key_repeat(key)
@@ -75,7 +63,7 @@ test "a key that's kept down gives no signal when one could be given, but a new 
 test "a press in the middle of a waggle stops nobody, and the run goes on" {
   set_time_limit(2m)
   way = each("s", "mouse", "touch")
-  tab = start_second_day()
+  tab = start_day(2, device: touch_laptop)
   walk_to_the_scout(tab)
   point(tab, scouts_spot + Vector { x: -200.0, y: 60.0 })
   if way == "touch" { tab.finger_down("Hold to waggle", 20.0, 20.0) } else { tab.key_down("space") }
@@ -94,7 +82,7 @@ test "a press in the middle of a waggle stops nobody, and the run goes on" {
 
 test "nobody is signaled during a pause, or afterward for a press that came in it" {
   set_time_limit(2m)
-  tab = start_second_day()
+  tab = start_day(2, device: touch_laptop)
   walk_to_the_scout(tab)
   tab.click("Pause")
   point(tab, scouts_spot)
@@ -123,7 +111,7 @@ fn amount_of(tab: BrowserTab, color: TestColor, around: Vector = scouts_spot) ->
 
 test "a rival is marked just when a press would reach her, and the signal is seen to land" {
   set_time_limit(3m)
-  tab = start_second_day()
+  tab = start_day(2)
   point(tab, Vector {})
   wait(1s)
   expect amount_of(tab, stop_red) == 0
@@ -140,7 +128,9 @@ test "a rival is marked just when a press would reach her, and the signal is see
 
 test "a scout's ten seconds of silence run out before the player's eyes, and count play only" {
   set_time_limit(3m)
-  tab = start_second_day()
+
+  // Each device is dealt its own crowd, and in the desktop's a drone shoves the scout out of reach.
+  tab = start_day(2, device: touch_laptop)
   walk_to_the_scout(tab)
   tab.press("s")
   wait(1s)
@@ -161,7 +151,7 @@ test "a scout's ten seconds of silence run out before the player's eyes, and cou
 
 test "starting over leaves nobody silenced, and the signal ready" {
   set_time_limit(3m)
-  tab = start_second_day()
+  tab = start_day(2)
   walk_to_the_scout(tab)
   tab.press("s")
   wait(each(0s, 4s))
@@ -177,7 +167,7 @@ const about_to = "She's about to stop you! Step away, or signal first."
 
 // The player stands in the middle on day 8, until the first rival has come up to her.
 fn await_a_warning() -> BrowserTab {
-  tab = start_day("Day 8: Tit for Tat")
+  tab = start_day(8)
   point(tab, Vector {})
   while text_of(tab, ".coach") != about_to {
     expect text_of(tab, "[role=timer]") < "0:12"

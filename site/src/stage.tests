@@ -1,7 +1,7 @@
-import test_tabs { BrowserTab, TestColor, css, open_tab, role, wait }
+import test_tabs { BrowserTab, TestColor, css, role, wait }
 import ./helpers {
-  barrel_purple, birdhouse_blue, chimney_red, empty_bead, floor_color, gold, point, start_dancing,
-  text_of, waggle_toward,
+  barrel_purple, birdhouse_blue, chimney_red, day_button, empty_bead, floor_color, gold, open_page,
+  point, start_day, text_of, waggle_toward,
 }
 import ./rules/vector { Vector }
 
@@ -17,8 +17,8 @@ fn walk(tab: BrowserTab, spots: [Vector]) {
 // The first oak is 40° right of the sun and 1.4 seconds away, in which she waggles 146 units. That
 // puts the ring's middle at (94, -112), and its radius is 23.
 test "the gold ring is drawn where a perfect run would end" {
-  tab = start_dancing()
-  wait(50ms)
+  tab = start_day(1)
+  wait(100ms)
   for edge in [Vector { x: 117.0, y: -112.0 }, Vector { x: 94.0, y: -135.0 }] {
     expect floor_color(tab, edge) == gold
   }
@@ -27,14 +27,14 @@ test "the gold ring is drawn where a perfect run would end" {
 // The third oak is 70° right of the sun and 177 units away, and the fifth is 90° right and 156
 // away.
 test "the ring allows for the sun, and is left out on a day that has none" {
-  tab = open_tab("/")
+  tab = open_page()
   for (day, edge, has_ring) in [
-    ("Day 3: Morning Sun, 0 stars", Vector { x: 189.0, y: -60.0 }, true),
-    ("Day 5: By Heart, 0 stars", Vector { x: 179.0 }, false),
+    (3, Vector { x: 189.0, y: -60.0 }, true),
+    (5, Vector { x: 179.0 }, false),
   ] {
-    tab.click(day)
+    tab.click(day_button(day))
     tab.click("Dance")
-    wait(50ms)
+    wait(100ms)
     expect (floor_color(tab, edge) == gold) == has_ring
   }
 }
@@ -69,7 +69,7 @@ fn edge_of_light(tab: BrowserTab, y: F64, side: F64) -> F64? {
 // this tries another crowd.
 fn width_of_light(tab: BrowserTab) -> F64 {
   for _ in 0..4 {
-    tab.click("Day 1: First Steps, 0 stars")
+    tab.click(day_button(1))
     tab.click("Dance")
     point(tab, Vector { y: -280.0 })
     tab.pointer_down()
@@ -88,7 +88,7 @@ fn width_of_light(tab: BrowserTab) -> F64 {
 
 test "the patch of light spreads 40 units to each side, which is the player's reach" {
   set_time_limit(2m)
-  expect width_of_light(start_dancing()).is_near(80.0, 3.0)
+  expect width_of_light(open_page()).is_near(80.0, 3.0)
 }
 
 // Looks around a run that went straight up, for a gold bead with an empty one beside it.
@@ -108,7 +108,7 @@ fn shows_beads(tab: BrowserTab) -> Bool {
 
 test "those who have watched a run wear beads, with the first filled in" {
   set_time_limit(2m)
-  tab = start_dancing()
+  tab = start_day(1)
   waggle_toward(tab, Vector { y: -280.0 }, 2s)
   expect shows_beads(tab)
 }
@@ -126,10 +126,7 @@ fn shows_near(tab: BrowserTab, middle: Vector, color: TestColor) -> Bool {
 // By now each has shouldered her way to the start of her first run. Nobody has any beads yet.
 test "each rival's scout is marked with the color of her own site" {
   set_time_limit(2m)
-  tab = open_tab("/")
-  tab.set_frame_rate(10)
-  tab.click("Day 6: The Great Debate, 0 stars")
-  tab.click("Dance")
+  tab = start_day(6)
   wait(1500ms)
   expect shows_near(tab, Vector { x: -114.0, y: -5.0 }, chimney_red)
   expect shows_near(tab, Vector { x: 88.0, y: -113.0 }, birdhouse_blue)
@@ -137,7 +134,7 @@ test "each rival's scout is marked with the color of her own site" {
 }
 
 test "the white dot shows how far the run has gone" {
-  tab = start_dancing()
+  tab = start_day(1)
   point(tab, Vector { y: -280.0 })
   tab.pointer_down()
   wait(1s)
@@ -145,7 +142,7 @@ test "the white dot shows how far the run has gone" {
 }
 
 test "the coach talks the player through a good run" {
-  tab = start_dancing()
+  tab = start_day(1, frame_rate: 20)
   expect text_of(tab, ".coach") == "Hold to waggle along the line to the gold ring."
   point(tab, Vector { x: 160.0, y: -191.0 })
   tab.pointer_down()
@@ -157,14 +154,14 @@ test "the coach talks the player through a good run" {
 }
 
 test "the coach says how to mend a bad run" {
-  tab = start_dancing()
+  tab = start_day(1)
   waggle_toward(tab, Vector { y: -200.0 }, 700ms)
   expect text_of(tab, ".coach") == "Missed: aim clockwise and hold longer. Loop back to the start."
 }
 
 test "a figure eight builds flair, and going round one side twice costs some" {
   set_time_limit(2m)
-  tab = start_dancing()
+  tab = start_day(1)
   waggle_toward(tab, Vector { y: -200.0 }, 1s)
   for (side, flair) in [(70.0, 1), (-70.0, 2), (-70.0, 1)] {
     walk(tab, [Vector { x: side, y: -40.0 }, Vector {}])
@@ -174,7 +171,7 @@ test "a figure eight builds flair, and going round one side twice costs some" {
 }
 
 test "turning round and walking straight back isn't a loop" {
-  tab = start_dancing()
+  tab = start_day(1)
   waggle_toward(tab, Vector { y: -280.0 }, 1400ms)
   walk(tab, [Vector {}, Vector {}])
   waggle_toward(tab, Vector { y: -280.0 }, 1s)
@@ -182,7 +179,7 @@ test "turning round and walking straight back isn't a loop" {
 }
 
 test "the clock runs only while the player is dancing" {
-  tab = start_dancing()
+  tab = start_day(1)
   wait(2200ms)
   tab.click("Pause")
   wait(3s)

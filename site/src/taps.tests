@@ -1,16 +1,11 @@
 // Taps that are made while other fingers are on the screen.
 import test_tabs { BrowserTab, css, role, wait }
-import ./helpers { floor, last_run, on_screen, open_on_phone, text_of }
+import ./helpers { day_button, floor, last_run, on_screen, phone, start_day, text_of }
 import ./rules/vector { Vector }
 
 with test_tabs
 
-fn start_eighth_day() -> BrowserTab {
-  tab = open_on_phone(390, 664)
-  tab.tap("Day 8: Tit for Tat, 0 stars")
-  tab.tap("Dance")
-  tab
-}
+const small_phone = phone(390, 664)
 
 fn steer_toward(tab: BrowserTab, spot: Vector) {
   pixel = on_screen(tab, spot)
@@ -32,7 +27,7 @@ fn is_sound_on(tab: BrowserTab) -> Bool { tab.attribute("Sound", "aria-pressed")
 
 test "a third finger pauses the day in the middle of a run, and drops the run" {
   set_time_limit(2m)
-  tab = start_eighth_day()
+  tab = start_day(8, device: small_phone)
   steer_toward(tab, Vector { x: 280.0 })
   tab.finger_down("Hold to waggle", 20.0, 20.0, finger: 2)
   wait(1200ms)
@@ -54,7 +49,7 @@ test "a third finger pauses the day in the middle of a run, and drops the run" {
 
 test "Sound and How to play take a second finger, and she still follows the first" {
   set_time_limit(2m)
-  tab = start_eighth_day()
+  tab = start_day(8, device: small_phone)
   steer_toward(tab, Vector { x: -280.0 })
   tap_with_spare_finger(tab, "Sound")
   expect not is_sound_on(tab)
@@ -98,7 +93,7 @@ fn state_of(tab: BrowserTab) -> (Text, Text, Bool, Bool) {
 
 test "every button and switch acts once for a tap, whatever the other fingers are holding" {
   set_time_limit(3m)
-  tab = start_eighth_day()
+  tab = start_day(8, device: small_phone)
   hold(tab, each(Grip.nothing, :swarm, :waggle, :both, :map, :dragged_map))
   for (control, state) in [
     ("Sound", ("", "30", false, false)),
@@ -110,7 +105,7 @@ test "every button and switch acts once for a tap, whatever the other fingers ar
     ("Start over", ("", "15", false, false)),
     ("Pause", ("Paused", "15", false, false)),
     ("Sound", ("Paused", "15", true, false)),
-    ("Day 2: A Rival, 0 stars", ("Day 2 A Rival", "15", true, false)),
+    (day_button(2), ("Day 2 A Rival", "15", true, false)),
     ("Short day", ("Day 2 A Rival", "30", true, false)),
     ("Dance", ("", "30", true, false)),
   ] {
@@ -122,7 +117,7 @@ test "every button and switch acts once for a tap, whatever the other fingers ar
 
 test "a tap counts once, in whatever order it and another finger land and lift" {
   set_time_limit(2m)
-  tab = start_eighth_day()
+  tab = start_day(8, device: small_phone)
   for lands_first in [true, false] {
     for lifts_first in [true, false] {
       was_on = is_sound_on(tab)
@@ -140,7 +135,7 @@ test "a tap counts once, in whatever order it and another finger land and lift" 
 
 test "a finger that slides off a button, or is interrupted, doesn't press it" {
   set_time_limit(2m)
-  tab = start_eighth_day()
+  tab = start_day(8, device: small_phone)
   hold(tab, each(Grip.nothing, :swarm))
   touch(tab, "Pause")
   tab.finger_move("Pause", -120.0, 10.0, finger: tapping_finger)
@@ -152,11 +147,11 @@ test "a finger that slides off a button, or is interrupted, doesn't press it" {
 
 test "a thumb that misses the waggle button doesn't give up the day for another" {
   set_time_limit(2m)
-  tab = start_eighth_day()
+  tab = start_day(8, device: small_phone)
   hold(tab, :swarm)
-  tap_with_spare_finger(tab, "Day 2: A Rival, 0 stars")
+  tap_with_spare_finger(tab, day_button(2))
   expect state_of(tab) == ("", "30", true, false)
   tab.finger_up()
-  tap_with_spare_finger(tab, "Day 2: A Rival, 0 stars")
+  tap_with_spare_finger(tab, day_button(2))
   expect tab.is_visible("Day 2 A Rival")
 }
