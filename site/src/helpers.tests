@@ -88,6 +88,27 @@ pub fn floor_color(tab: BrowserTab, spot: Vector) -> TestColor {
   tab.color_at(floor(), pixel.x, pixel.y)
 }
 
+// The spots that have one of the colors, in a square of the swarm that reaches `radius` units each
+// way from `middle`.
+pub fn spots_near(
+  tab: BrowserTab,
+  middle: Vector,
+  radius: Int,
+  colors: [TestColor],
+  spacing: Int = 6,
+) -> List<(Vector, TestColor)> {
+  var found = List<(Vector, TestColor)>()
+  for y in -radius..=radius by spacing {
+    for x in -radius..=radius by spacing {
+      spot = middle + Vector { x: F64(x), y: F64(y) }
+      color = floor_color(tab, spot)
+      if colors.has(color) { found.push((spot, color)) }
+    }
+  }
+
+  found
+}
+
 pub fn text_of(tab: BrowserTab, selector: Str) -> Text { tab.texts(css(selector)).join("|") }
 
 pub fn last_run(tab: BrowserTab) -> (F64, F64) { directions_in(tab, "#danced") }
@@ -103,28 +124,36 @@ pub fn directions_in(tab: BrowserTab, selector: Str) -> (F64, F64) {
   )
 }
 
-// Dances figure eights as a person with a mouse would, until the swarm chooses. Returns what the
-// coach said of each run that was finished by then.
-pub fn dance_to_the_end(tab: BrowserTab, degrees: F64, time: Duration) -> List<Text> {
+fn has_chosen(tab: BrowserTab) -> Bool { tab.is_disabled("Pause") }
+
+// Makes a run from the middle as a person with a mouse would, and loops back by the left or the
+// right as `run` is even or odd. Returns what the coach said, unless the swarm chose first.
+pub fn run_and_loop(tab: BrowserTab, run: Int, degrees: F64, time: Duration) -> Text? {
   angle = degrees.to_radians()
+  point(tab, Vector.at_angle(angle, 280.0))
+  tab.pointer_down()
+  wait(time)
+  tab.pointer_up()
+  if has_chosen(tab) { return none }
+  wait(100ms)
+  verdict = text_of(tab, ".coach")
+
+  side = if run % 2 == 0 { -0.8 } else { 0.8 }
+  for spot in [Vector.at_angle(angle + side, 100.0), Vector {}] {
+    if has_chosen(tab) { break }
+    point(tab, spot)
+    wait(700ms)
+  }
+
+  verdict
+}
+
+// Dances figure eights until the swarm chooses, and returns what the coach said of each run.
+pub fn dance_to_the_end(tab: BrowserTab, degrees: F64, time: Duration) -> List<Text> {
   var verdicts = List<Text>()
   for run in 0..20 {
-    point(tab, Vector.at_angle(angle, 280.0))
-    tab.pointer_down()
-    wait(time)
-    tab.pointer_up()
-    if tab.is_disabled("Pause") { return verdicts }
-    wait(100ms)
-    verdicts.push(text_of(tab, ".coach"))
-
-    side = if run % 2 == 0 { -0.8 } else { 0.8 }
-    for spot in [Vector.at_angle(angle + side, 100.0), Vector {}] {
-      if tab.is_disabled("Pause") { return verdicts }
-      point(tab, spot)
-      wait(700ms)
-    }
-
-    if tab.is_disabled("Pause") { return verdicts }
+    if run_and_loop(tab, run, degrees, time) is some(verdict) { verdicts.push(verdict) }
+    if has_chosen(tab) { return verdicts }
   }
 
   panic("the swarm never chose")
@@ -141,7 +170,7 @@ fn follow_the_readout(tab: BrowserTab, beats: Int) {
     angle = (degrees - 2.0).to_radians()
     side = if run % 2 == 0 { -1.4 } else { 1.4 }
     for spot in [Vector.at_angle(angle + side, 70.0), Vector.at_angle(angle, -85.0)] {
-      if tab.is_disabled("Pause") { return }
+      if has_chosen(tab) { return }
       point(tab, spot)
       for _ in 0..beats {
         wait(200ms)
@@ -149,7 +178,7 @@ fn follow_the_readout(tab: BrowserTab, beats: Int) {
       }
     }
 
-    if tab.is_disabled("Pause") { return }
+    if has_chosen(tab) { return }
     point(tab, Vector.at_angle(angle, 290.0))
     tab.pointer_down()
     wait(300ms + 100ms * (10.0 * seconds).round().to_int_clamped(0, 24))

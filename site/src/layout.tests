@@ -1,8 +1,8 @@
 // Whether the game fits the window. A player has no hand free to scroll with.
 import test_tabs { BoundingBox, BrowserTab, becomes_true, css, wait }
 import ./helpers {
-  Device, dance_to_the_end, day_button, every_day_won_in, floor_color, gold, on_screen, open_page,
-  phone, point, start_day, stop_red, text_of, waggle_toward,
+  Device, dance_to_the_end, day_button, every_day_won_in, gold, on_screen, open_page, phone, point,
+  spots_near, start_day, stop_red, text_of, waggle_toward,
 }
 import ./rules/body { floor_radius }
 import ./rules/level { levels }
@@ -254,10 +254,8 @@ test "on the smallest phone, the coach hides nothing of a warning at the very fo
   expect becomes_true(20s, () => text_of(tab, ".coach") == about_to)
 
   // Her gold and the rival's red are painted down there, and nothing on the page lies over them.
-  colors = List.filled_by(24 * 24, step => {
-    floor_color(tab, Vector { x: F64(step % 24 * 4 - 46), y: F64(step / 24 * 4 + 250) })
-  })
-
+  foot = Vector { y: 296.0 }
+  colors = spots_near(tab, foot, 46, [gold, stop_red], spacing: 4).map(it => it.1)
   expect colors.has(gold) and colors.has(stop_red)
   expect faults(tab, true, 360, 600) == []
 }

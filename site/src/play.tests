@@ -2,25 +2,15 @@
 // only while a test waits, so a picture can be compared with one from before, pixel for pixel.
 import test_tabs { BrowserTab, TestColor, wait }
 import ./helpers {
-  chimney_red, empty_bead, floor_color, gold, last_run, map_color, point, start_day, text_of,
-  touch_laptop, waggle_toward,
+  chimney_red, empty_bead, gold, last_run, map_color, point, spots_near, start_day, text_of,
+  touch_laptop, waggle_toward, white,
 }
 import ./rules/vector { Vector }
 
 with test_tabs
 
-// The spots at which beads show, in a part of the swarm that has this spot at its top left.
-fn beads_from(tab: BrowserTab, corner: Vector) -> List<(Vector, TestColor)> {
-  var found = List<(Vector, TestColor)>()
-  for y in 0..120 by 6 {
-    for x in 0..120 by 6 {
-      spot = corner + Vector { x: F64(x), y: F64(y) }
-      color = floor_color(tab, spot)
-      if color == empty_bead or color == chimney_red or color == gold { found.push((spot, color)) }
-    }
-  }
-
-  found
+fn beads_near(tab: BrowserTab, middle: Vector) -> List<(Vector, TestColor)> {
+  spots_near(tab, middle, 60, [empty_bead, chimney_red, gold])
 }
 
 fn has_empty(beads: [(Vector, TestColor)]) -> Bool { beads.any(it => it.1 == empty_bead) }
@@ -34,23 +24,23 @@ fn carry_on_and_look(tab: BrowserTab) {
 
 test "watchers keep their beads through a pause, and forget after eight seconds of play" {
   set_time_limit(3m)
-  around_the_run = Vector { x: -60.0, y: -150.0 }
+  around_the_run = Vector { y: -90.0 }
   tab = start_day(1)
   waggle_toward(tab, Vector { y: -280.0 }, 2s)
   wait(3s)
-  beads = beads_from(tab, around_the_run)
+  beads = beads_near(tab, around_the_run)
   expect has_empty(beads)
 
   tab.click("Pause")
   wait(20s)
   carry_on_and_look(tab)
-  expect beads_from(tab, around_the_run) == beads
+  expect beads_near(tab, around_the_run) == beads
 
   tab.click("Carry on")
   wait(4800ms)
-  expect has_empty(beads_from(tab, around_the_run))
+  expect has_empty(beads_near(tab, around_the_run))
   wait(300ms)
-  expect not has_empty(beads_from(tab, around_the_run))
+  expect not has_empty(beads_near(tab, around_the_run))
 }
 
 // The map's colors on the way to the second day's oak, which are clear unless a recruit is there.
@@ -62,7 +52,7 @@ fn flight_path(tab: BrowserTab) -> List<TestColor> {
 }
 
 // The player's own marks change when her run is dropped, so this looks at her rival's watchers.
-const around_the_rival = Vector { x: 70.0, y: 70.0 }
+const around_the_rival = Vector { x: 130.0, y: 130.0 }
 
 fn second_day_in_full_swing() -> BrowserTab {
   tab = start_day(2, device: touch_laptop)
@@ -83,7 +73,7 @@ test "leaving, pausing or an interrupted touch drops the run, and does nothing e
   tab.finger_down("Hold to waggle", 20.0, 20.0)
   wait(800ms)
   expect text_of(tab, ".coach") == "Let go when the white dot is in the gold ring."
-  (tallies, beads) = (text_of(tab, ".tally li"), beads_from(tab, around_the_rival))
+  (tallies, beads) = (text_of(tab, ".tally li"), beads_near(tab, around_the_rival))
   flights = flight_path(tab)
   expect not tallies.starts_with("Hollow Oak 1|")
   expect has_empty(beads) and flights.any(it => it.a == 255)
@@ -105,7 +95,7 @@ test "leaving, pausing or an interrupted touch drops the run, and does nothing e
   wait(2s)
   carry_on_and_look(tab)
   expect text_of(tab, ".tally li") == tallies
-  expect beads_from(tab, around_the_rival) == beads
+  expect beads_near(tab, around_the_rival) == beads
   expect flight_path(tab) == flights
 
   tab.click("Carry on")

@@ -1,8 +1,8 @@
 // The Short day switch, as it's used and seen on the page. game.tests stages its rules exactly.
 import test_tabs { BrowserTab, css, role, wait }
 import ./helpers {
-  dance_to_the_end, day_button, farewell, open_page, point, records_key, start_day, text_of,
-  waggle_toward, win,
+  dance_to_the_end, day_button, farewell, open_page, records_key, run_and_loop, start_day, text_of,
+  win,
 }
 import ./rules/vector { Vector }
 
@@ -21,16 +21,10 @@ fn saved_times(tab: BrowserTab) -> Text? { tab.stored(:local, records_key) }
 
 // Dances figure eights until the oak has this many supporters or more, and pauses.
 fn dance_up_to(tab: BrowserTab, tally: Int, degrees: F64, time: Duration) {
-  angle = degrees.to_radians()
-  var side = -0.8
+  var run = 0
   while tallies(tab)[0] < tally {
-    waggle_toward(tab, Vector.at_angle(angle, 280.0), time)
-    for spot in [Vector.at_angle(angle + side, 100.0), Vector {}] {
-      point(tab, spot)
-      wait(700ms)
-    }
-
-    side = -side
+    _ = run_and_loop(tab, run, degrees, time)
+    run += 1
   }
 
   tab.click("Pause")

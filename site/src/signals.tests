@@ -1,6 +1,6 @@
 // The stop signal, as it's given and seen on the page. game.tests stages its rules exactly.
 import test_tabs { BrowserTab, TestColor, css, wait }
-import ./helpers { floor, floor_color, last_run, point, start_day, stop_red, text_of, touch_laptop }
+import ./helpers { floor, last_run, point, spots_near, start_day, stop_red, text_of, touch_laptop }
 import ./rules/vector { Vector }
 
 with test_tabs
@@ -97,33 +97,23 @@ test "nobody is signaled during a pause, or afterward for a press that came in i
 
 const hush_gray = TestColor { r: 223, g: 232, b: 240, a: 255 }
 
-// How many spots have this color, of those nearby.
-fn amount_of(tab: BrowserTab, color: TestColor, around: Vector = scouts_spot) -> Int {
-  var count = 0
-  for y in -54..=54 by 6 {
-    for x in -54..=54 by 6 {
-      if floor_color(tab, around + Vector { x: F64(x), y: F64(y) }) == color { count += 1 }
-    }
-  }
-
-  count
-}
-
 test "a rival is marked just when a press would reach her, and the signal is seen to land" {
   set_time_limit(3m)
   tab = start_day(2)
   point(tab, Vector {})
   wait(1s)
-  expect amount_of(tab, stop_red) == 0
+  expect spots_near(tab, scouts_spot, 54, [stop_red]).size == 0
   walk_to_the_scout(tab)
-  expect amount_of(tab, stop_red) > 10 and amount_of(tab, hush_gray) == 0
+  expect spots_near(tab, scouts_spot, 54, [stop_red]).size > 10
+    and spots_near(tab, scouts_spot, 54, [hush_gray]).size == 0
 
   // She can't be marked once she's silenced, so this red is the signal's.
   tab.press("s")
   wait(200ms)
-  expect amount_of(tab, stop_red) > 10
+  expect spots_near(tab, scouts_spot, 54, [stop_red]).size > 10
   wait(2s)
-  expect amount_of(tab, stop_red) == 0 and amount_of(tab, hush_gray) > 10
+  expect spots_near(tab, scouts_spot, 54, [stop_red]).size == 0
+    and spots_near(tab, scouts_spot, 54, [hush_gray]).size > 10
 }
 
 test "a scout's ten seconds of silence run out before the player's eyes, and count play only" {
@@ -134,12 +124,12 @@ test "a scout's ten seconds of silence run out before the player's eyes, and cou
   walk_to_the_scout(tab)
   tab.press("s")
   wait(1s)
-  at_first = amount_of(tab, hush_gray)
+  at_first = spots_near(tab, scouts_spot, 54, [hush_gray]).size
   wait(3s)
   tab.click("Pause")
   wait(20s)
   tab.click("Carry on")
-  expect 0 < amount_of(tab, hush_gray) < at_first
+  expect 0 < spots_near(tab, scouts_spot, 54, [hush_gray]).size < at_first
 
   wait(5800ms)
   tab.press("s")
@@ -190,7 +180,7 @@ test "on day 8, a rival warns for a second, and then drops the player's run and 
   set_time_limit(3m)
   tab = await_a_warning()
   wait(500ms)
-  expect amount_of(tab, stop_red, around: Vector {}) > 0
+  expect spots_near(tab, Vector {}, 54, [stop_red]).size > 0
   tab.click("Pause")
   wait(5s)
   tab.click("Carry on")
@@ -204,7 +194,7 @@ test "on day 8, a rival warns for a second, and then drops the player's run and 
   // She walks off with the key still down, and is still silenced when she gets there.
   point(tab, Vector { y: 200.0 })
   wait(2s)
-  expect amount_of(tab, hush_gray, around: Vector { y: 200.0 }) > 0
+  expect spots_near(tab, Vector { y: 200.0 }, 54, [hush_gray]).size > 0
   wait(1200ms)
   tab.key_repeat("space")
   wait(500ms)

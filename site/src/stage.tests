@@ -1,7 +1,7 @@
 import test_tabs { BrowserTab, TestColor, css, role, wait }
 import ./helpers {
   barrel_purple, birdhouse_blue, chimney_red, day_button, empty_bead, floor_color, gold, open_page,
-  point, start_day, text_of, waggle_toward,
+  point, spots_near, start_day, text_of, waggle_toward, white,
 }
 import ./rules/vector { Vector }
 
@@ -113,24 +113,18 @@ test "those who have watched a run wear beads, with the first filled in" {
   expect shows_beads(tab)
 }
 
-fn shows_near(tab: BrowserTab, middle: Vector, color: TestColor) -> Bool {
-  for y in -48..=48 by 6 {
-    for x in -48..=48 by 6 {
-      if floor_color(tab, middle + Vector { x: F64(x), y: F64(y) }) == color { return true }
-    }
-  }
-
-  false
-}
-
 // By now each has shouldered her way to the start of her first run. Nobody has any beads yet.
 test "each rival's scout is marked with the color of her own site" {
   set_time_limit(2m)
   tab = start_day(6)
   wait(1500ms)
-  expect shows_near(tab, Vector { x: -114.0, y: -5.0 }, chimney_red)
-  expect shows_near(tab, Vector { x: 88.0, y: -113.0 }, birdhouse_blue)
-  expect shows_near(tab, Vector { x: 69.0, y: 57.0 }, barrel_purple)
+  for (spot, color) in [
+    (Vector { x: -114.0, y: -5.0 }, chimney_red),
+    (Vector { x: 88.0, y: -113.0 }, birdhouse_blue),
+    (Vector { x: 69.0, y: 57.0 }, barrel_purple),
+  ] {
+    expect spots_near(tab, spot, 48, [color]).size > 0
+  }
 }
 
 test "the white dot shows how far the run has gone" {
