@@ -1,5 +1,5 @@
 import test_tabs { BrowserTab, css, role, wait }
-import ./helpers { Device, map_color, open_page, phone, start_day, text_of, white }
+import ./helpers { Device, map_color, open_page, start_day, text_of, white }
 
 with test_tabs
 
@@ -36,18 +36,6 @@ test "on a small screen, the help opens at its beginning" {
   tab = open_page(device: Device { width, height })
   tab.click("How to play")
   expect tab.bounding_box(css(".help h2")).y >= tab.bounding_box(role(:dialog)).y
-}
-
-test "on a phone, the swarm, the map, the tally and the waggle button are all in view" {
-  set_time_limit(2m)
-  (width, height) = each((375, 667), (844, 390))
-  tab = start_day(6, device: phone(width, height))
-  expect not tab.overflows_horizontally(css("html"))
-  boxes = ["#floor", "#chart", ".tally", ".waggle"].map(part => tab.bounding_box(css(part)))
-  for index, box in boxes {
-    expect box.y >= 0.0 and box.y + box.height <= F64(height)
-    expect not boxes[..index].any(other => other.overlaps(box))
-  }
 }
 
 test "the sound stays off once it's turned off, and waggling doesn't turn it back on" {

@@ -18,29 +18,11 @@ fn fullest_page(has_touch: Bool) -> BrowserTab {
   tab
 }
 
-test "on a tablet, the touch buttons and the coach are in view" {
-  set_time_limit(2m)
-  tab = fullest_page(true)
-  tab.resize(1133, 660)
-  for part in [".waggle", ".stop", ".coach"] {
-    box = tab.bounding_box(css(part))
-    expect box.y + box.height <= 660.0
-  }
-}
-
-test "on a small phone that's on its side, the last run isn't cut off" {
-  set_time_limit(2m)
-  tab = fullest_page(true)
-  tab.resize(667, 375)
-  box = tab.bounding_box(css("#danced"))
-  expect box.x + box.width <= 667.0
-}
-
-fn is_in_view(box: BoundingBox, width: Int, height: Int) -> Bool {
+fn is_in_view(box: BoundingBox, device: Device) -> Bool {
   box.x >= 0.0
-    and box.x + box.width <= F64(width)
+    and box.x + box.width <= F64(device.width)
     and box.y >= 0.0
-    and box.y + box.height <= F64(height)
+    and box.y + box.height <= F64(device.height)
 }
 
 // Whether the coach or a gauge lies over the swarm's picture, nearer than `radius` to a spot. Both
@@ -62,14 +44,18 @@ fn covers(tab: BrowserTab, spot: Vector, radius: F64) -> Bool {
 const farthest_mark = floor_radius + signal.reach + 4.0
 
 // Says what's out of the window, on top of something else, or spilling out of its panel.
-fn faults(tab: BrowserTab, has_touch: Bool, width: Int, height: Int) -> List<Text> {
+fn faults(tab: BrowserTab, device: Device) -> List<Text> {
   var parts: List<Str> = [".tools", "#floor", "#chart", ".tally", ".readout", ".coach"]
-  if has_touch { parts.extend([".waggle", ".stop"]) }
+  if device.has_touch { parts.extend([".waggle", ".stop"]) }
   var found = List<Text>()
   boxes = parts.map(part => tab.bounding_box(css(part)))
   for index, box in boxes {
-    if not is_in_view(box, width, height) { found.push("{parts[index]} is cut off") }
+    if not is_in_view(box, device) { found.push("{parts[index]} is cut off") }
     if boxes[..index].any(other => other.overlaps(box)) { found.push("{parts[index]} overlaps") }
+  }
+
+  if not is_in_view(tab.bounding_box(css("#danced")), device) {
+    found.push("the last run is cut off")
   }
 
   if tab.overflows_horizontally(css("html, .tally, .readout, .days, h1")) {
@@ -83,16 +69,26 @@ fn faults(tab: BrowserTab, has_touch: Bool, width: Int, height: Int) -> List<Tex
   gauges = tab.bounding_boxes(css(".chip"))
   expect gauges.size == 3
   for index, gauge in gauges {
-    if not is_in_view(gauge, width, height) { found.push("a gauge is cut off") }
+    if not is_in_view(gauge, device) { found.push("a gauge is cut off") }
     if gauges[..index].any(it => it.overlaps(gauge)) { found.push("the gauges overlap") }
   }
 
   found
 }
 
+const smallest_upright = phone(360, 600)
+const smallest_sideways = phone(640, 340)
+
 // These lie on both sides of each size at which the style sheets change the layout.
-const widths = [360, 375, 412, 600, 640, 667, 700, 768, 844, 960, 1024, 1133, 1366, 1920]
-const heights = [340, 375, 412, 540, 541, 600, 660, 700, 768, 900, 1080]
+fn every_window(has_touch: Bool) -> List<Device> {
+  widths = [360, 375, 412, 600, 640, 667, 700, 768, 844, 960, 1024, 1133, 1366, 1920]
+  heights = [340, 375, 412, 540, 541, 600, 660, 700, 768, 900, 1080]
+  widths
+    .flat_map(width => heights.map(height => Device { width, height, has_touch }))
+    .filter(it => it.width >= 640 or it.height >= 600)
+}
+
+fn size_of(device: Device) -> Text { "{device.width}x{device.height}" }
 
 fn scroll_to_the_bottom(tab: BrowserTab) { tab.scroll_by(css(".tally"), 0.0, 5000.0) }
 
@@ -101,19 +97,16 @@ test "the whole game fits any window from 360 by 600, or 640 by 340, even after 
   has_touch = each(false, true)
   tab = fullest_page(has_touch)
   var found = List<Text>(), scrolls = 0
-  for width in widths {
-    for height in heights.filter(it => width >= 640 or it >= 600) {
-      tab.resize(width, height)
-      found.extend(faults(tab, has_touch, width, height).map(it => "{width}x{height}: {it}"))
-      if tab.bounding_box(css("main")).height <= F64(height) { continue }
+  for device in every_window(has_touch) {
+    tab.resize(device.width, device.height)
+    found.extend(faults(tab, device).map(it => "{size_of(device)}: {it}"))
+    if tab.bounding_box(css("main")).height <= F64(device.height) { continue }
 
-      tab.press("p")
-      scroll_to_the_bottom(tab)
-      if tab.bounding_box(css("main")).y < 0.0 { scrolls += 1 }
-      tab.press("p")
-      after = faults(tab, has_touch, width, height)
-      found.extend(after.map(it => "{width}x{height}, after scrolling: {it}"))
-    }
+    tab.press("p")
+    scroll_to_the_bottom(tab)
+    if tab.bounding_box(css("main")).y < 0.0 { scrolls += 1 }
+    tab.press("p")
+    found.extend(faults(tab, device).map(it => "{size_of(device)}, after scrolling: {it}"))
   }
 
   expect found == []
@@ -122,28 +115,33 @@ test "the whole game fits any window from 360 by 600, or 640 by 340, even after 
   expect (scrolls > 0) == has_touch
 }
 
+test "on a phone, either way up, a day starts with everything in view" {
+  set_time_limit(2m)
+  device = each(phone(375, 667), phone(844, 390))
+  expect faults(start_day(6, device: device), device) == []
+}
+
 test "on a phone, a day that's chosen from the row at the bottom starts with everything in view" {
   set_time_limit(2m)
-  (width, height) = each((390, 664), (360, 600))
-  tab = open_page(device: phone(width, height))
+  device = each(phone(390, 664), smallest_upright)
+  tab = open_page(device: device)
   scroll_to_the_bottom(tab)
   tab.tap(day_button(6))
   expect tab.bounding_box("Pause").y < 0.0
   tab.tap("Dance")
-  expect faults(tab, true, width, height) == []
+  expect faults(tab, device) == []
 }
 
 test "on the smallest phone, every day can be chosen, and starts with Stop beside the waggle button" {
   set_time_limit(2m)
-  tab = open_page(device: phone(360, 600))
+  tab = open_page(device: smallest_upright)
   for day in 1..=9 {
     scroll_to_the_bottom(tab)
-    box = tab.bounding_box(day_button(day))
-    expect box.x >= 0.0 and box.x + box.width <= 360.0 and box.y + box.height <= 600.0
+    expect is_in_view(tab.bounding_box(day_button(day)), smallest_upright)
     tab.tap(day_button(day))
     expect text_of(tab, ".note h2").starts_with("Day {day} ")
     tab.tap("Dance")
-    expect faults(tab, true, 360, 600) == []
+    expect faults(tab, smallest_upright) == []
     (waggle, stop) = (tab.bounding_box("Hold to waggle"), tab.bounding_box("Stop"))
     expect stop.y == waggle.y and stop.width >= 44.0 and stop.height >= 44.0
   }
@@ -151,8 +149,8 @@ test "on the smallest phone, every day can be chosen, and starts with Stop besid
 
 test "on a phone, every way of starting or carrying on brings everything back into view" {
   set_time_limit(3m)
-  (width, height) = each((390, 664), (360, 600))
-  tab = open_page(device: phone(width, height))
+  device = each(phone(390, 664), smallest_upright)
+  tab = open_page(device: device)
   var found = List<Text>()
   for way in ["Dance", "Carry on", "Start over", "p", "escape", "Dance again"] {
     match way {
@@ -167,17 +165,17 @@ test "on a phone, every way of starting or carrying on brings everything back in
     scroll_to_the_bottom(tab)
     expect (way, tab.bounding_box("Pause").y < 0.0) == (way, true)
     if way is "p" | "escape" { tab.press(way) } else { tab.tap(way) }
-    found.extend(faults(tab, true, width, height).map(it => "{way}: {it}"))
+    found.extend(faults(tab, device).map(it => "{way}: {it}"))
   }
 
   expect found == []
 }
 
 // Says what's wrong with the briefing or the pause card.
-fn card_faults(tab: BrowserTab, width: Int, height: Int) -> List<Text> {
+fn card_faults(tab: BrowserTab, device: Device) -> List<Text> {
   var found = List<Text>()
   card = tab.bounding_box(css(".note"))
-  if not is_in_view(card, width, height) { found.push("the card is cut off") }
+  if not is_in_view(card, device) { found.push("the card is cut off") }
   if tab.overflows_horizontally(css("html, .note")) { found.push("some words spill") }
   if tab.bounding_boxes(css("h1, .days, .tools, .chip, #chart, .tally, .readout"))
       .any(it => it.overlaps(card)) {
@@ -185,7 +183,7 @@ fn card_faults(tab: BrowserTab, width: Int, height: Int) -> List<Text> {
   }
 
   switch = tab.bounding_box(css(".short-day"))
-  if not is_in_view(switch, width, height) { found.push("the switch is cut off") }
+  if not is_in_view(switch, device) { found.push("the switch is cut off") }
   if switch.width < 44.0 or switch.height < 44.0 { found.push("the switch is too small") }
   if tab.bounding_boxes(css(".note button")).any(it => it.overlaps(switch)) {
     found.push("the switch overlaps a button")
@@ -199,13 +197,13 @@ const best_times = every_day_won_in(99)
 
 test "on the smallest phones, each briefing and pause card is in view, and a tap flips its switch" {
   set_time_limit(3m)
-  (width, height) = each((360, 600), (640, 340))
-  tab = open_page(device: phone(width, height), saved: best_times)
+  device = each(smallest_upright, smallest_sideways)
+  tab = open_page(device: device, saved: best_times)
   for day in 1..=9 {
     scroll_to_the_bottom(tab)
     tab.tap(day_button(day))
     expect tab.is_visible("Your best time is 1:39.")
-    expect (day, card_faults(tab, width, height)) == (day, [])
+    expect (day, card_faults(tab, device)) == (day, [])
     tab.tap("Short day")
     expect tab.is_visible(
       if day == 1 { "First to 10 supporters" } else { "First to 15 supporters" }
@@ -213,7 +211,7 @@ test "on the smallest phones, each briefing and pause card is in view, and a tap
 
     tab.tap("Dance")
     tab.tap("Pause")
-    expect (day, card_faults(tab, width, height)) == (day, [])
+    expect (day, card_faults(tab, device)) == (day, [])
     tab.tap("Short day")
     expect tab.is_visible(
       if day == 1 { "First to 20 supporters" } else { "First to 30 supporters" }
@@ -234,11 +232,9 @@ test "the tallest cards fit any window that the game fits, with their switches" 
   }
 
   var found = List<Text>()
-  for width in widths {
-    for height in heights.filter(it => width >= 640 or it >= 600) {
-      tab.resize(width, height)
-      found.extend(card_faults(tab, width, height).map(it => "{width}x{height}: {it}"))
-    }
+  for device in every_window(has_touch) {
+    tab.resize(device.width, device.height)
+    found.extend(card_faults(tab, device).map(it => "{size_of(device)}: {it}"))
   }
 
   expect found == []
@@ -248,7 +244,7 @@ const about_to = "She's about to stop you! Step away, or signal first."
 
 test "on the smallest phone, the coach hides nothing of a warning at the very foot of the swarm" {
   set_time_limit(2m)
-  tab = start_day(8, device: phone(360, 600))
+  tab = start_day(8, device: smallest_upright)
   finger = on_screen(tab, Vector { y: 340.0 })
   tab.finger_down(css("#floor"), finger.x, finger.y)
   expect becomes_true(20s, () => text_of(tab, ".coach") == about_to)
@@ -257,7 +253,7 @@ test "on the smallest phone, the coach hides nothing of a warning at the very fo
   foot = Vector { y: 296.0 }
   colors = spots_near(tab, foot, 46, [gold, stop_red], spacing: 4).map(it => it.1)
   expect colors.has(gold) and colors.has(stop_red)
-  expect faults(tab, true, 360, 600) == []
+  expect faults(tab, smallest_upright) == []
 }
 
 // Her ring and a stop sign both lie within this many units of a bee's middle.
@@ -265,41 +261,42 @@ const marked_bee = 35.0
 
 test "on the smallest phones, the gauges hide nothing of a bee who walks round the swarm's edge" {
   set_time_limit(2m)
-  (width, height) = each((360, 600), (640, 340))
-  tab = start_day(8, device: phone(width, height))
+  device = each(smallest_upright, smallest_sideways)
+  tab = start_day(8, device: device)
   for degrees in 0..360 by 15 {
     spot = Vector.at_angle(F64(degrees).to_radians(), 300.0)
     point(tab, spot)
     wait(400ms)
     expect (degrees, covers(tab, spot, marked_bee)) == (degrees, false)
-    expect faults(tab, true, width, height) == []
+    expect faults(tab, device) == []
   }
 }
 
 test "in a larger window too, the coach hides nothing of a warning at the very foot of the swarm" {
   set_time_limit(2m)
   (width, height) = each((800, 560), (1024, 768), (1366, 625))
-  tab = start_day(8, device: Device { width, height })
+  device = Device { width, height }
+  tab = start_day(8, device: device)
   point(tab, Vector { y: 340.0 })
   expect becomes_true(20s, () => text_of(tab, ".coach") == about_to)
   expect not covers(tab, Vector { y: 300.0 }, marked_bee)
-  expect is_in_view(tab.bounding_box(css(".coach")), width, height)
+  expect is_in_view(tab.bounding_box(css(".coach")), device)
 }
 
 test "on the smallest phones, the coach's longest advice fits below the swarm" {
   set_time_limit(2m)
-  (width, height) = each((360, 600), (640, 340))
-  tab = start_day(2, device: phone(width, height))
+  device = each(smallest_upright, smallest_sideways)
+  tab = start_day(2, device: device)
   waggle_toward(tab, Vector.at_angle(110.0.to_radians(), 280.0), 2300ms)
   longest = "Missed: aim counterclockwise and let go sooner. Signal the rival near your watchers!"
   expect becomes_true(6s, () => text_of(tab, ".coach") == longest)
-  expect faults(tab, true, width, height) == []
+  expect faults(tab, device) == []
 }
 
 test "on a phone, the map's seconds can be read, lie on their rings, and cover no home" {
   set_time_limit(2m)
-  (width, height) = each((360, 600), (640, 340))
-  tab = open_page(device: phone(width, height))
+  device = each(smallest_upright, smallest_sideways)
+  tab = open_page(device: device)
   for day, level in levels {
     tab.tap(day_button(day + 1))
     expect tab.texts(css(".map span")) == ["1 s", "2 s"]

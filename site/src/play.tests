@@ -3,7 +3,7 @@
 import test_tabs { BrowserTab, TestColor, wait }
 import ./helpers {
   chimney_red, empty_bead, gold, last_run, map_color, point, spots_near, start_day, text_of,
-  touch_laptop, waggle_toward, white,
+  touch_laptop, waggle_toward,
 }
 import ./rules/vector { Vector }
 

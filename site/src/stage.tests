@@ -1,7 +1,7 @@
 import test_tabs { BrowserTab, TestColor, css, role, wait }
 import ./helpers {
   barrel_purple, birdhouse_blue, chimney_red, day_button, empty_bead, floor_color, gold, open_page,
-  point, spots_near, start_day, text_of, waggle_toward, white,
+  point, spots_near, start_day, text_of, waggle_toward,
 }
 import ./rules/vector { Vector }
 
