@@ -111,6 +111,16 @@ test "dancing the way to the chimney loses the day, and sets no record" {
   expect text_of(tab, ".tally li") == "Hollow Oak 1|Sooty Chimney 1"
 }
 
+test "a player who touches nothing on day 7 loses it to the birdhouse" {
+  set_time_limit(5m)
+  tab = start_day(7)
+  while tab.count(css(".outcome")) == 0 { wait(1s) }
+  expect text_of(tab, ".outcome h2") == "The swarm chose the Tiny Birdhouse"
+  expect text_of(tab, ".outcome p") == "Ten thousand bees, and room for one wren."
+  expect tab.texts(css(".outcome dl > div"))[2..] == ["Runs on the oak 0 of 0", "Dancers stopped 0"]
+  expect tab.texts(css(".outcome button")) == ["Dance again"]
+}
+
 // The barrel is 800 meters away at 100°, and the sun is at 240°, so its dance is 140° to the left.
 test "a swarm that chooses the barrel takes off the way that was danced, and flies to the barrel" {
   set_time_limit(3m)

@@ -1,7 +1,7 @@
-import test_tabs { TestColor, becomes_true, css, wait }
+import test_tabs { BrowserTab, TestColor, becomes_true, css, wait }
 import ./helpers {
   chimney_red, day_button, every_day_won_in, map_color, open_page, point, start_day, text_of,
-  waggle_toward,
+  waggle_toward, white,
 }
 import ./rules/vector { Vector }
 
@@ -56,16 +56,38 @@ test "the gold around the oak covers the 110 meters from which it's found" {
   expect not is_gold(map_color(tab, "#country", 450.0, 536.0 - 125.0))
 }
 
-test "a run is marked on the map by its angle from the sun" {
-  tab = start_day(3)
+// The third day's sun is in the east, so this run points 300 meters that way. It ends at the frame
+// after Space is let go.
+fn waggle_straight_up(tab: BrowserTab) {
   tab.key_down("space")
   wait(600ms)
   tab.key_up("space")
   wait(100ms)
+}
 
-  // She went straight up, and the sun is in the east.
-  expect map_color(tab, "#chart", 300.0, 0.0) == TestColor { r: 255, g: 255, b: 255, a: 255 }
+test "a run is marked on the map by its angle from the sun" {
+  tab = start_day(3)
+  waggle_straight_up(tab)
+  expect map_color(tab, "#chart", 300.0, 0.0) == white
   expect map_color(tab, "#chart", 0.0, 300.0).a == 0
+}
+
+test "a run's mark is solid for eight seconds of play, and fades away over eight more" {
+  set_time_limit(2m)
+  tab = start_day(3)
+  waggle_straight_up(tab)
+
+  // This is in the mark, and just clear of the line to the sun.
+  (east, north) = (305.0, 12.0)
+  wait(7900ms)
+  expect map_color(tab, "#chart", east, north) == white
+  tab.click("Pause")
+  wait(10s)
+  tab.click("Carry on")
+  wait(4100ms)
+  expect 0 < map_color(tab, "#chart", east, north).a < 255
+  wait(4100ms)
+  expect map_color(tab, "#chart", east, north).a == 0
 }
 
 test "recruits cross the map the way that was danced, and not toward the oak" {

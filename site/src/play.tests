@@ -2,8 +2,8 @@
 // only while a test waits, so a picture can be compared with one from before, pixel for pixel.
 import test_tabs { BrowserTab, TestColor, wait }
 import ./helpers {
-  chimney_red, empty_bead, gold, last_run, map_color, point, spots_near, start_day, text_of,
-  touch_laptop, waggle_toward,
+  chimney_red, empty_bead, gold, map_color, point, spots_near, start_day, text_of, touch_laptop,
+  waggle_toward,
 }
 import ./rules/vector { Vector }
 

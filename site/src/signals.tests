@@ -59,6 +59,21 @@ test "a key that's kept down gives no signal when one could be given, but a new 
   expect readiness(tab) == "2.0 s"
 }
 
+test "S and P do nothing with Ctrl, Alt or Meta held, and work as usual with Shift" {
+  set_time_limit(2m)
+  tab = start_day(2)
+  walk_to_the_scout(tab)
+  for modifier in ["ctrl", "alt", "meta"] {
+    for key in ["s", "p"] { tab.press("{modifier}+{key}") }
+    expect (modifier, readiness(tab), tab.is_visible("Paused")) == (modifier, "Ready", false)
+  }
+
+  tab.press("shift+s")
+  expect readiness(tab) == "2.0 s"
+  tab.press("shift+p")
+  expect tab.is_visible("Paused")
+}
+
 // test/two-buttons.mjs tries this with both of the mouse's buttons, which a page test can't hold.
 test "a press in the middle of a waggle stops nobody, and the run goes on" {
   set_time_limit(2m)

@@ -181,3 +181,9 @@ test "the clock runs only while the player is dancing" {
   tab.click("Start over")
   expect tab.texts(role(:timer)) == ["0:00"]
 }
+
+test "a frame that takes half a second counts as a tenth" {
+  tab = start_day(1, frame_rate: 2)
+  wait(24 * 500ms)
+  expect tab.texts(role(:timer)) == ["0:02"]
+}

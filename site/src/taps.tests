@@ -145,6 +145,20 @@ test "a finger that slides off a button, or is interrupted, doesn't press it" {
   expect state_of(tab) == ("", "30", true, false)
 }
 
+test "a second finger that slides 18 pixels on Pause has tapped it, and one that slides 22 hasn't" {
+  set_time_limit(2m)
+  (slide, is_tap) = each((18.0, true), (22.0, false))
+  tab = start_day(8, device: small_phone)
+  hold(tab, :swarm)
+  expect tab.bounding_box("Pause").width > 10.0 + slide
+  touch(tab, "Pause")
+  tab.finger_move("Pause", 10.0 + slide, 10.0, finger: tapping_finger)
+  tab.finger_up(finger: tapping_finger)
+  wait(1200ms)
+  expect tab.is_visible("Paused") == is_tap
+  expect tab.texts(role(:timer)) == [if is_tap { "0:00" } else { "0:01" }]
+}
+
 test "a thumb that misses the waggle button doesn't give up the day for another" {
   set_time_limit(2m)
   tab = start_day(8, device: small_phone)

@@ -190,6 +190,31 @@ test "a supporter of the oak loses interest after three minutes, but the player 
   expect game.swarm.minds[player] == :supporting(:oak)
 }
 
+test "a rival's recruit loses interest sooner, and its scout never does" {
+  set_time_limit(2m)
+  (scout, site, seconds) =
+    each((1, Site.chimney, 150.0), (2, Site.birdhouse, 140.0), (3, Site.barrel, 140.0))
+
+  var game = Game(endless_debate, 1)
+  game.send_to(game.place_of(site))
+  game.stand_still(seconds - 0.1)
+  expect game.swarm.minds[recruit] == :supporting(site)
+  game.stand_still(0.2)
+  expect game.swarm.minds[recruit] is :undecided(_)
+  expect game.swarm.minds[scout] == :supporting(site)
+}
+
+test "the coach says that nobody watched a run, even one that pointed right at the oak" {
+  var game = Game(levels[0], 1)
+  (degrees, is_on_the_oak) = each((40.0, true), (220.0, false))
+  game.bees[player].body.heading = degrees.to_radians()
+  game.dance(player, Steering { is_waggling: true }, 1.4)
+  for edit bee in game.bees[player + 1..] { bee.body.position = Vector { x: -250.0 } }
+  game.dance(player, Steering {}, frame)
+  expect game.performances.map(it => it.run.points_to() == levels[0].oak) == [is_on_the_oak]
+  expect advice(game) == "No undecided bee was close enough to watch. Find a crowd."
+}
+
 test "in time, the drones knock a player who stands still off her line" {
   for (drones, is_turned) in [(0, false), (4, true)] {
     var game = Game(Level { ..levels[0], drones }, 1)
