@@ -68,8 +68,8 @@ const setup = `
   }
 `;
 
-// Runs `steps` with a blank tab in a new Chromium.
-export async function inChromium(steps, flags = []) {
+// Runs `steps` with a blank tab in a new Chromium, so that no check depends on another.
+export async function check(name, steps, flags = []) {
   const profile = mkdtempSync(join(tmpdir(), "hollow-oak-"));
   const sandbox = process.env.STET_NO_BROWSER_SANDBOX === "1" ? ["--no-sandbox"] : [];
   chromium = spawn(
@@ -87,6 +87,8 @@ export async function inChromium(steps, flags = []) {
     await send("Page.enable");
     await send("Page.addScriptToEvaluateOnNewDocument", { source: setup });
     await steps();
+  } catch (cause) {
+    throw new Error(`This check failed: ${name}`, { cause });
   } finally {
     chromium.kill();
     await once(chromium, "close");
@@ -101,6 +103,12 @@ export const box = (selector) => inPage(`${element(selector)}.getBoundingClientR
 
 export const resize = (width, height) =>
   send("Emulation.setDeviceMetricsOverride", { width, height, deviceScaleFactor: 1, mobile: false });
+
+// A phone's scrollbar takes no room.
+export async function setTouch(enabled) {
+  await send("Emulation.setTouchEmulationEnabled", { enabled });
+  await send("Emulation.setScrollbarsHidden", { hidden: enabled });
+}
 
 export async function visit(width, height) {
   await resize(width, height);

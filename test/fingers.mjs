@@ -2,12 +2,12 @@
 // Lifts two fingers in the same instant, which a page test can't do. Each one's element then gets
 // an event that lists them both.
 import assert from "node:assert/strict";
-import { element, inChromium, inPage, play, send, startDay, visit } from "./chromium.mjs";
+import { check, element, inPage, play, setTouch, startDay, visit } from "./chromium.mjs";
 
 const sound = element("[aria-label=Sound]");
 
-await inChromium(async () => {
-  await send("Emulation.setTouchEmulationEnabled", { enabled: true });
+await check("a tap counts once, though another finger lifts with it", async () => {
+  await setTouch(true);
   await visit(390, 664);
   await startDay(8);
   await inPage(`{

@@ -2,16 +2,10 @@
 // Measures the page with a larger font set in the browser, which a page test can't do.
 import assert from "node:assert/strict";
 import {
-  box, chooseDay, click, element, inChromium, inPage, resize, send, startDay, visit,
+  box, check, chooseDay, click, element, inPage, resize, send, setTouch, startDay, visit,
 } from "./chromium.mjs";
 
 const setFont = (size) => send("Page.setFontSizes", { fontSizes: { standard: size } });
-
-// A phone's scrollbar takes no room.
-async function setTouch(enabled) {
-  await send("Emulation.setTouchEmulationEnabled", { enabled });
-  await send("Emulation.setScrollbarsHidden", { hidden: enabled });
-}
 
 // This runs in the page. It says which of the parts are cut off, overlap, or spill their words.
 function faultsOf(selector) {
@@ -57,6 +51,13 @@ const widestWords = {
   "#danced": "179° right, 2.4 s",
 };
 
+async function startWithWidestWords() {
+  await startDay(6);
+  for (const [selector, text] of Object.entries(widestWords)) {
+    await inPage(`[...${element(selector)}.childNodes].find((it) => it.data).data = "${text}"`);
+  }
+}
+
 // The smallest of each layout, some on both sides of where words begin to grow, and some roomy ones.
 const windows = [
   [360, 600], [390, 664], [412, 915], [480, 860], [600, 600], [600, 1080], [768, 1024], [1080, 1080],
@@ -64,18 +65,18 @@ const windows = [
   [1024, 768], [1280, 800], [1440, 900], [1200, 1080], [1920, 1080],
 ];
 
-// In each window, `check` has to find nothing at any font size, and a larger font mustn't shrink
+// In each window, `findFaults` has to find nothing at any font size, and a larger font mustn't shrink
 // the words at all, or the pictures by more than a tenth.
-async function checkEveryWindow(scene, check) {
+async function tryEveryWindow(findFaults) {
   for (const [width, height] of windows) {
     await resize(width, height);
     let usual;
     for (const font of [16, 18, 24]) {
       await setFont(font);
-      const place = `${scene}, ${width}x${height} at ${font}`;
+      const place = `${width}x${height} at ${font}`;
       const now = { words: await words("main"), map: await box("#chart"), swarm: await box("#floor") };
       usual ??= now;
-      assert.deepEqual(await check(), [], place);
+      assert.deepEqual(await findFaults(), [], place);
       assert.ok(now.map.width >= 0.9 * usual.map.width, `the map shrinks: ${place}`);
       assert.ok(now.swarm.width >= 0.9 * usual.swarm.width, `the swarm shrinks: ${place}`);
       assert.deepEqual(now.words.filter((it, index) => it.size < usual.words[index].size), [], place);
@@ -93,7 +94,7 @@ async function wordsLeftBehind(selector) {
     .filter((it, index) => Math.abs(it.size - 1.5 * usual[index].size) > 0.01).map((it) => it.text);
 }
 
-await inChromium(async () => {
+await check("on a phone, a day that's opened with a large font starts with everything in view", async () => {
   await setTouch(true);
   for (const font of [20, 24]) {
     await setFont(font);
@@ -103,56 +104,77 @@ await inChromium(async () => {
       assert.deepEqual(await faults(game), [], `${width}x${height} at ${font}`);
     }
   }
+});
 
-  await chooseDay(1);
+await check("on a phone that's on its side, day 1's briefing is in view", async () => {
+  await setTouch(true);
+  await setFont(24);
+  await visit(640, 340);
   assert.deepEqual(await faults(".note h2, .note button, .short-day"), []);
+});
 
-  // Where the whole page can fit, the row of days does too.
+await check("where the whole page can fit, the row of days does too", async () => {
+  await setTouch(true);
+  await setFont(24);
   for (const [width, height] of [[532, 966], [666, 1149]]) {
-    await resize(width, height);
+    await visit(width, height);
     await startDay(6);
     assert.deepEqual(await faults(".days"), [], `${width}x${height}`);
   }
+});
 
-  await setTouch(false);
-  await resize(960, 545);
+await check("in a low window, the map keeps nine tenths of its usual 180 pixels", async () => {
+  await setFont(24);
+  await visit(960, 545);
   await startDay(6);
   assert.ok((await box("#chart")).width >= 162);
+});
 
-  // A best time adds a line to a briefing.
-  await inPage(`localStorage.setItem("hollow-oak-records", '{"best_seconds":[[0,99],[5,99]]}')`);
-  for (const hasTouch of [false, true]) {
+for (const hasTouch of [false, true]) {
+  const checkPage = (name, steps) => check(`${name}, ${hasTouch ? "by touch" : "by mouse"}`, async () => {
     await setTouch(hasTouch);
     await visit(1280, 800);
-    for (const day of [1, 6]) {
+    await steps();
+  });
+
+  for (const day of [1, 6]) {
+    await checkPage(`day ${day}'s briefing fits every window`, async () => {
+      // A best time adds a line to it.
+      await inPage(`localStorage.setItem("hollow-oak-records", '{"best_seconds":[[0,99],[5,99]]}')`);
+      await visit(1280, 800);
       await chooseDay(day);
-      await checkEveryWindow(`briefing ${day}, touch ${hasTouch}`, () => faults(card));
-    }
+      await tryEveryWindow(() => faults(card));
+    });
+  }
 
-    await startDay(6);
-    for (const [selector, text] of Object.entries(widestWords)) {
-      await inPage(`[...${element(selector)}.childNodes].find((it) => it.data).data = "${text}"`);
-    }
-
-    await checkEveryWindow(`dancing, touch ${hasTouch}`, async () => [
+  await checkPage("a day with its widest words fits every window", async () => {
+    await startWithWidestWords();
+    await tryEveryWindow(async () => [
       ...(await faults(game)),
       ...(await faults(".tools, .tally, .readout, .chip")),
       ...((await inPage(`(${gaugeCouldHideAMark})()`)) ? ["a gauge could hide a mark"] : []),
     ]);
+  });
 
-    // Where there's room, all but the labels on the map follow the setting.
+  await checkPage("where there's room, all but the map's labels follow the setting", async () => {
+    await startWithWidestWords();
     await resize(1920, 1080);
     assert.deepEqual(await wordsLeftBehind("main"), ["1 s", "2 s"]);
+  });
 
+  await checkPage("the pause card fits every window", async () => {
+    await startWithWidestWords();
     await click("[aria-label=Pause]");
-    await checkEveryWindow(`paused, touch ${hasTouch}`, () => faults(card));
+    await tryEveryWindow(() => faults(card));
+  });
 
-    await click(".tools button");
+  await checkPage("How to play follows the setting, and fits even a small window", async () => {
+    await click("[aria-label='How to play']");
     await inPage("document.getAnimations().forEach((it) => it.finish())");
     for (const [width, height] of [[360, 600], [640, 340], [960, 545]]) {
       await resize(width, height);
       assert.deepEqual(await wordsLeftBehind("dialog"), []);
       assert.deepEqual(await faults("dialog"), []);
     }
-  }
-});
+  });
+}

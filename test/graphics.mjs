@@ -3,7 +3,7 @@
 import assert from "node:assert/strict";
 import { setTimeout as sleep } from "node:timers/promises";
 import {
-  chooseDay, click, element, inChromium, inPage, play, sendToBrowser, space, startDay, text, visit,
+  check, chooseDay, click, element, inPage, play, sendToBrowser, space, startDay, text, visit,
 } from "./chromium.mjs";
 
 // These have Chromium keep its canvases on a GPU, which it emulates, however often that crashes.
@@ -96,7 +96,7 @@ async function playThrough(upset) {
   return seen;
 }
 
-await inChromium(async () => {
+await check("every canvas and word is the same a frame after a reset as with none", async () => {
   const undisturbed = await playThrough((meanwhile = "") => inPage(meanwhile));
   assert.deepEqual(await playThrough(resetGraphics), undisturbed);
   assert.deepEqual(await playThrough(wipeEveryCanvas), undisturbed);
