@@ -2,15 +2,16 @@
 import icons { Icon }
 import ./days { Days }
 import ./help { Help, Keys }
-import ./input
+import ./keyboard
 import ./play
+import ./pointer { TouchButtons }
 import ./rules/dance { Dance }
 import ./rules/game { Game }
 import ./rules/records { Records }
 import ./rules/report { report_on }
 import ./rules/swarm { Swarm }
 import ./sound
-import ./stage { Stage, TouchButtons }
+import ./stage { Stage }
 import ./survey { Chart, Readout, Tally }
 import ./taps
 
@@ -46,15 +47,14 @@ view Page() {
     @shows_help = true
   }
 
-  // The right button signals, and a waggle may have taken the pointer off the swarm.
   <main
     class="dark"
-    on.mount={input.hear_mouse_releases()}
-    on.keydown={input.press_key(event)}
-    on.keyup={input.release_key(event)}
+    on.keydown={keyboard.press(event)}
+    on.keyup={keyboard.release(event)}
+    on.mount={pointer.hear_releases()}
+    on.contextmenu={pointer.keep_menu_shut(event)}
     on.touchstart={taps.note_landing(event.handle)}
     on.touchend={taps.click_what_was_tapped(event.handle)}
-    on.contextmenu={if play.phase == :dancing { event.prevent_default() }}
   >
     <header>
       <h1>"Dance for the Hollow Oak"</h1>

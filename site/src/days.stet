@@ -5,13 +5,7 @@ import ./rules/report { stars_for }
 import ./stars { Stars }
 
 pub view Days() {
-  // While she dances, a second finger here has most likely missed the waggle button. It's kept from
-  // taps.stet, so that it doesn't throw the day away.
-  <nav
-    class="days"
-    aria-label="Days"
-    on.touchend={if play.phase == :dancing { event.stop_propagation() }}
-  >
+  <nav class="days" aria-label="Days">
     for day, level in levels key day { <Day day={day} level={level}/> }
   </nav>
 }

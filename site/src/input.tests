@@ -1,7 +1,9 @@
+// Steering and waggling by keyboard.stet and pointer.stet, alone and together.
 import test_tabs { BrowserTab, css, wait }
 import ./helpers {
   day_button, floor, last_run, on_screen, point, start_day, text_of, touch_laptop, waggle_toward,
 }
+import ./rules/vector { Vector }
 
 with test_tabs
 

@@ -4,7 +4,6 @@ import ./helpers {
   dance_to_the_end, day_button, farewell, open_page, records_key, run_and_loop, start_day, text_of,
   win,
 }
-import ./rules/vector { Vector }
 
 with test_tabs
 

@@ -4,10 +4,10 @@ import icons { Icon }
 import ./rules/wording
 import ./backdrop { Backdrop }
 import ./cards { Card }
-import ./input
 import ./paint/bough
 import ./paint/floor
 import ./play
+import ./pointer
 import ./rules/coach
 import ./rules/figure { most_flair }
 import ./rules/signal
@@ -40,7 +40,7 @@ pub view Stage() {
 }
 
 view Floor() {
-  <canvas
+  <pointer.Surface
     id="floor"
     width="1184"
     height="1184"
@@ -48,12 +48,7 @@ view Floor() {
     aria-label="The swarm"
     tabindex="-1"
     on.mount={await animate(element)}
-    on.pointerdown={input.move_or_press_pointer(event)}
-    on.pointermove={input.move_or_press_pointer(event)}
-    on.pointerup={if event.touch { play.stop_pointing(input.source_of(event)) }}
-    on.pointerleave={play.stop_pointing(input.source_of(event))}
-    on.pointercancel={play.interrupt()}
-  ></canvas>
+  />
 }
 
 view Gauges() {
@@ -69,39 +64,4 @@ view Gauges() {
     <Icon name={icons.octagon_x} role="img" aria-label="Stop signal"/>
     if @wait is some(seconds) { {wording.countdown(seconds)} } else { "Ready" }
   </p>
-}
-
-// These are shown only on a touch screen, for the thumb that isn't steering.
-pub view TouchButtons() {
-  <div class="touch-buttons">
-    <WaggleButton/>
-    <StopButton/>
-  </div>
-}
-
-// It acts as it's touched, since a second finger on the screen makes no click.
-view StopButton() {
-  <button
-    class="stop"
-    class.ready={signal.wait_left(play.game) is none}
-    disabled={play.phase != :dancing}
-    on.pointerdown={play.give_signal()}
-    on.contextmenu={event.prevent_default()}
-  >
-    "Stop"
-  </button>
-}
-
-view WaggleButton() {
-  <button
-    class="waggle primary"
-    disabled={play.phase != :dancing}
-    on.pointerdown={play.hold(input.source_of(event), :waggle)}
-    on.pointermove={input.waggle_at_left_press(event)}
-    on.pointerup={play.let_go(input.source_of(event))}
-    on.pointercancel={play.interrupt()}
-    on.contextmenu={event.prevent_default()}
-  >
-    "Hold to waggle"
-  </button>
 }

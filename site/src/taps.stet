@@ -2,6 +2,7 @@
 // is. So the page makes that click itself. It goes by touch events, since pointer events stop once
 // any finger has begun to scroll.
 import browser
+import ./play
 import ./rules/vector { Vector }
 
 // A finger that's lifted more than this many pixels from where it landed hasn't tapped.
@@ -26,11 +27,18 @@ pub fn click_what_was_tapped(handle: EventHandle) {
     landing = @landings.get(finger.identifier) else continue
     if landing.distance_to(spot_of(finger)) > longest_slide { continue }
     control = finger.target.as<Element>()?.closest("button, label")?.as<HTMLElement>() else continue
+    if takes_only_a_lone_finger(control) { continue }
 
     // If some browser would click too, the tap mustn't count twice.
     if event.cancelable { event.prevent_default() }
     click(control)
   }
+}
+
+// While she dances, a second finger on the row of days has most likely missed the waggle button,
+// and mustn't throw the day away.
+fn takes_only_a_lone_finger(control: HTMLElement) -> Bool {
+  play.phase == :dancing and control.closest(".days") is not none
 }
 
 action click(control: HTMLElement) {
