@@ -1,5 +1,5 @@
 // One day's game. It moves the bees, and tells the swarm what they've watched and when they're
-// home.
+// home. `advance` drives the day, and the functions after it come in the order that it calls them.
 import random { Rng }
 import ./bee { Bee, random_spot }
 import ./body { Body, Steering, floor_radius, jostle }
@@ -15,6 +15,8 @@ import ./signal { Signal }
 import ./site { Hollow, Site, is_found_from }
 import ./swarm { Mind, Onlooker, Sighting, Swarm, destination_of }
 import ./vector { Vector }
+
+part game/handover, game/short_day, game/stopping
 
 // The player's number among the bees.
 pub const player = 0
@@ -87,7 +89,7 @@ pub type Game {
   }
   // Minds and clocks change only in `think`, `present`, `stop` and `take_turn`, whose claims say
   // just how. `set_short` changes only the swarm's quorum. The others here lead to or from those,
-  // and add no change of their own.
+  // and add no change of their own, as game/handover.stet explains.
   claim every method except [
     advance,
     step,
@@ -102,78 +104,6 @@ pub type Game {
     stop,
     set_short,
   ] { has_same_minds(self, old self) }
-
-// Every bee knows and supports the same in both, and has done so for just as long.
-pub spec fn has_same_minds(game: Game, other: Game) -> Bool {
-  identical(game.swarm, other.swarm)
-    and game.bees.size == other.bees.size
-    and every number, bee in game.bees { identical(bee.clock, other.bees[number].clock) }
-}
-
-// A change of mind starts a bee's clock again, and nothing else does while the day lasts.
-spec fn restarts_clocks(game: Game, earlier: Game) -> Bool {
-  every number, was in earlier.bees {
-    if game.swarm.minds[number] != earlier.swarm.minds[number] {
-      game.bees[number].clock == 0.0
-    } else {
-      earlier.swarm.choice is not none or identical(game.bees[number].clock, was.clock)
-    }
-  }
-}
-
-// Minds and clocks are as the run that was presented left them, or untouched if there was none.
-spec fn is_as_run_left(game: Game, at_first: Game) -> Bool {
-  if Game.present never called {
-    has_same_minds(game, at_first)
-  } else {
-    last Game.present(left) returned _ and has_same_minds(game, left)
-  }
-}
-
-// Minds and clocks are as the signal that was given left them, or untouched if there was none.
-spec fn is_as_signal_left(game: Game, at_first: Game) -> Bool {
-  if Game.stop never called {
-    has_same_minds(game, at_first)
-  } else {
-    last Game.stop(left) returned _ and has_same_minds(game, left)
-  }
-}
-
-// What a bee's mind becomes when a run ends.
-spec fn is_shown(run: Run, bee: Bee, was: Mind, now: Mind) -> Bool {
-  if was is :undecided(seen)
-      and seen.size < bee.runs_wanted
-      and run.is_visible_from(bee.body.position) {
-    now is :undecided(more)
-      and more == seen + [Sighting { place: run.points_to(), danced_for: run.danced_for }]
-  } else {
-    now == was
-  }
-}
-
-// What a bee's mind becomes when she thinks. `bee.clock` is how long it has been as it `was`.
-spec fn is_next_thought(level: Level, bee: Bee, is_scout: Bool, was: Mind, now: Mind) -> Bool {
-  match was {
-    :undecided(seen) if seen.size >= bee.runs_wanted => now == :away(destination_of(seen))
-    :undecided(_) => now == if bee.clock > 8.0 { :undecided([]) } else { was }
-    :away(destination) if bee.clock >= flight.round_trip_seconds(destination) =>
-      is_home_from(level, destination, now)
-    :away(_) => now == was
-    :supporting(site) if bee.clock > site.loyalty and not is_scout => now == :undecided([])
-    :supporting(_) => now == was
-  }
-}
-
-// She supports a site that she came within range of, and is undecided only if there was none.
-spec fn is_home_from(level: Level, destination: Place, now: Mind) -> Bool {
-  if now is :supporting(site) {
-    any place: Place { level.has(site, place) and is_found_from(destination, place) }
-  } else {
-    now == :undecided([])
-      and not is_found_from(destination, level.oak)
-      and every rival in level.rivals { not is_found_from(destination, rival.hollow.place) }
-  }
-}
 
 pub fn Game.new(level: Level, seed: Int) -> Game {
   // Nobody but the scouts knows anything yet.
@@ -233,127 +163,6 @@ pub fn Game.is_home(self, number: Size) -> Bool { @swarm.minds[number] is not :a
 
 pub fn Game.is_scout(self, number: Size) -> Bool { number < @scout_count }
 
-pub fn Game.may_set_short(self, is_short: Bool) -> Bool {
-  // Until the swarm chooses, a day can always be made full, and can be made short unless a home
-  // has had enough supporters for that.
-  claim result == (@swarm.choice is none and (not is_short or @swarm.peak < @level.quorum / 2))
-
-  @swarm.may_set_quorum(@level.quorum_for(is_short))
-}
-
-// Makes the day short or full from now on, unless it's too late for that.
-pub fn Game.set_short(edit self, is_short: Bool) {
-  claim @is_short == if old @may_set_short(is_short) { is_short } else { old @is_short }
-
-  // The day carries on from where it was, and the switch never decides it.
-  claim is_same_but_for_length(self, old self)
-
-  if not @may_set_short(is_short) { return }
-  @swarm.set_quorum(@level.quorum_for(is_short))
-  @is_short = is_short
-}
-
-// They differ in nothing but whether they're short, and so in their quorums.
-pub spec fn is_same_but_for_length(game: Game, other: Game) -> Bool {
-  identical(game, Game { ..other, is_short: game.is_short, swarm: game.swarm })
-    and identical(game.swarm.minds, other.swarm.minds)
-    and game.swarm.choice == other.swarm.choice
-    and game.swarm.peak == other.swarm.peak
-}
-
-// The player presses Stop. If that reaches nobody, nothing at all comes of it.
-pub fn Game.give_signal(edit self) {
-  spec aim = signal.target(old self, player)
-  claim Game.stop.calls.size == if aim is none { 0 } else { 1 }
-  claim before Game.stop(game, sender, receiver) {
-    identical(game, old self) and sender == player and aim == some(receiver)
-  }
-
-  claim if aim is none { identical(self, old self) }
-  claim is_as_signal_left(self, old self)
-
-  // It costs her no flair, or anything else of her dance.
-  claim identical(@bees[player], old @bees[player])
-
-  receiver = signal.target(self, player) else return
-  @stop(player, receiver)
-}
-
-// Whether the player is silenced, or is still holding a waggle that she held as that ended.
-pub fn Game.is_player_hushed(self) -> Bool {
-  signal.is_silenced(self, player) or @player_dance().hitch == some(:silence)
-}
-
-// Takes a rival's scout to the next stage of her hunt. She signals as her warning ends.
-fn Game.hunt(edit self, scout: Size) {
-  require player < scout < @scout_count
-  claim Game.stop.calls.size <= 1
-  claim before Game.stop(game, sender, receiver) {
-    identical(game, old self)
-      and sender == scout
-      and signal.target(game, scout) == some(receiver)
-      and game.bees[scout].dancer is some(dancer)
-      and dancer.hunt is :warning(since)
-      and game.time - since >= 1.0
-  }
-
-  claim is_as_signal_left(self, old self)
-
-  stage = hunt.next_stage(self, scout)
-  if stage == hunt.stage_of(self, scout) { return }
-  if hunt.has_warned(self, scout) and signal.target(self, scout) is some(receiver) {
-    @stop(scout, receiver)
-  }
-
-  if edit @bees[scout].dancer is some(dancer) { dancer.turn_to(stage) }
-}
-
-// A scout is silenced by the signal's being on the list. A recruit gives up her site.
-fn Game.stop(edit self, sender: Size, receiver: Size) {
-  proved require signal.may_stop(self, sender, receiver)
-  claim @signals.size == old @signals.size + 1
-    and identical(@signals[old @signals.size], Signal { sender, receiver, time: @time })
-  claim if receiver < @scout_count {
-    @swarm.minds[receiver] == old @swarm.minds[receiver]
-      and @bees[receiver].dancer is some(dancer)
-      and not dancer.dance.is_waggling()
-      and dancer.dance.flair() == 0
-  } else {
-    @swarm.minds[receiver] == :undecided([]) and @bees[receiver].dancer is none
-  }
-
-  claim restarts_clocks(self, old self)
-
-  // It affects just one bee, and her run isn't shown to anyone.
-  claim every other, was in old @bees {
-    other == receiver
-      or (identical(@bees[other], was) and @swarm.minds[other] == old @swarm.minds[other])
-  }
-
-  claim identical(@performances, old @performances) and identical(@time, old @time)
-
-  // It never adds a supporter, decides the day, or changes a watcher's beads or a flight.
-  claim @swarm.choice is none
-  claim every number, was in old @swarm.minds {
-    @swarm.minds[number] == was
-      or (was is :supporting(_) and @swarm.minds[number] == :undecided([]))
-  }
-
-  if @is_scout(receiver) {
-    stage = hunt.after_stop(self, receiver)
-    if edit @bees[receiver].dancer is some(dancer) {
-      dancer.dance.start_afresh()
-      dancer.turn_to(stage)
-    }
-  } else {
-    @swarm.lose_interest(receiver)
-    @bees[receiver].stop_dancing()
-    @bees[receiver].clock = 0.0
-  }
-
-  @signals.push(Signal { sender, receiver, time: @time })
-}
-
 // Moves the day on by `seconds`, or until the swarm chooses. At each step, `steer` is given the
 // player's body and the step's seconds. If it returns none, she dances by herself.
 pub fn Game.advance(edit self, seconds: F64, steer: fn(Body, F64) -> Steering?) {
@@ -368,14 +177,6 @@ pub fn Game.advance(edit self, seconds: F64, steer: fn(Body, F64) -> Steering?) 
     if @swarm.choice is not none { return }
     step = seconds / F64(steps)
     @step(step, steer(@player_body(), step))
-  }
-}
-
-spec fn is_as_last_step_left(game: Game, at_first: Game) -> Bool {
-  if Game.step never called {
-    has_same_minds(game, at_first)
-  } else {
-    last Game.step(left) returned _ and has_same_minds(game, left)
   }
 }
 
@@ -414,22 +215,6 @@ fn Game.step(edit self, seconds: F64, steering: Steering?) {
   }
 }
 
-spec fn is_as_last_hunt_left(game: Game, at_first: Game) -> Bool {
-  if Game.hunt never called {
-    is_as_last_turn_left(game, at_first)
-  } else {
-    last Game.hunt(left) returned _ and has_same_minds(game, left)
-  }
-}
-
-spec fn is_as_last_turn_left(game: Game, at_first: Game) -> Bool {
-  if Game.take_turn never called {
-    has_same_minds(game, at_first)
-  } else {
-    last Game.take_turn(left) returned _ and has_same_minds(game, left)
-  }
-}
-
 fn Game.take_turn(edit self, number: Size, steering: Steering?, seconds: F64) {
   // Her clock moves on by the step before she thinks, and no other bee's does.
   claim before Game.think(game, thinker) {
@@ -451,12 +236,6 @@ fn Game.take_turn(edit self, number: Size, steering: Steering?, seconds: F64) {
   @bees[number].clock += seconds
   @think(number)
   @move(number, steering, seconds)
-}
-
-fn Game.extend_trail(edit self, position: Vector) {
-  if @trail.last() is some(last) and last.distance_to(position) < 7.0 { return }
-  @trail.push(position)
-  if @trail.size > trail_size { _ = @trail.remove(0) }
 }
 
 fn Game.think(edit self, number: Size) {
@@ -487,6 +266,30 @@ fn Game.think(edit self, number: Size) {
   }
 
   @bees[number].clock = 0.0
+}
+
+// What a bee's mind becomes when she thinks. `bee.clock` is how long it has been as it `was`.
+spec fn is_next_thought(level: Level, bee: Bee, is_scout: Bool, was: Mind, now: Mind) -> Bool {
+  match was {
+    :undecided(seen) if seen.size >= bee.runs_wanted => now == :away(destination_of(seen))
+    :undecided(_) => now == if bee.clock > 8.0 { :undecided([]) } else { was }
+    :away(destination) if bee.clock >= flight.round_trip_seconds(destination) =>
+      is_home_from(level, destination, now)
+    :away(_) => now == was
+    :supporting(site) if bee.clock > site.loyalty and not is_scout => now == :undecided([])
+    :supporting(_) => now == was
+  }
+}
+
+// She supports a site that she came within range of, and is undecided only if there was none.
+spec fn is_home_from(level: Level, destination: Place, now: Mind) -> Bool {
+  if now is :supporting(site) {
+    any place: Place { level.has(site, place) and is_found_from(destination, place) }
+  } else {
+    now == :undecided([])
+      and not is_found_from(destination, level.oak)
+      and every rival in level.rivals { not is_found_from(destination, rival.hollow.place) }
+  }
 }
 
 // A recruit who has found a hollow looks for some room, and dances for it.
@@ -594,6 +397,18 @@ fn Game.present(edit self, dancer: Size, take run: Run) {
   }
 }
 
+// What a bee's mind becomes when a run ends.
+spec fn is_shown(run: Run, bee: Bee, was: Mind, now: Mind) -> Bool {
+  if was is :undecided(seen)
+      and seen.size < bee.runs_wanted
+      and run.is_visible_from(bee.body.position) {
+    now is :undecided(more)
+      and more == seen + [Sighting { place: run.points_to(), danced_for: run.danced_for }]
+  } else {
+    now == was
+  }
+}
+
 fn Game.jostle_everyone(edit self, seconds: F64) {
   var at_home = List<Size>()
   for number in 0..@bees.size {
@@ -614,6 +429,12 @@ fn Game.jostle_everyone(edit self, seconds: F64) {
   }
 
   for edit drone in @drones { drone.body.ride_swell(@time, @level.swell, seconds) }
+}
+
+fn Game.extend_trail(edit self, position: Vector) {
+  if @trail.last() is some(last) and last.distance_to(position) < 7.0 { return }
+  @trail.push(position)
+  if @trail.size > trail_size { _ = @trail.remove(0) }
 }
 
 // The prover needs one game that keeps the type's claims, before it will reason about a var of one.
