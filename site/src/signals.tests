@@ -110,7 +110,7 @@ test "nobody is signaled during a pause, or afterward for a press that came in i
   expect readiness(tab) == "2.0 s"
 }
 
-const hush_gray = TestColor { r: 223, g: 232, b: 240, a: 255 }
+const silence_gray = TestColor { r: 223, g: 232, b: 240, a: 255 }
 
 test "a rival is marked just when a press would reach her, and the signal is seen to land" {
   set_time_limit(3m)
@@ -120,7 +120,7 @@ test "a rival is marked just when a press would reach her, and the signal is see
   expect spots_near(tab, scouts_spot, 54, [stop_red]).size == 0
   walk_to_the_scout(tab)
   expect spots_near(tab, scouts_spot, 54, [stop_red]).size > 10
-    and spots_near(tab, scouts_spot, 54, [hush_gray]).size == 0
+    and spots_near(tab, scouts_spot, 54, [silence_gray]).size == 0
 
   // She can't be marked once she's silenced, so this red is the signal's.
   tab.press("s")
@@ -128,7 +128,7 @@ test "a rival is marked just when a press would reach her, and the signal is see
   expect spots_near(tab, scouts_spot, 54, [stop_red]).size > 10
   wait(2s)
   expect spots_near(tab, scouts_spot, 54, [stop_red]).size == 0
-    and spots_near(tab, scouts_spot, 54, [hush_gray]).size > 10
+    and spots_near(tab, scouts_spot, 54, [silence_gray]).size > 10
 }
 
 test "a scout's ten seconds of silence run out before the player's eyes, and count play only" {
@@ -139,12 +139,12 @@ test "a scout's ten seconds of silence run out before the player's eyes, and cou
   walk_to_the_scout(tab)
   tab.press("s")
   wait(1s)
-  at_first = spots_near(tab, scouts_spot, 54, [hush_gray]).size
+  at_first = spots_near(tab, scouts_spot, 54, [silence_gray]).size
   wait(3s)
   tab.click("Pause")
   wait(20s)
   tab.click("Carry on")
-  expect 0 < spots_near(tab, scouts_spot, 54, [hush_gray]).size < at_first
+  expect 0 < spots_near(tab, scouts_spot, 54, [silence_gray]).size < at_first
 
   wait(5800ms)
   tab.press("s")
@@ -209,7 +209,7 @@ test "on day 8, a rival warns for a second, and then drops the player's run and 
   // She walks off with the key still down, and is still silenced when she gets there.
   point(tab, Vector { y: 200.0 })
   wait(2s)
-  expect spots_near(tab, Vector { y: 200.0 }, 54, [hush_gray]).size > 0
+  expect spots_near(tab, Vector { y: 200.0 }, 54, [silence_gray]).size > 0
   wait(1200ms)
   tab.key_repeat("space")
   wait(500ms)

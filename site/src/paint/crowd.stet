@@ -84,7 +84,7 @@ pub fn paint_player(pen: Pen, game: Game) {
 fn pose_of(bee: Bee, time: F64) -> Pose {
   // Her legs move with the ground that she covers, so they rest when she does.
   stride = ((bee.body.position.x + 0.7 * bee.body.position.y) * 0.5).sin()
-  if not (bee.dancer?.dance.is_waggling() else false) { return Pose { stride } }
+  if not bee.is_waggling() { return Pose { stride } }
   Pose { stride, waggle: 0.55 * (time * 62.0).sin(), wings: 0.75 + 0.2 * (time * 90.0).sin() }
 }
 

@@ -9,7 +9,7 @@ import ../rules/vector { Vector }
 import ./shapes { Pen, dashed, disc, faded, label, line, ring }
 
 const stop_red = "#d9203c"
-const hush_gray = "#dfe8f0"
+const silence_gray = "#dfe8f0"
 
 // A signal can be seen for this many seconds after it lands.
 const seconds_in_sight = 0.8
@@ -64,8 +64,8 @@ fn paint_silence(pen: Pen, spot: Vector, left: F64, whole: F64) {
   ring(pen, spot, 30.0, "#20170b", 10.0)
   pen.begin_path()
   pen.arc(spot.x, spot.y, 30.0, -tau / 4.0, tau * (left / whole - 0.25))
-  shapes.stroke(pen, hush_gray, 6.0)
-  label(pen, left.ceil().to_fixed(0), spot + Vector { y: 48.0 }, 22.0, hush_gray)
+  shapes.stroke(pen, silence_gray, 6.0)
+  label(pen, left.ceil().to_fixed(0), spot + Vector { y: 48.0 }, 22.0, silence_gray)
 }
 
 // `age` goes from 0 to 1.

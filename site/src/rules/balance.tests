@@ -83,7 +83,7 @@ test "balance: a dance for the oak soon has four bees waggling at once" {
   quiet = failing_seeds(levels[0], (edit game) => {
     var most_waggling = 0
     dance_for(edit game, levels[0].oak, 22.0, now => {
-      waggling = now.bees.count(it => it.dancer?.dance.is_waggling() else false)
+      waggling = now.bees.count(it => it.is_waggling())
       most_waggling = max(most_waggling, waggling)
     })
 

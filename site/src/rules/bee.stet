@@ -60,6 +60,8 @@ pub fn Bee.walk_silently(edit self, steering: Steering, seconds: F64) {
   if edit @dancer is some(dancer) { dancer.dance.walk_silently(edit @body, steering, seconds) }
 }
 
+pub fn Bee.is_waggling(self) -> Bool { @dancer?.dance.is_waggling() else false }
+
 pub fn Bee.start_dancing(edit self, take dancer: Dancer) {
   @dancer = dancer
   @body.weight = dancer_weight

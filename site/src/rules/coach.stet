@@ -63,7 +63,7 @@ fn next_move(game: Game) -> Str {
 
 // Whether a rival's warning would stop the player if it ended now.
 fn is_warned(game: Game) -> Bool {
-  for scout in player + 1..=game.level.rivals.size {
+  for scout in player + 1..game.scout_count {
     if hunt.stage_of(game, scout) is :warning(_) and signal.target(game, scout) == some(player) {
       return true
     }

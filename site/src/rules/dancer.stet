@@ -39,7 +39,7 @@ pub fn Dancer.recruit(hollow: Hollow, center: Vector, edit rng: Rng) -> Dancer {
 }
 
 // Whatever breaks off her dance, she takes it up again from the start of a run.
-pub fn Dancer.turn_to(edit self, hunt: Hunt) {
-  @hunt = hunt
+pub fn Dancer.set_hunt_stage(edit self, stage: Hunt) {
+  @hunt = stage
   @routine.start_afresh()
 }

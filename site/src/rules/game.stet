@@ -48,7 +48,8 @@ pub type Game {
   pub readonly signals: List<Signal> = [],
   // Where the player has just been, oldest first.
   pub readonly trail: List<Vector> = [],
-  scout_count: Size,
+  // The scouts have the first numbers: the player, and then one for each rival.
+  pub readonly scout_count: Size,
   rng: Rng,
 }
   claim @bees.size == @swarm.minds.size
@@ -258,7 +259,7 @@ fn Game.think(edit self, number: Size) {
     :undecided(seen) if seen.size >= @bees[number].runs_wanted => @swarm.send_out(number)
     :undecided(seen) if seen.size > 0 and clock > attention_span => @swarm.lose_interest(number)
     :away(destination) if clock >= flight.round_trip_seconds(destination) => @land(number)
-    :supporting(site) if number >= @scout_count and clock > site.loyalty => {
+    :supporting(site) if not @is_scout(number) and clock > site.loyalty => {
       @swarm.lose_interest(number)
       @bees[number].stop_dancing()
     }

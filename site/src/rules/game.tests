@@ -298,10 +298,6 @@ fn Game.waggle(edit self, number: Size) {
   for _ in 0..16 { @dance(number, Steering { is_waggling: true }, 1.0 / 16.0) }
 }
 
-fn Game.is_waggling(self, number: Size) -> Bool {
-  @bees[number].dancer?.dance.is_waggling() else false
-}
-
 fn Game.tallies(self) -> List<Int> { Site.all.map(site => @swarm.support(site)) }
 
 fn Game.stopped(self) -> List<Size> { @signals.map(it => it.receiver) }
@@ -323,7 +319,7 @@ test "stopping a recruit takes her off the tally at once, and her watcher keeps 
   game.waggle(recruit)
   beads = copy game.swarm.minds[watcher]
   expect beads is :undecided([seen]) and seen.danced_for == :chimney
-  expect game.tallies() == [1, 29, 0, 0] and game.is_waggling(recruit)
+  expect game.tallies() == [1, 29, 0, 0] and game.bees[recruit].is_waggling()
 
   game.give_signal()
   expect game.tallies() == [1, 28, 0, 0]
@@ -401,7 +397,7 @@ test "a silenced scout's run is never watched, and she dances afresh after ten s
   var game = Game(still_day, 1)
   while game.bees[chimney_scout].dancer?.dance.flair() != some(2) { game.stand_still(frame) }
   game.stand_still(1.0)
-  expect game.is_waggling(chimney_scout)
+  expect game.bees[chimney_scout].is_waggling()
   game.bees[player].body.position = game.bees[chimney_scout].body.position
   game.give_signal()
   game.bees[player].body.position = Vector {}
@@ -413,7 +409,7 @@ test "a silenced scout's run is never watched, and she dances afresh after ten s
     game.stand_still(frame)
     left = signal.silence_left(game, chimney_scout) else panic("she's free after {frames} frames")
     expect left.is_near(10.0 - F64(frames) * frame, 1e-6)
-    expect not game.is_waggling(chimney_scout) and game.attraction() is none
+    expect not game.bees[chimney_scout].is_waggling() and game.attraction() is none
   }
 
   expect game.swarm.minds[2..].all(it => it == :undecided([])) and game.tallies() == [1, 1, 0, 0]
@@ -463,7 +459,7 @@ const barrel_scout = 2
 fn Game.is_warning(self, scout: Size) -> Bool { hunt.stage_of(self, scout) is :warning(_) }
 
 fn Game.set_hunt(edit self, scout: Size, stage: hunt.Hunt) {
-  if edit @bees[scout].dancer is some(dancer) { dancer.turn_to(stage) }
+  if edit @bees[scout].dancer is some(dancer) { dancer.set_hunt_stage(stage) }
 }
 
 // The chimney's scout has come up to the player, who has danced one run, and has just begun to
@@ -489,7 +485,7 @@ test "after a second's warning, the player's run is dropped and she's silenced f
   game.bees[player].body.heading =
     (game.bees[chimney_scout].body.position - game.player_body().position).angle()
   game.advance(0.99, (_, _) => Steering { is_waggling: true })
-  expect game.is_warning(chimney_scout) and game.is_waggling(player)
+  expect game.is_warning(chimney_scout) and game.bees[player].is_waggling()
   minds = copy game.swarm.minds
   game.advance(frame, (_, _) => Steering { is_waggling: true })
   expect game.stopped() == [player] and not game.is_warning(chimney_scout)
@@ -498,7 +494,7 @@ test "after a second's warning, the player's run is dropped and she's silenced f
   start = game.player_body().position
   for frames in 1..180 {
     game.advance(frame, (_, _) => Steering { pace: 0.2, is_waggling: frames % 60 < 40 })
-    expect not game.is_waggling(player)
+    expect not game.bees[player].is_waggling()
     expect signal.wait_left(game) is some(left) and left.is_near(3.0 - F64(frames) * frame, 1e-6)
     var pressed = copy game
     pressed.put(chimney_scout, 40.0)
@@ -517,7 +513,7 @@ test "after a second's warning, the player's run is dropped and she's silenced f
   game.stand_still(2.0 * frame)
   expect signal.wait_left(game) is none
   game.advance(frame, (_, _) => Steering { is_waggling: true })
-  expect game.is_waggling(player)
+  expect game.bees[player].is_waggling()
 }
 
 test "the player escapes a warning by stepping away, or by signaling first" {
@@ -571,7 +567,7 @@ test "a silenced rival neither warns nor signals, and dances before she hunts ag
   stopped_at = game.time
   while not game.is_warning(chimney_scout) and game.time < 30.0 {
     game.stand_still(frame)
-    has_waggled = has_waggled or game.is_waggling(chimney_scout)
+    has_waggled = has_waggled or game.bees[chimney_scout].is_waggling()
   }
 
   expect game.is_warning(chimney_scout) and game.time > stopped_at + 10.0 and has_waggled
@@ -587,7 +583,7 @@ test "a waggle that's held through a silence has to be pressed again, and she wa
     controls.point_at(:mouse, spot)
     for _ in 0..frames {
       game.play_by(edit controls)
-      expect not game.is_waggling(player)
+      expect not game.bees[player].is_waggling()
     }
 
     expect game.player_body().position.distance_to(spot) < 20.0
@@ -597,7 +593,7 @@ test "a waggle that's held through a silence has to be pressed again, and she wa
   game.play_by(edit controls)
   controls.hold(:mouse, :waggle)
   for _ in 0..30 { game.play_by(edit controls) }
-  expect game.is_waggling(player)
+  expect game.bees[player].is_waggling()
 }
 
 fn Game.play_by(edit self, edit controls: Controls) {

@@ -1,5 +1,5 @@
 // How a rival's scout goes after the oak's dancers. She leaves her dance, walks up to one, warns
-// for a second, and signals. game.stet moves her from each stage to the next.
+// for a second, and signals. game/stopping.stet moves her from each stage to the next.
 import ./body { Steering }
 import ./game { Game }
 import ./signal
@@ -31,7 +31,7 @@ pub fn next_stage(game: Game, scout: Size) -> Hunt {
   claim (result == :peaceful) == (stage_of(game, scout) == :peaceful)
 
   stage = stage_of(game, scout)
-  is_waggling = game.bees[scout].dancer?.dance.is_waggling() else false
+  is_waggling = game.bees[scout].is_waggling()
   match stage {
     :due(time) if game.time >= time and not is_waggling and quarry(game, scout) is not none => {
       :seeking

@@ -82,7 +82,7 @@ fn Typist.walk_to(edit self, body: Body, goal: Vector) {
 // The nearest scout who is dancing, if she's near enough to be worth leaving the audience for.
 fn scout_to_chase(game: Game) -> Size? {
   if signal.wait_left(game) is not none { return none }
-  scouts = List.filled_by(game.level.rivals.size, index => player + 1 + index)
+  scouts = List.filled_by(game.scout_count - 1, index => player + 1 + index)
   scouts
     .filter(it => not signal.is_silenced(game, it) and signal.gap(game, player, it) < 200.0)
     .min_by(it => signal.gap(game, player, it))

@@ -1,5 +1,6 @@
 // The stop signal: who may give one, whom it goes to, and how long it lasts. All of that follows
-// from the day's list of signals and its clock, so it counts play only. game.stet carries one out.
+// from the day's list of signals and its clock, so it counts play only. game/stopping.stet carries
+// one out.
 import ./game { Game, player }
 import ./site { Site }
 
@@ -83,7 +84,7 @@ pub spec fn is_silent(game: Game, number: Size) -> Bool {
 
 // The bee whom a scout's signal would stop, if she gave it now.
 pub fn target(game: Game, scout: Size) -> Size? {
-  require scout <= game.level.rivals.size
+  require game.is_scout(scout)
   claim if result is some(receiver) { may_stop(game, scout, receiver) }
 
   // It's the player if it can be. Otherwise nobody is nearer, or as near with a lower number.
@@ -94,8 +95,7 @@ pub fn target(game: Game, scout: Size) -> Size? {
     }
   }
 
-  is_waggling = game.bees[scout].dancer?.dance.is_waggling() else false
-  if game.swarm.choice is not none or is_waggling { return none }
+  if game.swarm.choice is not none or game.bees[scout].is_waggling() { return none }
   if is_silenced(game, scout) or not is_recharged(game, scout) { return none }
 
   // A warning has to mean the same to the player whoever else is near: get out of her reach.

@@ -20,7 +20,8 @@ pub fn Game.give_signal(edit self) {
   @stop(player, receiver)
 }
 
-// Whether the player is silenced, or is still holding a waggle that she held as that ended.
+// A hushed player can't begin a waggle. That lasts through her silence, and then for as long as she
+// still holds a waggle that she held as it ended.
 pub fn Game.is_player_hushed(self) -> Bool {
   signal.is_silenced(self, player) or @player_dance().hitch == some(:silence)
 }
@@ -46,7 +47,7 @@ fn Game.hunt(edit self, scout: Size) {
     @stop(scout, receiver)
   }
 
-  if edit @bees[scout].dancer is some(dancer) { dancer.turn_to(stage) }
+  if edit @bees[scout].dancer is some(dancer) { dancer.set_hunt_stage(stage) }
 }
 
 // A scout is silenced by the signal's being on the list. A recruit gives up her site.
@@ -84,7 +85,7 @@ fn Game.stop(edit self, sender: Size, receiver: Size) {
     stage = hunt.after_stop(self, receiver)
     if edit @bees[receiver].dancer is some(dancer) {
       dancer.dance.start_afresh()
-      dancer.turn_to(stage)
+      dancer.set_hunt_stage(stage)
     }
   } else {
     @swarm.lose_interest(receiver)
