@@ -1,4 +1,5 @@
-// The Short day switch, as it's used and seen on the page. game.tests stages its rules exactly.
+// The Short day switch, as it's used and seen on the page. rules/game/short_day.tests stages its
+// rules exactly.
 import test_tabs { BrowserTab, css, role, wait }
 import ./helpers {
   dance_to_the_end, day_button, farewell, open_page, records_key, run_and_loop, start_day, text_of,

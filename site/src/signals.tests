@@ -1,4 +1,5 @@
-// The stop signal, as it's given and seen on the page. game.tests stages its rules exactly.
+// The stop signal, as it's given and seen on the page. rules/game/stopping.tests stages its
+// rules exactly.
 import test_tabs { BrowserTab, TestColor, css, wait }
 import ./helpers { floor, last_run, point, spots_near, start_day, stop_red, text_of, touch_laptop }
 import ./rules/vector { Vector }

@@ -1,6 +1,6 @@
 // How hard the days are. Any change at all reshuffles a seeded day, so each test plays ten seeds
 // and allows for bad luck. If only these fail, no rule is broken, and the game has become easier or
-// harder. The rules are tested in game.tests and referee.tests.
+// harder. The rules are tested in game.tests, game/ and referee.tests.
 import ./body { Steering }
 import ./game { Game }
 import ./helpers { dance_for }

@@ -1,5 +1,6 @@
 // Ways to play a day and to watch it, which use only what the page can see of a game.
 import random
+import ./controls { Controls }
 import ./game { Game }
 import ./place { Place }
 import ./routine { Manner, Routine }
@@ -18,6 +19,12 @@ pub fn dance_for(edit game: Game, target: Place, seconds: F64, check: fn(Game)) 
     game.advance(frame, (_, _) => steering)
     check(game)
   }
+}
+
+// Plays one frame, in which the controls steer as they do on the page.
+pub fn play_frame_by(edit game: Game, edit controls: Controls) {
+  is_hushed = game.is_player_hushed()
+  game.advance(frame, (body, step) => controls.steer(body, step, is_hushed: is_hushed))
 }
 
 // The run that a bee finished between two frames, if she did.

@@ -5,7 +5,7 @@ import ./controls { Controls, Input }
 import ./dance { waggling }
 import ./figure { Side }
 import ./game { Game, player }
-import ./helpers { frame }
+import ./helpers { play_frame_by }
 import ./level { Level, levels }
 import ./report { Report, report_on }
 import ./run { directions_to }
@@ -94,10 +94,7 @@ fn keys_day(level: Level, seed: Int, tactic: Tactic, is_short: Bool = false) -> 
   while game.swarm.choice is none and game.time < 200.0 {
     if tactic == :chases_scouts and signal.target(game, player) is not none { game.give_signal() }
     typist.choose_keys(game)
-    for _ in 0..6 {
-      is_hushed = game.is_player_hushed()
-      game.advance(frame, (body, step) => typist.controls.steer(body, step, is_hushed: is_hushed))
-    }
+    for _ in 0..6 { play_frame_by(edit game, edit typist.controls) }
   }
 
   report_on(game)
