@@ -9,9 +9,9 @@
   --line: #3b5040;
 
   /* The game can't scroll, so its words follow a font of over 16px only as far as the window has
-     room. Every other size in rems comes from this one. */
-  --room-for-words: min(100dvh / 45, 100vw / 50);
-  font-size: min(1rem, max(16px, var(--room-for-words)));
+     room. Every other size in rems comes from this one. The limit passes 16px at 800 by 720. */
+  --font-limit: min(100dvh / 45, 100vw / 50);
+  font-size: min(1rem, max(16px, var(--font-limit)));
 }
 
 body {
@@ -19,20 +19,35 @@ body {
   color: var(--cream);
 }
 
-/* The swarm's column is as large as the window allows, and the map's is sized to match. The swarm
-   fills its own, unless that would push the coach out of the window. */
+/* The swarm's column is as large as the window allows, and the aside is sized to match. The swarm
+   fills its column, unless that would push the coach out of the window. small-screens.css has the
+   other two layouts. */
 main {
-  --column: min(100dvh - 88px, (100vw - 56px) * 0.61, 100vw - 336px);
-  --side: max(var(--column) * 0.62, 280px);
-  --coach-room: max(28px, 1.75rem);
-  --stage: min(var(--column), 100dvh - 80px - var(--coach-room));
+  --header-height: 64px;
+  --gutter: 16px;
+  --height-below-header: calc(100dvh - var(--header-height) - var(--gutter));
+  --coach-height: max(28px, 1.75rem);
+
+  /* The two columns have the window's width, less their gutter and 20px at each side. */
+  --both-columns: calc(100vw - var(--gutter) - 2 * 20px);
+  --narrowest-aside: 280px;
+  --aside-width: max(var(--stage-column) * 0.62, var(--narrowest-aside));
+
+  /* It leaves 8px to spare below it. An aside of 0.62 of it leaves it 0.61 of the two. */
+  --stage-column: min(
+    var(--height-below-header) - 8px,
+    var(--both-columns) * 0.61,
+    var(--both-columns) - var(--narrowest-aside)
+  );
+  --stage-width: min(var(--stage-column), var(--height-below-header) - var(--coach-height));
+
   display: grid;
-  grid-template-columns: var(--column) var(--side);
-  grid-template-rows: 64px auto;
-  column-gap: 16px;
+  grid-template-columns: var(--stage-column) var(--aside-width);
+  grid-template-rows: var(--header-height) auto;
+  column-gap: var(--gutter);
   place-content: center;
   min-height: 100dvh;
-  padding-bottom: 16px;
+  padding-bottom: var(--gutter);
   background: none;
   color: var(--cream);
 }
@@ -50,6 +65,13 @@ h1 {
   font-size: clamp(1.15rem, 2.4vw, 1.9rem);
 }
 
+/* A day's button below is 51px high at the usual font, and grows with it up to the tallest. The
+   upright layout has to know that in advance, and allows the row a pixel more. */
+main {
+  --tallest-day: 60px;
+  --days-height: clamp(52px, 3.25rem, var(--tallest-day) + 1px);
+}
+
 /* The days squeeze together to stay in one row. */
 .days {
   display: grid;
@@ -62,7 +84,7 @@ h1 {
   display: grid;
   justify-items: center;
   min-width: 0;
-  max-height: 60px;
+  max-height: var(--tallest-day);
   padding: 3px 0 6px;
   border: 1px solid var(--line);
   border-radius: 10px;

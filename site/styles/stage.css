@@ -1,8 +1,8 @@
 .stage {
   position: relative;
   place-self: start center;
-  width: var(--stage);
-  margin-bottom: var(--coach-room);
+  width: var(--stage-width);
+  margin-bottom: var(--coach-height);
 }
 
 /* Canvases of the same size, one above another. */
@@ -51,9 +51,10 @@
 }
 
 /* The gauges keep to the picture's top corners, where no bee or mark can reach and no card lies. A
-   corner narrows downward, so the widest come first. The smallest swarm leaves them no air. */
+   corner narrows downward, so the widest come first. A swarm of 300px or less leaves them no air, and one of
+   800px leaves them the most. */
 .chip {
-  --air: clamp(0px, (var(--stage) - 300px) / 50, 10px);
+  --air: clamp(0px, (var(--stage-width) - 300px) / 50, 10px);
   top: var(--air);
   display: flex;
   align-items: center;
@@ -67,10 +68,12 @@
 
 .chip.left { left: var(--air) }
 .chip.right { right: var(--air) }
+
+/* The clock is one gauge down, with a little under a third of the air between them. */
 .chip.clock { top: calc(1lh + 2.3 * var(--air) + 1px) }
 
 .chip.flair { gap: calc(var(--air) / 2) }
-.flair svg { width: min(1.25em, var(--stage) * 0.05); height: 1lh; color: #56684f; stroke-width: 2.5 }
+.flair svg { width: min(1.25em, var(--stage-width) * 0.05); height: 1lh; color: #56684f; stroke-width: 2.5 }
 .flair svg:first-of-type { margin-left: 0.2em }
 .flair svg.lit { color: var(--honey) }
 
@@ -79,13 +82,14 @@
 .chip.signal.ready { color: var(--cream) }
 .signal.ready svg { color: #fff; fill: var(--stop) }
 
-/* A bee can stand at the picture's very foot, so the coach has two lines' room below it. */
+/* A bee can stand at the picture's very foot, so the coach has two lines' room below it. She takes in
+   the 6px gap that follows, and upright she may be wider than the swarm. */
 .coach {
   inset: 100% auto auto 50%;
   display: grid;
   align-items: center;
-  width: var(--room, 100%);
-  min-height: calc(var(--coach-room) + 6px);
+  width: var(--upright-width, 100%);
+  min-height: calc(var(--coach-height) + 6px);
   translate: -50%;
   line-height: 1.2;
   text-align: center;

@@ -1,10 +1,10 @@
 /* In a short window, the map gives way to what's below it. */
 aside {
   display: grid;
-  grid-template: minmax(0, var(--side)) / 100%;
+  grid-template: minmax(0, var(--aside-width)) / 100%;
   gap: 10px;
   align-content: start;
-  max-height: calc(100dvh - 80px);
+  max-height: var(--height-below-header);
 }
 
 .map { position: relative; justify-self: center; height: 100%; aspect-ratio: 1 }
