@@ -35,14 +35,14 @@ function wordsOf(selector) {
 function gaugeCouldHideAMark() {
   const floor = document.querySelector("#floor").getBoundingClientRect(), unit = floor.width / 740;
   const x = floor.x + 370 * unit, y = floor.y + 390 * unit;
-  return [...document.querySelectorAll(".chip")].map((it) => it.getBoundingClientRect())
+  return [...document.querySelectorAll(".gauge")].map((it) => it.getBoundingClientRect())
     .some((it) => Math.hypot(Math.max(it.left - x, 0, x - it.right), y - it.bottom) < 376 * unit);
 }
 
 const faults = (selector) => inPage(`(${faultsOf})("${selector}")`);
 const words = (selector) => inPage(`(${wordsOf})("${selector}")`);
 const game = ".tools, #chart, .tally, .readout, #floor, .coach, .waggle, .stop";
-const card = ".tools, #chart, .tally, .readout, .chip, .note";
+const card = ".tools, #chart, .tally, .readout, .gauge, .game-card";
 
 // The words keep these until the next frame, and none comes while the page is being measured.
 const widestWords = {
@@ -110,7 +110,7 @@ await check("on a phone that's on its side, day 1's briefing is in view", async 
   await setTouch(true);
   await setFont(24);
   await visit(640, 340);
-  assert.deepEqual(await faults(".note h2, .note button, .short-day"), []);
+  assert.deepEqual(await faults(".game-card h2, .game-card button, .short-day"), []);
 });
 
 await check("where the whole page can fit, the row of days does too", async () => {
@@ -151,7 +151,7 @@ for (const hasTouch of [false, true]) {
     await startWithWidestWords();
     await tryEveryWindow(async () => [
       ...(await faults(game)),
-      ...(await faults(".tools, .tally, .readout, .chip")),
+      ...(await faults(".tools, .tally, .readout, .gauge")),
       ...((await inPage(`(${gaugeCouldHideAMark})()`)) ? ["a gauge could hide a mark"] : []),
     ]);
   });

@@ -30,7 +30,7 @@ view Briefing() {
     play.start()
   }
 
-  <section class="note briefing">
+  <section class="game-card briefing">
     <div>
       <h2><small>"Day {play.day + 1}"</small>" {@level.title}"</h2>
       <p>{@level.briefing}</p>
@@ -49,7 +49,7 @@ view Briefing() {
 view Paused() {
   live is_too_late = not play.game.may_set_short(true)
 
-  <section class="note paused">
+  <section class="game-card paused">
     <h2>"Paused"</h2>
     <div class="choices">
       <button class="primary" autofocus on.click={play.resume()}>"Carry on"</button>
@@ -82,7 +82,7 @@ view Outcome(report: Report) {
   live sequel = sequel_to(play.day, report.choice, report.is_short)
   live has_next = @sequel is :next_day(_)
 
-  <section class="note outcome">
+  <section class="game-card outcome">
     if report.is_short {
       <p class="practice">"A short day, for practice."</p>
     } else if @has_won {

@@ -50,12 +50,12 @@ test "a good dance wins the first day, and leads on to the second" {
   expect any count in hits..=verdicts.size - misses { figures[2] == "{count} of {verdicts.size}" }
   expect time <= "0:35" and tab.count(css(".outcome .earned")) == 3
   tab.press("enter")
-  expect text_of(tab, ".note h2") == "Day 2 A Rival"
+  expect text_of(tab, ".game-card h2") == "Day 2 A Rival"
   tab.click("Dance")
   expect text_of(tab, ".tally li") == "Hollow Oak 1|Sooty Chimney 1"
 
   tab.reload()
-  expect text_of(tab, ".note h2") == "Day 2 A Rival"
+  expect text_of(tab, ".game-card h2") == "Day 2 A Rival"
   expect tab.name_of(day_button(1)) == "Day 1: First Steps, 3 stars"
   tab.click(day_button(1))
   expect tab.is_visible("Your best time is {time}.")
@@ -67,7 +67,7 @@ test "a win is kept under the day that was won" {
   _ = dance_to_the_end(tab, 295.0, 1700ms)
   time = tab.texts(role(:timer))[0]
   tab.reload()
-  expect text_of(tab, ".note h2") == "Day 1 First Steps" and tab.count(css(".best")) == 0
+  expect text_of(tab, ".game-card h2") == "Day 1 First Steps" and tab.count(css(".best")) == 0
   tab.click(day_button(2))
   expect text_of(tab, ".best") == "Your best time is {time}."
 }
@@ -80,7 +80,7 @@ test "the outcome isn't skipped by a player who is still holding Space when it a
   wait(3500ms)
   tab.key_repeat("space")
   tab.key_up("space")
-  expect text_of(tab, ".note h2") == "The swarm chose the Hollow Oak"
+  expect text_of(tab, ".game-card h2") == "The swarm chose the Hollow Oak"
 }
 
 test "dancing the way to the chimney loses the day, and sets no record" {
@@ -154,7 +154,7 @@ test "winning the last day ends the season" {
   }
 
   tab.click("Dance again")
-  expect tab.count(css(".note")) == 0 and tab.texts(role(:timer)) == ["0:00"]
+  expect tab.count(css(".game-card")) == 0 and tab.texts(role(:timer)) == ["0:00"]
   expect text_of(tab, ".days [aria-current=true]") == "9"
   expect text_of(tab, "#needed") == "60° right, 1.7 s" and tab.count(css(".tally li")) == 4
 
@@ -173,5 +173,5 @@ test "winning day 6, or the last day but one, leads on to the next" {
   expect not tab.is_visible(farewell)
   expect tab.texts(css(".outcome button")) == ["Next day", "Dance again"]
   tab.click("Next day")
-  expect text_of(tab, ".note h2") == next
+  expect text_of(tab, ".game-card h2") == next
 }

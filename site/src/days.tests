@@ -21,7 +21,7 @@ test "choosing a day in the middle of a game shows that day's briefing, sun and 
   expect is_gold(map_color(tab, "#country", 291.0, -870.0))
   expect is_gold(map_color(tab, "#chart", 1200.0, 0.0))
   expect map_color(tab, "#chart", 0.0, 1200.0).a == 0
-  expect text_of(tab, ".note h2") == "Day 3 Morning Sun" and tab.is_focused("Dance")
+  expect text_of(tab, ".game-card h2") == "Day 3 Morning Sun" and tab.is_focused("Dance")
   expect text_of(tab, "#needed") == "70° right, 1.7 s"
 }
 
@@ -137,24 +137,24 @@ test "on day 6, the way to the oak turns as the sun moves" {
 
 test "saved times earn stars, and the page opens on the first day that isn't won" {
   tab = open_page(saved: `{"best_seconds":[[0,71],[1,41],[3,55]]}`)
-  expect text_of(tab, ".note h2") == "Day 3 Morning Sun"
+  expect text_of(tab, ".game-card h2") == "Day 3 Morning Sun"
   earned = List.filled_by(6, day => tab.count(css(".days button:nth-child({day + 1}) .earned")))
   expect earned == [1, 2, 0, 3, 0, 0]
 }
 
 test "with times that were saved when the season had six days, the page opens on day 7" {
   tab = open_page(saved: `{"best_seconds":[[0,35],[1,41],[2,91],[3,55],[4,56],[5,80]]}`)
-  expect text_of(tab, ".note h2") == "Day 7 A Word to Stop"
+  expect text_of(tab, ".game-card h2") == "Day 7 A Word to Stop"
   earned = List.filled_by(9, day => tab.count(css(".days button:nth-child({day + 1}) .earned")))
   expect earned == [3, 2, 1, 3, 2, 3, 0, 0, 0]
 }
 
 test "once every day is won, the page opens on the last" {
   tab = open_page(saved: every_day_won_in(9))
-  expect text_of(tab, ".note h2") == "Day 9 The Last Word"
+  expect text_of(tab, ".game-card h2") == "Day 9 The Last Word"
 }
 
 test "records that can't be read are like having none" {
   tab = open_page(saved: "buzz")
-  expect text_of(tab, ".note h2") == "Day 1 First Steps"
+  expect text_of(tab, ".game-card h2") == "Day 1 First Steps"
 }

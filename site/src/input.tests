@@ -101,10 +101,10 @@ test "however a card comes up, its button ignores a key that's already held, and
     }
 
     keep_holding_and_let_go(tab, key)
-    expect (way, tab.count(css(".note"))) == (way, 1)
+    expect (way, tab.count(css(".game-card"))) == (way, 1)
     tab.key_down(key)
     keep_holding_and_let_go(tab, key)
-    expect (way, tab.count(css(".note"))) == (way, 0)
+    expect (way, tab.count(css(".game-card"))) == (way, 0)
   }
 }
 

@@ -30,7 +30,7 @@ fn is_in_view(box: BoundingBox, device: Device) -> Bool {
 fn covers(tab: BrowserTab, spot: Vector, radius: F64) -> Bool {
   floor = tab.bounding_box(css("#floor"))
   middle = Vector { x: floor.x, y: floor.y } + on_screen(tab, spot)
-  tab.bounding_boxes(css(".chip, .coach")).any(box => {
+  tab.bounding_boxes(css(".gauge, .coach")).any(box => {
     nearest = Vector {
       x: middle.x.clamp(box.x, box.x + box.width),
       y: middle.y.clamp(box.y, box.y + box.height),
@@ -66,7 +66,7 @@ fn faults(tab: BrowserTab, device: Device) -> List<Text> {
   if boxes.any(it => it.overlaps(days)) { found.push("the days overlap") }
   if tab.bounding_box(css("#chart")).width < 100.0 { found.push("the map is too small") }
   if covers(tab, Vector {}, farthest_mark) { found.push("words could hide a bee or her mark") }
-  gauges = tab.bounding_boxes(css(".chip"))
+  gauges = tab.bounding_boxes(css(".gauge"))
   expect gauges.size == 3
   for index, gauge in gauges {
     if not is_in_view(gauge, device) { found.push("a gauge is cut off") }
@@ -139,7 +139,7 @@ test "on the smallest phone, every day can be chosen, and starts with Stop besid
     scroll_to_the_bottom(tab)
     expect is_in_view(tab.bounding_box(day_button(day)), smallest_upright)
     tab.tap(day_button(day))
-    expect text_of(tab, ".note h2").starts_with("Day {day} ")
+    expect text_of(tab, ".game-card h2").starts_with("Day {day} ")
     tab.tap("Dance")
     expect faults(tab, smallest_upright) == []
     (waggle, stop) = (tab.bounding_box("Hold to waggle"), tab.bounding_box("Stop"))
@@ -174,10 +174,10 @@ test "on a phone, every way of starting or carrying on brings everything back in
 // Says what's wrong with the briefing or the pause card.
 fn card_faults(tab: BrowserTab, device: Device) -> List<Text> {
   var found = List<Text>()
-  card = tab.bounding_box(css(".note"))
+  card = tab.bounding_box(css(".game-card"))
   if not is_in_view(card, device) { found.push("the card is cut off") }
-  if tab.overflows_horizontally(css("html, .note")) { found.push("some words spill") }
-  if tab.bounding_boxes(css("h1, .days, .tools, .chip, #chart, .tally, .readout"))
+  if tab.overflows_horizontally(css("html, .game-card")) { found.push("some words spill") }
+  if tab.bounding_boxes(css("h1, .days, .tools, .gauge, #chart, .tally, .readout"))
       .any(it => it.overlaps(card)) {
     found.push("the card covers something")
   }
@@ -185,7 +185,7 @@ fn card_faults(tab: BrowserTab, device: Device) -> List<Text> {
   switch = tab.bounding_box(css(".short-day"))
   if not is_in_view(switch, device) { found.push("the switch is cut off") }
   if switch.width < 44.0 or switch.height < 44.0 { found.push("the switch is too small") }
-  if tab.bounding_boxes(css(".note button")).any(it => it.overlaps(switch)) {
+  if tab.bounding_boxes(css(".game-card button")).any(it => it.overlaps(switch)) {
     found.push("the switch overlaps a button")
   }
 

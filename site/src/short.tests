@@ -45,11 +45,11 @@ test "a short first day ends at ten supporters, earns nothing, and leads to a sh
   expect tab.count(css(".outcome .stars")) == 0
   expect tab.texts(css(".outcome dt")) == ["Time", "Runs on the oak"]
   tab.click("Next day")
-  expect text_of(tab, ".note h2") == "Day 2 A Rival"
+  expect text_of(tab, ".game-card h2") == "Day 2 A Rival"
   expect tab.is_checked("Short day") and heading(tab) == "First to 15 supporters"
 
   tab.reload()
-  expect text_of(tab, ".note h2") == "Day 1 First Steps" and tab.count(css(".earned")) == 0
+  expect text_of(tab, ".game-card h2") == "Day 1 First Steps" and tab.count(css(".earned")) == 0
   expect not tab.is_checked("Short day") and heading(tab) == "First to 20 supporters"
   expect saved_times(tab) is none
 }
@@ -124,7 +124,8 @@ test "a short day is lost to the first rival with 15, and Dance again starts ano
   expect tallies(tab).count(it => it >= 15) == 1
   winner = tallies(tab).find(15) else panic("no home has just 15")
   expect winner > 0 and tab.is_visible(practice)
-  expect text_of(tab, ".note h2") == "The swarm chose the {tab.texts(css(".tally span"))[winner]}"
+  expect text_of(tab, ".game-card h2")
+    == "The swarm chose the {tab.texts(css(".tally span"))[winner]}"
   expect tab.texts(css(".outcome dt")) == ["Time", "Runs on the oak", "Dancers stopped"]
   expect tab.texts(css(".outcome button")) == ["Dance again"]
   tab.click("Dance again")

@@ -31,7 +31,7 @@ pub view Stage() {
       />
       <Floor/>
     </div>
-    if play.phase == :briefing { <p class="chip left">"Demonstration"</p> } else { <Gauges/> }
+    if play.phase == :briefing { <p class="gauge left">"Demonstration"</p> } else { <Gauges/> }
     if play.phase == :dancing {
       <p class="coach" role="status">{coach.advice(play.game)}</p>
     }
@@ -55,12 +55,12 @@ view Gauges() {
   live flair = play.game.player_dance().flair()
   live wait = signal.wait_left(play.game)
 
-  <p class="chip left clock" role="timer">{wording.clock(play.game.time)}</p>
-  <p class="chip right flair" role="img" aria-label="Flair {@flair} of {most_flair}">
+  <p class="gauge left clock" role="timer">{wording.clock(play.game.time)}</p>
+  <p class="gauge right flair" role="img" aria-label="Flair {@flair} of {most_flair}">
     "Flair"
     for step in 0..most_flair { <Icon name={icons.infinity} class.lit={step < @flair}/> }
   </p>
-  <p class="chip left signal" class.ready={@wait is none}>
+  <p class="gauge left signal" class.ready={@wait is none}>
     <Icon name={icons.octagon_x} role="img" aria-label="Stop signal"/>
     if @wait is some(seconds) { {wording.countdown(seconds)} } else { "Ready" }
   </p>

@@ -88,7 +88,7 @@ fn hold(tab: BrowserTab, grip: Grip) {
 // Which card is up, the quorum, whether the sound is on and whether the help is open.
 fn state_of(tab: BrowserTab) -> (Text, Text, Bool, Bool) {
   quorum = text_of(tab, ".tally h2").replace("First to ", "").replace(" supporters", "")
-  (text_of(tab, ".note h2"), quorum, is_sound_on(tab), tab.count(role(:dialog)) == 1)
+  (text_of(tab, ".game-card h2"), quorum, is_sound_on(tab), tab.count(role(:dialog)) == 1)
 }
 
 test "every button and switch acts once for a tap, whatever the other fingers are holding" {

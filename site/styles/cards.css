@@ -1,5 +1,6 @@
-/* A card that lies over the foot of the swarm. */
-.note {
+/* A card that lies over the foot of the swarm. The class isn't `card`, which the look has its own
+   rules for. */
+.game-card {
   position: absolute;
   inset: auto 16px 16px;
   display: flex;
@@ -14,19 +15,19 @@
   box-shadow: 0 8px 30px #0008;
 }
 
-.note > div:first-child { flex: 1 1 14rem }
-.note h2 { margin: 0; color: var(--honey); font: 700 1.5rem var(--font-heading) }
-.note h2 small { margin-right: 4px; color: var(--faint); font: 600 0.85rem var(--font-sans) }
-.note p { margin: 4px 0 0; font-size: 1rem }
-.note button { min-height: 44px; padding-inline: 22px; font-size: 1rem }
+.game-card > div:first-child { flex: 1 1 14rem }
+.game-card h2 { margin: 0; color: var(--honey); font: 700 1.5rem var(--font-heading) }
+.game-card h2 small { margin-right: 4px; color: var(--faint); font: 600 0.85rem var(--font-sans) }
+.game-card p { margin: 4px 0 0; font-size: 1rem }
+.game-card button { min-height: 44px; padding-inline: 22px; font-size: 1rem }
 .choices { display: flex; flex-wrap: wrap; gap: 8px }
-.note .best { color: var(--faint); font-size: 0.9rem }
+.game-card .best { color: var(--faint); font-size: 0.9rem }
 
 /* The switch goes under Dance, and takes no more of the briefing's width. */
 .start { display: grid; margin-bottom: -8px }
 .start .short-day { flex-direction: column; justify-content: center; line-height: 1.1 }
 
-.note .short-day {
+.game-card .short-day {
   display: flex;
   align-items: center;
   gap: 2px 8px;
@@ -36,13 +37,13 @@
   cursor: pointer;
 }
 
-.note .short-day:has(:disabled) { color: var(--faint); cursor: default }
+.game-card .short-day:has(:disabled) { color: var(--faint); cursor: default }
 .paused { row-gap: 0 }
 .paused h2 { margin-right: auto }
 .paused p { flex-grow: 1; margin: 0; color: var(--faint); font-size: 0.85rem; text-align: right }
-.note .practice { color: var(--faint); font-weight: 600 }
+.game-card .practice { color: var(--faint); font-weight: 600 }
 
-.note.outcome {
+.game-card.outcome {
   inset: 50% auto auto 50%;
   flex-direction: column;
   flex-wrap: nowrap;

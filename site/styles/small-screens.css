@@ -27,12 +27,13 @@
 }
 
 /* What lies over a small swarm is small too. The cards use the coach's room too, since she has
-   nothing to say while one is up. Upright, they're as wide as the page's column, and not the swarm. */
+   nothing to say while one is up. Upright, they're as wide as the page's column, and not the
+   swarm. */
 @media (max-aspect-ratio: 1/1), (max-height: 540px), (max-width: 760px) {
-  .chip, .coach, .note p, .steps { font-size: 0.8rem }
+  .gauge, .coach, .game-card p, .steps { font-size: 0.8rem }
   .help .steps { font-size: 0.8em }
 
-  .note {
+  .game-card {
     inset: auto calc((100% - var(--upright-width, 100%)) / 2) calc(-1 * var(--coach-height));
     gap: 8px 10px;
     padding: 10px 12px;
@@ -40,14 +41,14 @@
     background: #16241b;
   }
 
-  .note > div:first-child { flex-basis: 9rem }
-  .note h2 { font-size: 1.2rem }
-  .note button { padding-inline: 14px }
-  .note .short-day { font-size: 0.8rem }
+  .game-card > div:first-child { flex-basis: 9rem }
+  .game-card h2 { font-size: 1.2rem }
+  .game-card button { padding-inline: 14px }
+  .game-card .short-day { font-size: 0.8rem }
   .paused .short-day { margin-block: -10px -8px }
   .paused .choices, .paused p { order: 1; flex-basis: 100% }
 
-  .note.outcome {
+  .game-card.outcome {
     /* It's centered on the swarm and the coach's usual 28px together. */
     top: calc(50% + 14px);
     width: min(30rem, var(--upright-width, 100%) - 24px);
@@ -84,9 +85,9 @@
     /* At the worst, the swarm and the coach together are this much taller than the page is wide. */
     --coach-overhang: 8px;
 
-    /* The page is as wide as it can be with all but the days in view. This is the height that's left
-       for the swarm and the row above it, which is as tall as the map or as the panels. Those are
-       160px with four homes, at the usual font. Below 280px, the page scrolls instead. */
+    /* The page is as wide as it can be with all but the days in view. This is the height that's
+       left for the swarm and the row above it, which is as tall as the map or as the panels. Those
+       are 160px with four homes, at the usual font. Below 280px, the page scrolls instead. */
     --height-for-pictures: calc(100dvh - var(--fixed-rows) - var(--coach-overhang));
     --upright-width: max(280px, min(
       100vw - 2 * var(--edge),
@@ -136,7 +137,7 @@
 
 /* The buttons have nothing to do yet, so the briefing covers them and leaves the dance in view. */
 @media (max-aspect-ratio: 1/1) and (any-pointer: coarse) {
-  .note.briefing {
+  .game-card.briefing {
     bottom: calc(-1 * (var(--coach-height) + var(--grid-gap) + var(--buttons-height)));
     z-index: 1;
   }
@@ -145,8 +146,8 @@
 /* On its side, a phone has the swarm under one thumb and the buttons under the other. */
 @media (min-aspect-ratio: 1001/1000) and (max-height: 540px) {
   main {
-    /* The swarm leaves the coach her 28px, with 9px to spare above and below. The map and the panels
-       each take a little over half its width, so it can have only 46% of the window's. */
+    /* The swarm leaves the coach her 28px, with 9px to spare above and below. The map and the
+       panels each take a little over half its width, so it can have only 46% of the window's. */
     --stage-width: min(100dvh - 28px - 2 * 9px, 46vw);
     --map-width: calc(var(--stage-width) * 0.52);
     --panels-width: max(var(--stage-width) * 0.56, var(--narrowest-panels));

@@ -40,7 +40,7 @@
 
 @media (any-pointer: coarse) { .touch-buttons { display: grid } }
 
-.chip, .coach {
+.gauge, .coach {
   position: absolute;
   margin: 0;
   color: var(--cream);
@@ -51,9 +51,9 @@
 }
 
 /* The gauges keep to the picture's top corners, where no bee or mark can reach and no card lies. A
-   corner narrows downward, so the widest come first. A swarm of 300px or less leaves them no air, and one of
-   800px leaves them the most. */
-.chip {
+   corner narrows downward, so the widest come first. A swarm of 300px or less leaves them no air,
+   and one of 800px leaves them the most. */
+.gauge {
   --air: clamp(0px, (var(--stage-width) - 300px) / 50, 10px);
   top: var(--air);
   display: flex;
@@ -66,24 +66,24 @@
   line-height: 1.25;
 }
 
-.chip.left { left: var(--air) }
-.chip.right { right: var(--air) }
+.gauge.left { left: var(--air) }
+.gauge.right { right: var(--air) }
 
 /* The clock is one gauge down, with a little under a third of the air between them. */
-.chip.clock { top: calc(1lh + 2.3 * var(--air) + 1px) }
+.gauge.clock { top: calc(1lh + 2.3 * var(--air) + 1px) }
 
-.chip.flair { gap: calc(var(--air) / 2) }
+.gauge.flair { gap: calc(var(--air) / 2) }
 .flair svg { width: min(1.25em, var(--stage-width) * 0.05); height: 1lh; color: #56684f; stroke-width: 2.5 }
 .flair svg:first-of-type { margin-left: 0.2em }
 .flair svg.lit { color: var(--honey) }
 
-.chip.signal { padding-left: calc(0.1em + var(--air)); color: var(--faint) }
+.gauge.signal { padding-left: calc(0.1em + var(--air)); color: var(--faint) }
 .signal svg { width: 1.2em; height: 1.2em; color: #56684f }
-.chip.signal.ready { color: var(--cream) }
+.gauge.signal.ready { color: var(--cream) }
 .signal.ready svg { color: #fff; fill: var(--stop) }
 
-/* A bee can stand at the picture's very foot, so the coach has two lines' room below it. She takes in
-   the 6px gap that follows, and upright she may be wider than the swarm. */
+/* A bee can stand at the picture's very foot, so the coach has two lines' room below it. She takes
+   in the 6px gap that follows, and upright she may be wider than the swarm. */
 .coach {
   inset: 100% auto auto 50%;
   display: grid;
