@@ -1,8 +1,7 @@
 // The swarm that the player dances on.
 import browser
 import icons { Icon }
-import ./rules/wording
-import ./backdrop { Backdrop }
+import ./canvases { Backdrop, animate }
 import ./cards { Card }
 import ./paint/bough
 import ./paint/floor
@@ -11,13 +10,7 @@ import ./pointer
 import ./rules/coach
 import ./rules/figure { most_flair }
 import ./rules/signal
-
-fn animate(canvas: HTMLCanvasElement) {
-  loop {
-    floor.paint(canvas, play.game, play.phase == :dancing, play.seconds_since_choice)
-    _ = await Window.next_frame()
-  }
-}
+import ./rules/wording
 
 pub view Stage() {
   <div class="stage">
@@ -40,6 +33,10 @@ pub view Stage() {
 }
 
 view Floor() {
+  fn paint(canvas: HTMLCanvasElement) {
+    floor.paint(canvas, play.game, play.phase == :dancing, play.seconds_since_choice)
+  }
+
   <pointer.Surface
     id="floor"
     width="1184"
@@ -47,7 +44,7 @@ view Floor() {
     role="img"
     aria-label="The swarm"
     tabindex="-1"
-    on.mount={await animate(element)}
+    on.mount={await animate(() => paint(element))}
   />
 }
 

@@ -1,6 +1,6 @@
 // The column beside the swarm, with the map and the count of supporters.
 import browser
-import ./backdrop { Backdrop }
+import ./canvases { Backdrop, animate }
 import ./paint/chart
 import ./paint/country
 import ./play
@@ -8,13 +8,6 @@ import ./rules/level { levels }
 import ./rules/run { directions_to }
 import ./rules/site { Site }
 import ./rules/wording
-
-fn animate(canvas: HTMLCanvasElement) {
-  loop {
-    chart.paint(canvas, play.game, play.seconds_since_choice)
-    _ = await Window.next_frame()
-  }
-}
 
 pub view Chart() {
   <div class="layers map">
@@ -31,7 +24,7 @@ pub view Chart() {
       height="960"
       role="img"
       aria-label="The map"
-      on.mount={await animate(element)}
+      on.mount={await animate(() => chart.paint(element, play.game, play.seconds_since_choice))}
     ></canvas>
     for seconds in country.ring_seconds { <RingLabel seconds={seconds}/> }
   </div>

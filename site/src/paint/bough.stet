@@ -4,7 +4,7 @@ import math { pi, tau }
 import random { Rng }
 import ../rules/bee { random_spot }
 import ../rules/body { floor_radius }
-import ../rules/vector { Vector }
+import ../rules/vector { Vector, golden_angle }
 import ./honeybee
 import ./shapes { Pen, disc, faded, fill_path, placed, stroke_path }
 
@@ -85,7 +85,7 @@ pub fn paint_cluster(canvas: HTMLCanvasElement) {
   }
 
   for index in 0..200 {
-    spot = Vector.at_angle(F64(index) * 2.39996, floor_radius + 12.0 + 6.0 * rng.normal())
+    spot = Vector.at_angle(F64(index) * golden_angle, floor_radius + 12.0 + 6.0 * rng.normal())
     paint_buried_bee(pen, spot, edit rng)
   }
 

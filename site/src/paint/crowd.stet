@@ -65,7 +65,7 @@ fn paint_supporter(pen: Pen, bee: Bee, color: Str, is_dancing: Bool, time: F64) 
 
   placed(pen, bee.body.position, bee.body.heading, if is_dancing { 1.1 } else { 1.0 }, () => {
     honeybee.paint(pen, if is_dancing { honeybee.alert } else { honeybee.idle }, pose_of(bee, time))
-    honeybee.paint_mark(pen, color)
+    honeybee.paint_dab(pen, color)
   })
 }
 
@@ -77,7 +77,7 @@ pub fn paint_player(pen: Pen, game: Game) {
   if not game.player_dance().is_waggling() { ring(pen, bee.body.position, 32.0, "#ffffffd9", 2.0) }
   placed(pen, bee.body.position, bee.body.heading, 1.4, () => {
     honeybee.paint(pen, honeybee.scout, pose_of(bee, game.time))
-    honeybee.paint_mark(pen, Site.oak.color)
+    honeybee.paint_dab(pen, Site.oak.color)
   })
 }
 

@@ -21,7 +21,7 @@ pub fn paint(canvas: HTMLCanvasElement, game: Game, is_playing: Bool, seconds_si
   guide.paint_ground(pen, game)
   crowd.paint_standing(pen, game)
   crowd.paint_beads(pen, game)
-  guide.paint_marks(pen, game)
+  guide.paint_directions(pen, game)
   stops.paint_warnings(pen, game)
   crowd.paint_player(pen, game)
   crowd.paint_flying(pen, game)

@@ -6,12 +6,12 @@ import ../rules/game { Game }
 import ../rules/run { Run, directions_to, meters_per_second }
 import ../rules/site { Site, search_radius }
 import ../rules/vector { Vector, turn_between }
-import ./shapes { Pen, dashed, disc, faded, label, line, placed, ring }
+import ./shapes { Pen, chalk, dashed, disc, faded, ink, label, line, placed, ring, sun_orange }
 
 // The aiming marks are the map in small, at the scale where a straight run ends on its target.
 const units_per_meter = waggling.speed / meters_per_second
 
-const chalk = "#fff4d9"
+const ring_shade = "{ink}80"
 
 // Everything that goes under the bees.
 pub fn paint_ground(pen: Pen, game: Game) {
@@ -45,7 +45,8 @@ fn paint_reach(pen: Pen, run: Run, brightness: F64) {
   faded(pen, 0.3 * brightness, () => line(pen, run.track, "#ffe08a", 2.0 * run.reach))
 }
 
-pub fn paint_marks(pen: Pen, game: Game) {
+// Her trail, and either the way to aim or the way back to her start. These go over the crowd.
+pub fn paint_directions(pen: Pen, game: Game) {
   paint_trail(pen, game)
   dance = game.player_dance()
   if game.player_run() is some(run) and dance.current_figure() is some(figure) {
@@ -85,7 +86,7 @@ fn paint_trail(pen: Pen, game: Game) {
 }
 
 fn paint_aim(pen: Pen, game: Game, start: Vector) {
-  dashed(pen, 6.0, 6.0, () => line(pen, [start, start - Vector { y: 78.0 }], "#ff9f1c", 2.0))
+  dashed(pen, 6.0, 6.0, () => line(pen, [start, start - Vector { y: 78.0 }], sun_orange, 2.0))
   shapes.sun(pen, start - Vector { y: 88.0 }, 6.0)
   if not game.level.has_guide { return }
 
@@ -93,10 +94,10 @@ fn paint_aim(pen: Pen, game: Game, start: Vector) {
   target = start + Vector.at_angle(angle, seconds * waggling.speed)
   radius = F64(search_radius) * units_per_meter
   shapes.wedge(pen, start, 44.0, 0.0, turn_between(0.0, angle))
-  line(pen, [start, target - Vector.at_angle(angle, radius)], "#20170b", 6.0)
+  line(pen, [start, target - Vector.at_angle(angle, radius)], ink, 6.0)
   line(pen, [start, target - Vector.at_angle(angle, radius)], Site.oak.color, 2.5)
-  disc(pen, target, radius, "#20170b80")
-  ring(pen, target, radius, "#20170b", 8.0)
+  disc(pen, target, radius, ring_shade)
+  ring(pen, target, radius, ink, 8.0)
   ring(pen, target, radius, Site.oak.color, 4.0)
 }
 
@@ -118,7 +119,7 @@ pub fn paint_dot(pen: Pen, game: Game) {
   run = game.player_run() else return
   figure = game.player_dance().current_figure() else return
   tip = tip_of(run, figure)
-  disc(pen, tip, 8.0, "#20170b")
+  disc(pen, tip, 8.0, ink)
   disc(pen, tip, 6.0, "#ffffff")
   label(pen, "{run.seconds.to_fixed(1)} s", tip - Vector { y: 48.0 }, 17.0, "#ffffff")
 }

@@ -34,7 +34,7 @@ pub fn paint(pen: Pen, coat: Coat, pose: Pose) {
 }
 
 // Those who study swarms mark each scout with a dab of paint for the site that she has visited.
-pub fn paint_mark(pen: Pen, color: Str) {
+pub fn paint_dab(pen: Pen, color: Str) {
   disc(pen, Vector { y: -4.5 }, 6.0, "#24150a")
   disc(pen, Vector { y: -4.5 }, 5.0, color)
 }

@@ -1,9 +1,18 @@
-// The few shapes that every picture is made of.
+// The few shapes and colors that every picture is made of.
 import browser
 import math { tau }
 import ../rules/vector { Vector }
 
 pub type Pen = CanvasRenderingContext2D
+
+// A light mark has an outline of this, so that it shows on any background.
+pub const ink = "#20170b"
+pub const chalk = "#fff4d9"
+pub const sun_orange = "#ff9f1c"
+
+// The last two digits of these are their opacity.
+const label_edge = "{ink}d9"
+const wedge_fill = "{sun_orange}59"
 
 // Clears a square canvas, and returns a pen for which it's `size` units wide with `origin` as zero.
 pub fn fresh_pen(canvas: HTMLCanvasElement, size: F64, origin: Vector) -> Pen? {
@@ -95,7 +104,7 @@ pub fn label(pen: Pen, text: Str, center: Vector, size: F64, color: Str) {
   pen.font = "700 {size}px system-ui, sans-serif"
   pen.text_align = :center
   pen.text_baseline = :middle
-  pen.stroke_style = "#20170bd9"
+  pen.stroke_style = label_edge
   pen.line_width = size * 0.3
   pen.stroke_text(text, center.x, center.y)
   pen.fill_style = color
@@ -106,10 +115,10 @@ pub fn sun(pen: Pen, center: Vector, radius: F64) {
   glow(pen, center, radius * 2.0, "#fff3b0")
   for index in 0..12 {
     ray = Vector.at_angle(F64(index) * tau / 12.0, radius)
-    line(pen, [center + ray * 1.25, center + ray * 1.6], "#ff9f1c", radius * 0.17)
+    line(pen, [center + ray * 1.25, center + ray * 1.6], sun_orange, radius * 0.17)
   }
 
-  disc(pen, center, radius, "#ff9f1c")
+  disc(pen, center, radius, sun_orange)
   disc(pen, center, radius * 0.84, "#ffe066")
 }
 
@@ -120,7 +129,7 @@ pub fn wedge(pen: Pen, center: Vector, radius: F64, from: F64, turn: F64) {
   pen.move_to(center.x, center.y)
   pen.arc(center.x, center.y, radius, start, start + turn, counterclockwise: turn < 0.0)
   pen.close_path()
-  pen.fill_style = "#ff9f1c59"
+  pen.fill_style = wedge_fill
   pen.fill()
-  stroke(pen, "#ff9f1c", 1.5)
+  stroke(pen, sun_orange, 1.5)
 }

@@ -6,7 +6,7 @@ import ../rules/game { Game, player }
 import ../rules/hunt
 import ../rules/signal { Signal }
 import ../rules/vector { Vector }
-import ./shapes { Pen, dashed, disc, faded, label, line, ring }
+import ./shapes { Pen, dashed, disc, faded, ink, label, line, ring }
 
 const stop_red = "#d9203c"
 const silence_gray = "#dfe8f0"
@@ -61,7 +61,7 @@ fn paint_warning(pen: Pen, spot: Vector, part: F64) {
 
 // Her ring runs out as her time does.
 fn paint_silence(pen: Pen, spot: Vector, left: F64, whole: F64) {
-  ring(pen, spot, 30.0, "#20170b", 10.0)
+  ring(pen, spot, 30.0, ink, 10.0)
   pen.begin_path()
   pen.arc(spot.x, spot.y, 30.0, -tau / 4.0, tau * (left / whole - 0.25))
   shapes.stroke(pen, silence_gray, 6.0)

@@ -14,7 +14,7 @@ import ./run { Run }
 import ./signal { Signal }
 import ./site { Hollow, Site, is_found_from }
 import ./swarm { Mind, Onlooker, Sighting, Swarm, destination_of }
-import ./vector { Vector }
+import ./vector { Vector, golden_angle }
 
 part game/handover, game/short_day, game/stopping
 
@@ -123,7 +123,7 @@ pub fn Game.new(level: Level, seed: Int) -> Game {
 
 // The bees start in a sunflower's spiral, which spreads them evenly.
 fn seat(number: Int, count: Int) -> Vector {
-  Vector.at_angle(F64(number) * 2.39996, (F64(number) / F64(count)).sqrt() * floor_radius)
+  Vector.at_angle(F64(number) * golden_angle, (F64(number) / F64(count)).sqrt() * floor_radius)
 }
 
 // The player starts in the middle, and her rivals are spaced around her.

@@ -4,6 +4,9 @@ import math { pi, tau }
 pub data Vector { x: F64 = 0.0, y: F64 = 0.0 }
 pub Vector is vector
 
+// Steps of this angle, about 137.5°, spread things evenly round a circle, as in a sunflower.
+pub const golden_angle = 2.39996
+
 // Every angle in the game is in radians, clockwise from the top of its picture.
 pub fn Vector.at_angle(angle: F64, length: F64 = 1.0) -> Vector {
   Vector { x: angle.sin() * length, y: -angle.cos() * length }
